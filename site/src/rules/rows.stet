@@ -1,0 +1,125 @@
+// The blocks that lie along one side of the cloth.
+import ./blocks { Block, Lane }
+
+// A block that starts `at` units from a corner. Each block has a twin that's carved as its mirror
+// image, and a flipped block is that twin.
+pub data Laid { block: Block, at: Int, is_flipped: Bool = false }
+
+pub fn Laid.end(self) -> Int { @at + @block.length }
+
+pub fn Laid.entry(self) -> Lane {
+  if @is_flipped { @block.exit } else { @block.entry }
+}
+
+pub fn Laid.exit(self) -> Lane {
+  if @is_flipped { @block.entry } else { @block.exit }
+}
+
+// The same block as it's seen from the corner at the other end of the side.
+pub fn Laid.mirrored(self, side_length: Int) -> Laid {
+  Laid { block: @block, at: side_length - @end(), is_flipped: not @is_flipped }
+}
+
+pub fn total_length(laid: [Laid]) -> Int { laid.sum(it => Int(it.block.length)) }
+
+// No block hangs over an end of its side, and none overlaps the next.
+pub type Row { pub readonly length: Size, pub readonly laid: List<Laid> }
+  claim every it in @laid { 0 <= it.at and it.end() <= @length }
+  claim every i in 1..@laid.size { @laid[i - 1].end() <= @laid[i].at }
+
+pub fn Row.new(length: Size) -> Row { Row { length, laid: [] } }
+
+// This is none if the blocks overlap, are out of order or don't fit.
+pub fn Row.checked(length: Size, take laid: List<Laid>) -> Row? {
+  if laid.any(it => it.at < 0 or it.at > length - it.block.length) { return none }
+  for i in 1..laid.size {
+    if laid[i - 1].end() > laid[i].at { return none }
+  }
+
+  Row { length, laid }
+}
+
+// How much of the side has no block on it.
+pub fn Row.bare(self) -> Int { @length - total_length(@laid) }
+
+// The length of each stretch of bare cloth, including any at the two ends.
+pub fn Row.gaps(self) -> List<Int> {
+  claim total_length(@laid) + result.sum() == @length
+  claim every gap in result { gap > 0 }
+
+  var gaps = List<Int>(), reached = 0
+  for laid in @laid {
+    if laid.at > reached { gaps.push(laid.at - reached) }
+    reached = laid.end()
+  }
+
+  if reached < @length { gaps.push(@length - reached) }
+  gaps
+}
+
+// The blocks as they're seen from the corner at the end of the side.
+pub fn Row.mirrored(self) -> List<Laid> { @laid.map(it => it.mirrored(@length)) }
+
+// Lays a block as near as it can to where it's wanted, and pushes its neighbors aside to make room.
+// Returns its index, or none if the side has too little bare cloth left.
+pub fn Row.lay(edit self, wanted: Laid) -> Size? {
+  claim (result is none) == (wanted.block.length > old @bare())
+  claim if result is none { identical(self, old self) }
+  claim if result is some(index) {
+    @laid.size == old @laid.size + 1
+      and is_same_carving(@laid[index], wanted)
+      and every i, it in old @laid {
+        is_same_carving(@laid[if i < index { i } else { i + 1 }], it)
+      }
+  }
+
+  if wanted.block.length > @bare() { return none }
+
+  // Comparing middles lets a block that's dragged halfway over another change places with it.
+  index = @laid.count(it => it.at + it.end() < wanted.at + wanted.end())
+  earliest = total_length(@laid[..index])
+  slack = (wanted.at - earliest).clamp(0, @bare() - wanted.block.length)
+  var crowded = @laid
+  crowded.insert(index, Laid { ..wanted, at: earliest + slack })
+  @laid = pushed_apart(crowded, index, slack, @length)
+  index
+}
+
+spec fn is_same_carving(a: Laid, b: Laid) -> Bool {
+  a.block == b.block and a.is_flipped == b.is_flipped
+}
+
+// Moves each block as little as it can, so that none overlap and there's no more than `slack` of
+// bare cloth before the one at `index`.
+fn pushed_apart(crowded: [Laid], index: Size, slack: Int, length: Size) -> List<Laid> {
+  proved require 0 <= slack <= length - total_length(crowded)
+  claim result.size == crowded.size
+  claim every i, it in result {
+    is_same_carving(it, crowded[i]) and 0 <= it.at and it.end() <= length
+  }
+
+  claim every i in 1..result.size { result[i - 1].end() <= result[i].at }
+
+  bare = length - total_length(crowded)
+  var apart = List<Laid>(), covered = 0, bare_before = 0
+  for i, laid in crowded {
+    most_bare = if i <= index { slack } else { bare }
+    bare_before = (laid.at - covered).clamp(bare_before, most_bare)
+    apart.push(Laid { ..laid, at: covered + bare_before })
+    covered += laid.block.length
+  }
+
+  apart
+}
+
+pub fn Row.lift(edit self, index: Size) -> Laid {
+  require index < @laid.size
+
+  @laid.remove(index)
+}
+
+pub fn Row.flip(edit self, index: Size) {
+  require index < @laid.size
+
+  @laid[index].is_flipped = not @laid[index].is_flipped
+}
