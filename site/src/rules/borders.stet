@@ -1,0 +1,89 @@
+// A whole border: four sides, and the four corners between them.
+import ./cloths { Cloth, Side, known_side }
+import ./corners { Join }
+import ./rows { Laid, Row }
+import ./sides { Fit }
+
+pub type Border { pub readonly cloth: Cloth, rows: [Row; 4] }
+  claim every side: Side { @rows[Int(side)].length == @cloth.length(side) }
+
+pub fn Border.new(cloth: Cloth) -> Border {
+  Border { cloth, rows: [Row(cloth.width), Row(cloth.height), Row(cloth.width), Row(cloth.height)] }
+}
+
+// A border with the blocks that `laid_on` gives for each side. A side is left bare if they don't
+// fit.
+pub fn Border.of(cloth: Cloth, laid_on: fn(Side) -> List<Laid>) -> Border {
+  Border {
+    cloth,
+    rows: [
+      row_or_bare(cloth.width, laid_on(:bottom)),
+      row_or_bare(cloth.height, laid_on(:right)),
+      row_or_bare(cloth.width, laid_on(:top)),
+      row_or_bare(cloth.height, laid_on(:left)),
+    ],
+  }
+}
+
+fn row_or_bare(length: Size, take laid: List<Laid>) -> Row {
+  Row.checked(length, laid) else Row(length)
+}
+
+pub fn known_border(cloth: Cloth) -> Border { Border.of(cloth, side => known_side(cloth, side)) }
+
+// Every cloth on offer has a border that works. The build tries each one against the rules.
+const known_borders_close: Bool = Cloth.all.all(cloth => known_border(cloth).closes())
+
+claim known_borders_close
+
+pub fn Border.row(self, side: Side) -> read Row { @rows[Int(side)] }
+
+pub fn Border.set_row(edit self, side: Side, take row: Row) {
+  require row.length == @cloth.length(side)
+
+  @rows[Int(side)] = row
+}
+
+pub fn Border.fit(self, side: Side) -> Fit { sides.fit(@row(side), @cloth.gaps) }
+
+// The join at the corner where this side starts.
+pub fn Border.join(self, side: Side) -> Join {
+  corners.join(@row(side).laid, @row(side.previous()).mirrored())
+}
+
+pub fn Border.closes(self) -> Bool {
+  claim result == (every side: Side {
+    sides.adds_up(@row(side), @cloth.gaps) and sides.carries_vine(@row(side)) and @join(side).passes
+  })
+
+  claim if result {
+    every side: Side { has_whole_elephants(@row(side)) }
+  }
+
+  prove every side: Side {
+    if @join(side).passes and @join(side.next()).passes { has_whole_elephants(@row(side)) }
+  } by {
+    spared_at_both_ends(@row(side))
+  }
+
+  Side.all.all(side => @fit(side) == :exact and @join(side).passes)
+}
+
+// Each elephant has room at both of its ends, whichever corner it's nearer to.
+spec fn has_whole_elephants(row: Row) -> Bool {
+  every laid in row.laid {
+    if laid.block.figure is :elephants(_, tail_room, head_room) {
+      beyond = row.length - laid.at - laid.block.length
+      (behind, ahead) = if laid.is_flipped { (beyond, laid.at) } else { (laid.at, beyond) }
+      behind >= tail_room and ahead >= head_room
+    }
+  }
+}
+
+proof fn spared_at_both_ends(row: Row) {
+  claim if corners.is_unharmed(row.laid) and corners.is_unharmed(row.mirrored()) {
+    has_whole_elephants(row)
+  }
+
+  prove every i, laid in row.laid { row.mirrored()[i] == laid.mirrored(row.length) }
+}

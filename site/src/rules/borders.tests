@@ -1,0 +1,33 @@
+import ./cloths { blocks_for }
+
+test "each known border closes, using only the blocks that are set out" {
+  cloth = each(Cloth.all)
+  border = known_border(cloth)
+  expect border.closes() and not Border(cloth).closes()
+  for side in Side.all {
+    expect border.row(side).laid.all(it => blocks_for(cloth).has(it.block))
+  }
+}
+
+test "lifting any one block opens a border" {
+  known = known_border(each(Cloth.all))
+  side = each(Side.all)
+  for index in 0..known.row(side).laid.size {
+    var border = copy known, row = copy known.row(side)
+    _ = row.lift(index)
+    border.set_row(side, row)
+    expect not border.closes()
+  }
+}
+
+test "sides that add up don't close while the vines miss at a corner" {
+  var border = known_border(:tray)
+  side = each(Side.all)
+  var row = copy border.row(side)
+  last = row.lift(row.laid.size - 1)
+  _ = row.lay(Laid { block: :tendril, at: last.at })
+  _ = row.lay(Laid { block: :tendril, at: last.at + 2, is_flipped: true })
+  border.set_row(side, row)
+  expect Side.all.all(it => border.fit(it) == :exact) and not border.closes()
+  expect Side.all.filter(it => border.join(it) == :missed) == [side.next()]
+}

@@ -1,0 +1,42 @@
+// Whether the blocks along one side add up, and carry the vine from end to end.
+import ./rows { Row, total_length }
+
+// The printer can bridge this much bare cloth with a brush.
+pub const gap_length = 1
+
+pub type Fit = short | wide_gap | broken_vine | exact
+
+pub fn fit(row: Row, gaps_permitted: Size) -> Fit {
+  claim (result == :exact) == (adds_up(row, gaps_permitted) and carries_vine(row))
+
+  gaps = row.gaps()
+  if row.bare() > gaps_permitted * gap_length { return :short }
+  if gaps.any(gap => gap != gap_length) { return :wide_gap }
+  if vine_breaks(row).is_empty() { :exact } else { :broken_vine }
+}
+
+// The index of each block whose vine doesn't start in the lane where the one before left it.
+pub fn vine_breaks(row: Row) -> List<Int> {
+  claim result.is_empty() == carries_vine(row)
+
+  var breaks = List<Int>()
+  for i in 1..row.laid.size {
+    if row.laid[i - 1].exit() != row.laid[i].entry() { breaks.push(i) }
+  }
+
+  breaks
+}
+
+// The blocks, with one unit for each gap, total the side exactly.
+pub spec fn adds_up(row: Row, gaps_permitted: Int) -> Bool {
+  row.gaps().size <= gaps_permitted and total_length(row.laid) + row.gaps().size == row.length
+}
+
+pub spec fn carries_vine(row: Row) -> Bool {
+  every i in 1..row.laid.size {
+    before = row.laid[i - 1]
+    after = row.laid[i]
+    before.block.vine_halves(if before.is_flipped { 0 } else { before.block.length })
+      == after.block.vine_halves(if after.is_flipped { after.block.length } else { 0 })
+  }
+}
