@@ -1,0 +1,47 @@
+// A cloth that's ready to be stamped, and how well it pleases the customer.
+import ./borders { Border }
+import ./cloths { Side }
+import ./rows { Laid }
+
+// The page only stamps a Print, so it can't stamp a border that doesn't close.
+pub type Print { pub readonly border: Border }
+  claim @border.closes()
+
+pub fn Print.of(take border: Border) -> Print? {
+  claim (result is not none) == border.closes()
+
+  if border.closes() { Print { border } } else { none }
+}
+
+pub data Impression { side: Side, laid: Laid }
+
+// The blocks in the order that they're stamped, which is once around the cloth.
+pub fn Print.impressions(self) -> List<Impression> {
+  Side.all.flat_map(side => @border.row(side).laid.map(laid => Impression { side, laid }))
+}
+
+// A print earns a star for each wish that it grants.
+pub type Wish = closed | rosettes | procession
+pub type Stars = Int where 0 <= it <= 3
+
+pub fn Print.stars(self) -> Stars { Wish.all.count(wish => grants(@border, wish)) }
+
+pub fn grants(border: Border, wish: Wish) -> Bool {
+  match wish {
+    :closed => border.closes()
+    :rosettes => rosettes(border) == 4
+    :procession => procession(border) >= border.cloth.herd
+  }
+}
+
+pub fn rosettes(border: Border) -> Int { Side.all.count(side => border.join(side) == :rosette) }
+
+// How many elephants march the same way around, counting whichever way has more.
+pub fn procession(border: Border) -> Int { max(marching(border, false), marching(border, true)) }
+
+fn marching(border: Border, is_clockwise: Bool) -> Int {
+  Side.all.sum(side => {
+    facing = border.row(side).laid.filter(laid => laid.is_flipped == is_clockwise)
+    facing.sum(laid => laid.block.elephant_count())
+  })
+}

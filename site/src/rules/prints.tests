@@ -1,0 +1,31 @@
+import ./borders { known_border }
+import ./cloths { Cloth }
+
+test "each known border earns all three stars, and a bare cloth can't be printed" {
+  cloth = each(Cloth.all)
+  expect Print.of(known_border(cloth))?.stars() == 3
+  expect procession(known_border(cloth)) == cloth.herd
+  expect Print.of(Border(cloth)) is none
+}
+
+test "an elephant that faces the other way leaves the procession" {
+  var border = known_border(:tray), row = copy border.row(:top)
+  row.flip(2)
+  border.set_row(:top, row)
+  expect procession(border) == 9 and Print.of(border)?.stars() == 2
+}
+
+test "a ragged corner passes, but costs a star" {
+  var border = known_border(:tray), row = copy border.row(:top)
+  _ = row.lift(0)
+  _ = row.lay(Laid { block: :sprig, at: 1 })
+  border.set_row(:top, row)
+  expect rosettes(border) == 3 and Print.of(border)?.stars() == 2
+}
+
+test "the blocks are stamped in order, a side at a time" {
+  print = Print.of(known_border(:tray)) else panic("it doesn't close")
+  stamped = print.impressions().map(it => "{it.side.name} {it.laid.at}")
+  expect stamped.size == 28
+  expect stamped[6..10].join(", ") == "bottom 23, bottom 26, right 0, right 4"
+}
