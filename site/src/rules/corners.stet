@@ -59,7 +59,7 @@ fn halved_flower(side: [Laid]) -> Block? {
   side.first_where(laid => heart_offset(laid) == 0)?.block
 }
 
-fn is_flower_cut(laid: Laid) -> Bool {
+pub fn is_flower_cut(laid: Laid) -> Bool {
   :flower(_, _, reach) = laid.block.figure else return false
   heart_offset(laid) is some(offset) and offset.abs() <= reach
 }
