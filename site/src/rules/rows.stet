@@ -123,3 +123,11 @@ pub fn Row.flip(edit self, index: Size) {
 
   @laid[index].is_flipped = not @laid[index].is_flipped
 }
+
+pub fn Row.swap_with_next(edit self, index: Size) {
+  require index + 1 < @laid.size
+
+  (first, second) = (@laid[index], @laid[index + 1])
+  @laid[index] = Laid { ..second, at: first.at }
+  @laid[index + 1] = Laid { ..first, at: second.end() - first.block.length }
+}
