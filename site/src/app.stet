@@ -1,14 +1,27 @@
-import browser
-import ./paint/scenes
-import ./rules/borders { known_border }
+// A puzzle in which the player fits a block printer's border around a tablecloth.
+import widgets/shortcuts
+import widgets/toasts
+import widgets/tooltips
+import ./state/commands
+import ./views/cloth { Spread }
+import ./views/toolbar { Toolbar }
+import ./views/tray { Tray }
+
+var listener = shortcuts.Listener()
+
+fn press(event: KeyEvent) {
+  if @listener.press(event, commands.keyed) is some(command) { commands.run(command) }
+}
 
 view Page() {
-  <main>
-    <canvas
-      id="cloth"
-      role="img"
-      aria-label="The cloth"
-      on.mount={scenes.paint(element, 960.0, known_border(:tray))}
-    ></canvas>
+  <main class="dark" on.keydown={press(event)}>
+    <header>
+      <h1>"Elephants " <span>"Around the Corner"</span></h1>
+    </header>
+    <div class="table"><Spread/></div>
+    <Tray/>
+    <Toolbar/>
+    <toasts.ToastList/>
+    <tooltips.Tooltips/>
   </main>
 }

@@ -2,19 +2,37 @@
 import browser
 import ../art/dyes { dyes_for }
 import ../art/shapes { points_per_unit }
-import ../rules/borders { Border }
+import ../rules/benches { Bench }
+import ../rules/blocks { Block }
 import ../rules/cloths { Cloth, Side }
 import ../rules/layout { full_height, full_width, margin }
-import ./pens { Pen, between_masks, fresh_pen }
+import ../rules/rows { Laid }
+import ./guides
+import ./pens { Pen, band, between_masks, fresh_pen, on_side, points }
 import ./wood
 
-pub fn paint(canvas: HTMLCanvasElement, pixels: F64, border: Border) {
-  pen = spread_cloth(canvas, pixels, border.cloth) else return
+pub fn paint(canvas: HTMLCanvasElement, pixels: F64, bench: Bench) {
+  cloth = bench.border.cloth
+  pen = spread_cloth(canvas, pixels, cloth) else return
   for side in Side.all {
-    between_masks(pen, border.cloth, side, () => {
-      for laid in border.row(side).laid { wood.draw_block(pen, laid) }
+    between_masks(pen, cloth, side, () => {
+      guides.draw_chalk(pen, cloth, side, side == bench.side)
+      for laid in bench.border.row(side).laid { wood.draw_block(pen, laid) }
     })
   }
+
+  for side in Side.all { on_side(pen, cloth, side, () => guides.draw_diagonal(pen)) }
+
+  // The outline isn't masked, so it shows how much of the block is lost.
+  if bench.chosen_block() is some(laid) {
+    on_side(pen, cloth, bench.side, () => wood.draw_highlight(pen, laid))
+  }
+}
+
+pub fn paint_block(canvas: HTMLCanvasElement, block: Block) {
+  width = points(block.length)
+  pen = fresh_pen(canvas, 1.6 * width, width, band) else return
+  wood.draw_block(pen, Laid { block, at: 0 })
 }
 
 // Paints the bare cloth, and leaves the pen's origin at the border's top left corner.

@@ -10,7 +10,15 @@ pub fn draw_block(pen: Pen, laid: Laid) {
   draw_carving(pen, laid, :wood)
 }
 
-pub fn trace_block(pen: Pen, laid: Laid) {
+pub fn draw_highlight(pen: Pen, laid: Laid) {
+  trace_block(pen, laid)
+  set_line(pen, Dyes.wood.outline, 6.5)
+  pen.stroke()
+  set_line(pen, "#ffd257", 3.5)
+  pen.stroke()
+}
+
+fn trace_block(pen: Pen, laid: Laid) {
   pen.begin_path()
   pen.round_rect(points(laid.at) + 0.6, 0.6, points(laid.block.length) - 1.2, band - 1.2, 5)
 }

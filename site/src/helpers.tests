@@ -1,0 +1,27 @@
+// Steps and questions that the page tests share. Points on the cloth are in units from the top left
+// corner of its border.
+import test_tabs { BrowserTab, css }
+
+pub const wood_vine = "b5e07a"
+
+fn unit(tab: BrowserTab) -> F64 {
+  width = tab.name_of(css("#cloth")).words().list()[2].to_float() else panic("it has no width")
+  tab.bounding_box(css("#cloth")).width / (width + 2.0)
+}
+
+pub fn point_at(tab: BrowserTab, x: F64, y: F64) {
+  pixels = unit(tab)
+  tab.point_at(css("#cloth"), (x + 1.0) * pixels, (y + 1.0) * pixels)
+}
+
+pub fn click_at(tab: BrowserTab, x: F64, y: F64) {
+  point_at(tab, x, y)
+  tab.pointer_down()
+  tab.pointer_up()
+}
+
+pub fn color_at(tab: BrowserTab, x: F64, y: F64) -> Text {
+  pixels = unit(tab)
+  color = tab.color_at(css("#cloth"), (x + 1.0) * pixels, (y + 1.0) * pixels)
+  "{color.r.hex(2)}{color.g.hex(2)}{color.b.hex(2)}"
+}

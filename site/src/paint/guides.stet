@@ -1,0 +1,46 @@
+// The chalk marks that help a player to lay out a side.
+import browser
+import ../art/dyes { dyes_for }
+import ../rules/cloths { Cloth, Side }
+import ./pens { Pen, band, draw_line, points, scoped, set_line }
+
+// Marks out the band, the vine's three lanes and a ruler along the hem.
+pub fn draw_chalk(pen: Pen, cloth: Cloth, side: Side, is_current: Bool) {
+  length = cloth.length(side)
+  chalk = dyes_for(cloth).vine
+  scoped(pen, () => {
+    pen.fill_style = chalk
+    pen.global_alpha = if is_current { 0.22 } else { 0.06 }
+    pen.fill_rect(-band, 0, points(length) + 2.0 * band, 2.0 * band)
+
+    pen.global_alpha = if is_current { 0.85 } else { 0.4 }
+    set_line(pen, chalk, 1.0)
+    pen.stroke_rect(0, 0, points(length), band)
+    for mark in 0..=length {
+      draw_line(
+        pen,
+        points(mark),
+        band,
+        points(mark),
+        band + (if mark % 5 == 0 { 15.0 } else { 7.0 }),
+      )
+    }
+
+    pen.set_line_dash([0.5, 5.75])
+    for lane in 1..=3 {
+      draw_line(pen, 0.0, points(lane), points(length), points(lane))
+    }
+  })
+}
+
+// The edge of the mask, at the corner where a side starts.
+pub fn draw_diagonal(pen: Pen) {
+  scoped(pen, () => {
+    pen.set_line_dash([5, 5])
+    set_line(pen, "rgb(255 255 255 / 0.75)", 1.2)
+    draw_line(pen, 0.0, band, band, 0.0)
+    pen.line_dash_offset = 5
+    set_line(pen, "rgb(0 0 0 / 0.5)", 1.2)
+    draw_line(pen, 0.0, band, band, 0.0)
+  })
+}

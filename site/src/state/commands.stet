@@ -1,0 +1,45 @@
+// What the toolbar's buttons and the keys do.
+import widgets/shortcuts
+import ./workshop
+
+pub table Command | label: Str  | tip: Str                             | keys: Str {
+  back            | "Back"      | "Slide the block clockwise"          | "a"
+  forward         | "Forward"   | "Slide the block counterclockwise"   | "d"
+  flip            | "Flip"      | "Swap the block for its mirror twin" | "f"
+  lift            | "Lift"      | "Take the block off the cloth"       | "x"
+  repeat          | "Repeat"    | "Copy this side to the opposite one" | "r"
+  clear           | "Clear"     | "Lift every block on this side"      | "c"
+  undo            | "Undo"      | "Take back a move"                   | "mod+z"
+  redo            | "Redo"      | "Make that move again"               | "mod+shift+z"
+  next_side       | "Next side" | "Turn to the next side"              | "s"
+  next            | "Next"      | "Choose the next block on this side" | "n"
+}
+
+pub live keyed = Command.all.map(id => shortcuts.Command { id, label: id.tip, keys: id.keys })
+
+pub fn is_possible(command: Command) -> Bool {
+  match command {
+    :back | :forward | :flip | :lift => workshop.bench.chosen is not none
+    :repeat | :clear | :next => not workshop.bench.row().laid.is_empty()
+    :undo => workshop.history.can_undo()
+    :redo => workshop.history.can_redo()
+    :next_side => true
+  }
+}
+
+pub fn run(command: Command) {
+  if not is_possible(command) { return }
+  bench = workshop.bench
+  match command {
+    :back => workshop.move_to(bench.slide(false))
+    :forward => workshop.move_to(bench.slide(true))
+    :flip => workshop.move_to(bench.flip())
+    :lift => workshop.move_to(bench.lift())
+    :repeat => workshop.move_to(bench.repeat_opposite())
+    :clear => workshop.move_to(bench.clear_side())
+    :undo => workshop.step_back()
+    :redo => workshop.step_forward()
+    :next_side => workshop.move_to(bench.turned_to(bench.side.next()))
+    :next => workshop.move_to(bench.choose_next())
+  }
+}
