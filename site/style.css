@@ -8,8 +8,6 @@
   --cream: #f5ead2;
   --faded: #c2b09a;
   --saffron: #f2bb4b;
-  --good: #b5e07a;
-  --bad: #ffab9c;
   --rule: #ffffff1f;
 }
 
@@ -34,7 +32,7 @@ main > header { grid-area: header; padding: 1.25rem 1.25rem 1rem }
 
 h1 { font-size: 2.3rem; line-height: 1; color: var(--saffron) }
 h1 span { display: block; margin-top: 0.3rem; font-size: 1.25rem; font-style: italic; font-weight: 400; color: var(--cream) }
-h2 { font-size: 1.25rem }
+h2 { font: 600 1.35rem var(--font-heading) }
 h2 small { font: 400 0.85rem var(--font-sans); color: var(--faded) }
 
 .toasts { --toasts-inset: auto 1rem 1rem auto }
@@ -63,13 +61,86 @@ h2 small { font: 400 0.85rem var(--font-sans); color: var(--faded) }
   touch-action: none;
 }
 
+/* The report, which lies in the middle of the cloth, just inside the border. */
+
+.report {
+  position: absolute;
+  inset: 0;
+  display: grid;
+  grid-template: auto 1fr auto / 1fr auto 1fr;
+  gap: 0.3rem;
+  padding: calc(100% * 5.35 / var(--units));
+  pointer-events: none;
+  user-select: none;
+}
+
+.report button { pointer-events: auto }
+
+.tag {
+  display: flex;
+  align-items: center;
+  gap: 0.25em;
+  width: auto;
+  padding-block: 0.25em;
+  padding-inline: 0.7em;
+  border: 1px solid #0003;
+  border-radius: 1em;
+  font-size: 0.8rem;
+  font-weight: 600;
+  white-space: nowrap;
+  color: #4c3a2c;
+  background: #fffaf0;
+}
+
+.tag.good { color: #23491d; background: #e2efcc }
+.tag.bad { color: white; background: #b5281f }
+.tag[aria-pressed="true"] { box-shadow: 0 0 0 2px #38200f, 0 0 0 4px var(--saffron) }
+
+.before-left { grid-area: 1 / 1; place-self: start }
+.on-top { grid-area: 1 / 2; place-self: start center }
+.before-top { grid-area: 1 / 3; place-self: start end }
+.on-left { grid-area: 2 / 1; place-self: center start }
+.on-right { grid-area: 2 / 3; place-self: center end }
+.before-bottom { grid-area: 3 / 1; place-self: end start }
+.on-bottom { grid-area: 3 / 2; place-self: end center }
+.before-right { grid-area: 3 / 3; place-self: end }
+.on-left, .on-right { writing-mode: vertical-rl }
+
+.advice {
+  grid-area: 2 / 1 / 3 / 4;
+  place-self: center;
+  display: grid;
+  justify-items: center;
+  gap: 0.6rem;
+  max-width: min(24rem, 100% - 5rem);
+  padding: 0.8rem 1.2rem;
+  border: 3px double #b5332b88;
+  border-radius: 3px;
+  font: 1.15rem / 1.35 var(--font-heading);
+  text-align: center;
+  text-wrap: balance;
+  color: #38261b;
+  background: #fffaf0;
+  box-shadow: 0 2px 8px #0003;
+}
+
+/* The order. */
+
+.order { grid-area: order; padding: 1rem 1.25rem; border-top: 1px solid var(--rule) }
+.order p { margin: 0.1rem 0 0.7rem; color: var(--faded) }
+.order ul { display: grid; gap: 0.4rem; margin: 0; padding: 0 }
+.order li { display: flex; align-items: center; gap: 0.5rem; margin: 0 }
+.order li svg { width: 1.15rem; height: 1.15rem; color: var(--faded) }
+.order b { margin-left: auto; font-variant-numeric: tabular-nums }
+.order .granted :is(svg, b) { color: var(--saffron); fill: currentColor }
+
 /* The tray. */
 
 .tray { grid-area: tray; padding: 1rem 1.25rem; border-top: 1px solid var(--rule); overflow-y: auto }
 .blocks { display: flex; flex-wrap: wrap; gap: 0.8rem 0.9rem; margin-block: 0.75rem }
 .blocks button { display: grid; flex: none; justify-items: center; gap: 0.3rem; width: auto; padding: 0; font-size: 0.8rem; background: none; user-select: none }
 .blocks b { margin-left: 0.35em; font-size: 0.95rem; color: var(--saffron) }
-.face { width: auto; max-width: none; height: 5rem; border-radius: 4px; box-shadow: 0 4px 0 #402513, 0 7px 8px #0009; transition: translate 0.12s }
+.face { width: auto; max-width: none; height: 4.25rem; border-radius: 4px; box-shadow: 0 4px 0 #402513, 0 7px 8px #0009; transition: translate 0.12s }
 .blocks button:hover .face { translate: 0 -3px }
 
 /* The toolbar. Its arrows turn to point along the side that's being worked on. */

@@ -3,7 +3,9 @@ import widgets/shortcuts
 import widgets/toasts
 import widgets/tooltips
 import ./state/commands
+import ./state/workshop
 import ./views/cloth { Spread }
+import ./views/order { Order }
 import ./views/toolbar { Toolbar }
 import ./views/tray { Tray }
 
@@ -19,6 +21,7 @@ view Page() {
       <h1>"Elephants " <span>"Around the Corner"</span></h1>
     </header>
     <div class="table"><Spread/></div>
+    <Order border={workshop.bench.border}/>
     <Tray/>
     <Toolbar/>
     <toasts.ToastList/>

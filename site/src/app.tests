@@ -1,25 +1,70 @@
-import test_tabs { open_tab }
-import ./helpers { click_at, color_at, wood_vine }
+import test_tabs { css, open_tab }
+import ./helpers {
+  advice, click_at, color_at, joins, lift_the_blunder, loose_end, tallies, wishes, wood_vine,
+}
 
 with test_tabs
 
-test "a block from the tray goes on the side that was clicked" {
+test "the first cloth opens with a two-headed elephant to mend" {
   tab = open_tab("/")
-  click_at(tab, 28.0, 10.0)
+  expect tallies(tab) == ["21 of 30", "21 + 1 gap = 22", "30 of 30", "22 of 22"]
+  expect joins(tab) == ["Rosette", "Two-headed elephant", "Rosette", "Rosette"]
+  expect advice(tab).starts_with("The bottom right corner makes a two-headed elephant!")
+  expect wishes(tab) == ["open", "3 of 4", "10 of 10"]
+  expect tab.is_visible("A side may have 1 gap of one unit.")
+}
+
+test "a block from the tray goes on the chosen side, and each move can be undone" {
+  tab = open_tab("/")
+  lift_the_blunder(tab)
+  expect tab.is_disabled("Lift") and advice(tab) == "The bottom side has 14 units left to fill."
+  tab.click(css(".on-right"))
   tab.click("Sprig, 3 long")
-  tab.click("Elephant, 5 long")
-  expect color_at(tab, 29.0, 16.0) == wood_vine
-  tab.click("Lift")
-  expect color_at(tab, 29.0, 16.0) != wood_vine and tab.is_disabled("Lift")
+  expect tallies(tab) == ["16 of 30", "19 of 22", "30 of 30", "22 of 22"]
+  expect color_at(tab, 28.0, 19.3) == wood_vine
   tab.press("ctrl+z")
-  expect color_at(tab, 29.0, 16.0) == wood_vine
+  expect color_at(tab, 28.0, 19.3) != wood_vine
+  tab.click("Redo")
   tab.click("Repeat")
-  expect color_at(tab, 1.0, 6.0) == wood_vine
+  expect color_at(tab, 2.0, 2.7) == wood_vine
+  tab.click("Clear")
+  expect tallies(tab) == ["16 of 30", "0 of 22", "30 of 30", "19 of 22"]
 }
 
 test "a block that's too long for the side is refused" {
   tab = open_tab("/")
   tab.press("s")
-  for _ in 0..5 { tab.click("Elephant, 5 long") }
-  expect tab.is_visible("That block is 5 long, and the right side has 2 to spare.")
+  tab.click("Tendril, 2 long")
+  expect tab.is_visible("That block is 2 long, and the right side has 1 to spare.")
+  expect tab.is_disabled("Undo")
+}
+
+test "a broken vine has its ends marked until a flip mends it" {
+  tab = open_tab("/")
+  lift_the_blunder(tab)
+  tab.click("Tendril, 2 long")
+  expect advice(tab).starts_with("The vine is broken on the bottom side.")
+  expect color_at(tab, 16.0, 21.0) == loose_end and color_at(tab, 16.0, 20.0) == loose_end
+  tab.click("Flip")
+  expect advice(tab) == "The bottom side has 12 units left to fill."
+  expect color_at(tab, 16.0, 21.0) != loose_end
+}
+
+test "sliding an elephant out of the corner spares it, and vines that miss are marked" {
+  tab = open_tab("/")
+  click_at(tab, 28.0, 17.0)
+  tab.click("Lift")
+  tab.click("Marigold, 4 long")
+  click_at(tab, 25.0, 20.0)
+  tab.click("Back")
+  expect joins(tab)[1] == "Cut elephant"
+  tab.click("Back")
+  expect joins(tab)[1] == "Open corner"
+  tab.click("Tendril, 2 long")
+  for _ in 0..8 { tab.click("Forward") }
+  tab.click("Flip")
+  click_at(tab, 25.0, 20.0)
+  tab.click("Lift")
+  expect joins(tab)[1] == "Vines miss"
+  expect color_at(tab, 28.0, 20.0) == loose_end and color_at(tab, 28.67, 20.67) == loose_end
 }

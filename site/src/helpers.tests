@@ -3,6 +3,7 @@
 import test_tabs { BrowserTab, css }
 
 pub const wood_vine = "b5e07a"
+pub const loose_end = "ff3b30"
 
 fn unit(tab: BrowserTab) -> F64 {
   width = tab.name_of(css("#cloth")).words().list()[2].to_float() else panic("it has no width")
@@ -24,4 +25,21 @@ pub fn color_at(tab: BrowserTab, x: F64, y: F64) -> Text {
   pixels = unit(tab)
   color = tab.color_at(css("#cloth"), (x + 1.0) * pixels, (y + 1.0) * pixels)
   "{color.r.hex(2)}{color.g.hex(2)}{color.b.hex(2)}"
+}
+
+// These two go counterclockwise, from the bottom side and the bottom left corner.
+pub fn tallies(tab: BrowserTab) -> List<Text> { tab.texts(css(".edge .verdict")) }
+
+pub fn joins(tab: BrowserTab) -> List<Text> { tab.texts(css(".corner .verdict")) }
+
+pub fn advice(tab: BrowserTab) -> Text { tab.texts(css(".advice p")).join("") }
+
+pub fn wishes(tab: BrowserTab) -> List<Text> { tab.texts(css(".order b")) }
+
+// Takes both halves of the two-headed elephant off the first cloth, and turns to its bottom side.
+pub fn lift_the_blunder(tab: BrowserTab) {
+  click_at(tab, 28.0, 17.0)
+  tab.click("Lift")
+  click_at(tab, 25.0, 20.0)
+  tab.click("Lift")
 }

@@ -7,6 +7,7 @@ import ../art/shapes { Motif, Shape, points_per_unit }
 import ../rules/blocks { Block, band_depth }
 import ../rules/cloths { Cloth, Side }
 import ../rules/rows { Laid }
+import ../rules/sides { Bridge, gap_length }
 
 pub type Pen = CanvasRenderingContext2D
 
@@ -65,6 +66,12 @@ pub fn draw_carving(pen: Pen, laid: Laid, colors: Dyes) {
     if laid.is_flipped { pen.scale(-1, 1) }
     for motif in all_carvings[Int(laid.block)] { draw_motif(pen, motif, colors) }
   })
+}
+
+pub fn draw_bridge(pen: Pen, bridge: Bridge, colors: Dyes) {
+  y = band - points(bridge.lane)
+  set_line(pen, colors.vine, carvings.vine_width)
+  draw_line(pen, points(bridge.at), y, points(bridge.at + gap_length), y)
 }
 
 pub fn draw_motif(pen: Pen, motif: Motif, colors: Dyes) {

@@ -7,26 +7,42 @@ import ../rules/blocks { Block }
 import ../rules/cloths { Cloth, Side }
 import ../rules/layout { full_height, full_width, margin }
 import ../rules/rows { Laid }
+import ../rules/sides
+import ./faults
 import ./guides
-import ./pens { Pen, band, between_masks, fresh_pen, on_side, points }
+import ./pens { Pen, band, between_masks, draw_bridge, fresh_pen, on_side, points }
 import ./wood
 
 pub fn paint(canvas: HTMLCanvasElement, pixels: F64, bench: Bench) {
   cloth = bench.border.cloth
   pen = spread_cloth(canvas, pixels, cloth) else return
   for side in Side.all {
-    between_masks(pen, cloth, side, () => {
-      guides.draw_chalk(pen, cloth, side, side == bench.side)
-      for laid in bench.border.row(side).laid { wood.draw_block(pen, laid) }
-    })
+    between_masks(pen, cloth, side, () => draw_side(pen, bench, side))
   }
-
-  for side in Side.all { on_side(pen, cloth, side, () => guides.draw_diagonal(pen)) }
 
   // The outline isn't masked, so it shows how much of the block is lost.
   if bench.chosen_block() is some(laid) {
     on_side(pen, cloth, bench.side, () => wood.draw_highlight(pen, laid))
   }
+
+  for side in Side.all {
+    on_side(pen, cloth, side, () => {
+      guides.draw_diagonal(pen)
+      faults.draw_loose_ends(pen, bench.border, side)
+    })
+  }
+}
+
+fn draw_side(pen: Pen, bench: Bench, side: Side) {
+  cloth = bench.border.cloth
+  row = bench.border.row(side)
+  guides.draw_chalk(pen, cloth, side, side == bench.side)
+  guides.draw_measures(pen, cloth, side, row)
+  for i, bridge in sides.bridges(row) {
+    if i < cloth.gaps { draw_bridge(pen, bridge, dyes_for(cloth)) }
+  }
+
+  for laid in row.laid { wood.draw_block(pen, laid) }
 }
 
 pub fn paint_block(canvas: HTMLCanvasElement, block: Block) {

@@ -51,15 +51,8 @@ pub fn Bench.lay(self, wanted: Laid) -> Bench {
 
 // Lays a block in the first bare stretch that can hold it, or else squeezes it into the longest.
 pub fn Bench.add(self, block: Block) -> Bench {
-  laid = @row().laid
-  stretches = List.filled_by(laid.size + 1, i => {
-    start = if i == 0 { 0 } else { laid[i - 1].end() }
-    (start, (laid.get(i)?.at else @row().length) - start)
-  })
-
-  best = stretches.min_by(((_, room)) => max(block.length - room, 0))
-  (at, _) = best else panic("there's a stretch after the last block")
-  @lay(Laid { block, at })
+  best = @row().stretches().min_by(stretch => max(block.length - stretch.length, 0))
+  @lay(Laid { block, at: best?.at else panic("there's a stretch after the last block") })
 }
 
 pub fn Bench.lift(self) -> Bench {

@@ -129,6 +129,17 @@ fn known_short_side(cloth: Cloth) -> List<Laid> {
   }
 }
 
+// The first cloth comes as an apprentice left it, with a blunder to mend. The others start bare.
+pub fn opening_side(cloth: Cloth, side: Side) -> List<Laid> {
+  if cloth != :tray { return [] }
+  known = known_side(cloth, side)
+  match side {
+    :bottom => known[..4] + [flip(:elephant, 24)]
+    :right => [put(:elephant, 1)] + known[2..]
+    :top | :left => known
+  }
+}
+
 fn put(block: Block, at: Int) -> Laid { Laid { block, at } }
 
 fn flip(block: Block, at: Int) -> Laid { Laid { block, at, is_flipped: true } }

@@ -65,7 +65,7 @@ pub fn is_flower_cut(laid: Laid) -> Bool {
 }
 
 // The depth at which a side's vine reaches the diagonal, in thirds of a unit.
-fn vine_crossing(side: [Laid]) -> Int? {
+pub fn vine_crossing(side: [Laid]) -> Int? {
   crossing(try side.first_where(laid => crossing(laid) is not none))
 }
 

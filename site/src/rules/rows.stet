@@ -20,6 +20,8 @@ pub fn Laid.mirrored(self, side_length: Int) -> Laid {
   Laid { block: @block, at: side_length - @end(), is_flipped: not @is_flipped }
 }
 
+pub data Stretch { at: Int, length: Int }
+
 pub fn total_length(laid: [Laid]) -> Int { laid.sum(it => Int(it.block.length)) }
 
 // No block hangs over an end of its side, and none overlaps the next.
@@ -55,6 +57,14 @@ pub fn Row.gaps(self) -> List<Int> {
 
   if reached < @length { gaps.push(@length - reached) }
   gaps
+}
+
+// The bare cloth before each block and after the last, even where there's none.
+pub fn Row.stretches(self) -> List<Stretch> {
+  List.filled_by(@laid.size + 1, i => {
+    at = if i == 0 { 0 } else { @laid[i - 1].end() }
+    Stretch { at, length: (@laid.get(i)?.at else @length) - at }
+  })
 }
 
 // The blocks as they're seen from the corner at the end of the side.

@@ -1,4 +1,5 @@
 // Whether the blocks along one side add up, and carry the vine from end to end.
+import ./blocks { Lane }
 import ./rows { Row, total_length }
 
 // The printer can bridge this much bare cloth with a brush.
@@ -12,11 +13,16 @@ pub fn fit(row: Row, gaps_permitted: Size) -> Fit {
   gaps = row.gaps()
   if row.bare() > gaps_permitted * gap_length { return :short }
   if gaps.any(gap => gap != gap_length) { return :wide_gap }
-  if vine_breaks(row).is_empty() { :exact } else { :broken_vine }
+  if lane_changes(row).is_empty() { :exact } else { :broken_vine }
+}
+
+// Only the changes of lane that leave no room for a block to mend them.
+pub fn vine_breaks(row: Row) -> List<Int> {
+  lane_changes(row).filter(i => row.laid[i].at - row.laid[i - 1].end() <= gap_length)
 }
 
 // The index of each block whose vine doesn't start in the lane where the one before left it.
-pub fn vine_breaks(row: Row) -> List<Int> {
+fn lane_changes(row: Row) -> List<Int> {
   claim result.is_empty() == carries_vine(row)
 
   var breaks = List<Int>()
@@ -39,4 +45,19 @@ pub spec fn carries_vine(row: Row) -> Bool {
     before.block.vine_halves(if before.is_flipped { 0 } else { before.block.length })
       == after.block.vine_halves(if after.is_flipped { after.block.length } else { 0 })
   }
+}
+
+// A gap that the printer carries the vine across with a brush.
+pub data Bridge { at: Int, lane: Lane }
+
+pub fn bridges(row: Row) -> List<Bridge> {
+  var found = List<Bridge>()
+  for i in 1..row.laid.size {
+    (before, after) = (row.laid[i - 1], row.laid[i])
+    if after.at - before.end() == gap_length and before.exit() == after.entry() {
+      found.push(Bridge { at: before.end(), lane: before.exit() })
+    }
+  }
+
+  found
 }

@@ -18,7 +18,7 @@ test "the vine can't change lanes between blocks, even across a gap" {
   gap = each(0, 1)
   var row = sprigs(5 + gap, [0])
   expect row.lay(Laid { block: :tendril, at: 3 + gap }) == 1
-  expect fit(row, 1) == :exact
+  expect fit(row, 1) == :exact and bridges(row) == List.filled(gap, Bridge { at: 3, lane: 2 })
   row.flip(1)
-  expect fit(row, 1) == :broken_vine and vine_breaks(row) == [1]
+  expect fit(row, 1) == :broken_vine and vine_breaks(row) == [1] and bridges(row).is_empty()
 }

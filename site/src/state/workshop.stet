@@ -4,8 +4,9 @@ import widgets/toasts
 import ../rules/benches { Bench, NoRoom }
 import ../rules/blocks { Block }
 import ../rules/borders { Border }
+import ../rules/cloths { opening_side }
 
-pub var bench = Bench(Border(:tray))
+pub var bench = Bench(Border.of(:tray, side => opening_side(:tray, side)))
 pub var history = undo.History<Bench>.new()
 
 pub live cloth = @bench.border.cloth

@@ -3,6 +3,7 @@ import browser
 import ../paint/scenes
 import ../rules/layout { full_height, full_width }
 import ../state/workshop
+import ./report { Report }
 
 // The canvas's width on the screen, in the device's own pixels.
 var pixels = 0.0
@@ -40,5 +41,6 @@ pub view Spread() {
       on.mount={watch_width(element)}
       on.pointerdown={choose(event)}
     ></canvas>
+    <Report bench={workshop.bench}/>
   </div>
 }

@@ -7,7 +7,7 @@ pub view Toolbar() {
     <div role="group" aria-label="The chosen block">
       <Tool command={:back}><Icon name={icons.arrow_left}/></Tool>
       <Tool command={:forward}><Icon name={icons.arrow_right}/></Tool>
-      <Tool command={:flip}><Icon name={icons.flip_horizontal_2}/></Tool>
+      <Tool command={:flip}><Icon name={icons.flip_vertical_2}/></Tool>
       <Tool command={:lift}><Icon name={icons.x}/></Tool>
     </div>
     <div role="group" aria-label="This side">
