@@ -10,7 +10,7 @@ test "the first cloth opens with a two-headed elephant to mend" {
   expect tallies(tab) == ["21 of 30", "21 + 1 gap = 22", "30 of 30", "22 of 22"]
   expect joins(tab) == ["Rosette", "Two-headed elephant", "Rosette", "Rosette"]
   expect advice(tab).starts_with("The bottom right corner makes a two-headed elephant!")
-  expect wishes(tab) == ["open", "3 of 4", "10 of 10"]
+  expect wishes(tab) == ["open", "3 of 4", "9 of 10"]
   expect tab.is_visible("A side may have 1 gap of one unit.")
 }
 

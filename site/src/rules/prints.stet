@@ -1,6 +1,7 @@
 // A cloth that's ready to be stamped, and how well it pleases the customer.
 import ./borders { Border }
 import ./cloths { Side }
+import ./corners { is_elephant_cut }
 import ./rows { Laid }
 
 // The page only stamps a Print, so it can't stamp a border that doesn't close.
@@ -36,12 +37,18 @@ pub fn grants(border: Border, wish: Wish) -> Bool {
 
 pub fn rosettes(border: Border) -> Int { Side.all.count(side => border.join(side) == :rosette) }
 
-// How many elephants march the same way around, counting whichever way has more.
+// How many whole elephants march the same way around, counting whichever way has more.
 pub fn procession(border: Border) -> Int { max(marching(border, false), marching(border, true)) }
 
 fn marching(border: Border, is_clockwise: Bool) -> Int {
   Side.all.sum(side => {
-    facing = border.row(side).laid.filter(laid => laid.is_flipped == is_clockwise)
-    facing.sum(laid => laid.block.elephant_count())
+    row = border.row(side)
+    marchers =
+      row.laid.filter(laid => laid.is_flipped == is_clockwise and is_whole(laid, row.length))
+    marchers.sum(laid => laid.block.elephant_count())
   })
+}
+
+fn is_whole(laid: Laid, side_length: Int) -> Bool {
+  not is_elephant_cut(laid) and not is_elephant_cut(laid.mirrored(side_length))
 }

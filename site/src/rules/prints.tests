@@ -15,6 +15,16 @@ test "an elephant that faces the other way leaves the procession" {
   expect procession(border) == 9 and Print.of(border)?.stars() == 2
 }
 
+test "an elephant that's cut at either end of a side isn't in the procession" {
+  border = Border.of(:tray, side => if side == :top {
+    List.filled_by(6, i => Laid { block: :elephant, at: 5 * i })
+  } else {
+    []
+  })
+
+  expect procession(border) == 4
+}
+
 test "a ragged corner passes, but costs a star" {
   var border = known_border(:tray), row = copy border.row(:top)
   _ = row.lift(0)
