@@ -58,6 +58,7 @@ h2 small { font: 400 0.85rem var(--font-sans); color: var(--faded) }
   height: auto;
   aspect-ratio: var(--ratio);
   box-shadow: 0 2px 3px #0008, 0 12px 36px #0007;
+  cursor: pointer;
   touch-action: none;
 }
 
@@ -138,10 +139,14 @@ h2 small { font: 400 0.85rem var(--font-sans); color: var(--faded) }
 
 .tray { grid-area: tray; padding: 1rem 1.25rem; border-top: 1px solid var(--rule); overflow-y: auto }
 .blocks { display: flex; flex-wrap: wrap; gap: 0.8rem 0.9rem; margin-block: 0.75rem }
-.blocks button { display: grid; flex: none; justify-items: center; gap: 0.3rem; width: auto; padding: 0; font-size: 0.8rem; background: none; user-select: none }
+.blocks button { display: grid; flex: none; justify-items: center; gap: 0.3rem; width: auto; padding: 0; font-size: 0.8rem; background: none; cursor: grab; user-select: none; touch-action: pan-y }
 .blocks b { margin-left: 0.35em; font-size: 0.95rem; color: var(--saffron) }
 .face { width: auto; max-width: none; height: 4.25rem; border-radius: 4px; box-shadow: 0 4px 0 #402513, 0 7px 8px #0009; transition: translate 0.12s }
 .blocks button:hover .face { translate: 0 -3px }
+.tray p { font-size: 0.8rem; color: var(--faded) }
+
+.carried { position: fixed; translate: -50% -50%; rotate: -4deg; pointer-events: none }
+.carried.flipped { scale: -1 1 }
 
 /* The toolbar. Its arrows turn to point along the side that's being worked on. */
 

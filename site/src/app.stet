@@ -3,15 +3,16 @@ import widgets/shortcuts
 import widgets/toasts
 import widgets/tooltips
 import ./state/commands
-import ./state/workshop
+import ./state/hand
 import ./views/cloth { Spread }
 import ./views/order { Order }
 import ./views/toolbar { Toolbar }
-import ./views/tray { Tray }
+import ./views/tray { Carried, Tray }
 
 var listener = shortcuts.Listener()
 
 fn press(event: KeyEvent) {
+  if event.key == "Escape" { hand.cancel() }
   if @listener.press(event, commands.keyed) is some(command) { commands.run(command) }
 }
 
@@ -21,9 +22,10 @@ view Page() {
       <h1>"Elephants " <span>"Around the Corner"</span></h1>
     </header>
     <div class="table"><Spread/></div>
-    <Order border={workshop.bench.border}/>
+    <Order border={hand.preview.border}/>
     <Tray/>
     <Toolbar/>
+    <Carried/>
     <toasts.ToastList/>
     <tooltips.Tooltips/>
   </main>

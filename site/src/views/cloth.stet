@@ -2,6 +2,7 @@
 import browser
 import ../paint/scenes
 import ../rules/layout { full_height, full_width }
+import ../state/hand
 import ../state/workshop
 import ./report { Report }
 
@@ -15,15 +16,9 @@ fn watch_width(canvas: HTMLCanvasElement) {
 
 task repaint {
   run while @pixels > 0.0
-  restart on @pixels, workshop.bench
+  restart on @pixels, hand.preview
 
-  scenes.paint(document.element("canvas#cloth"), @pixels, workshop.bench)
-}
-
-fn choose(event: PointerEvent) {
-  scale = full_width(workshop.cloth) / event.width
-  spot = layout.locate(workshop.cloth, event.x * scale, event.y * scale)
-  workshop.move_to(workshop.bench.choose_at(spot.side, spot.along.floor().to_int_clamped(-99, 99)))
+  scenes.paint(document.element("canvas#cloth"), @pixels, hand.preview)
 }
 
 pub view Spread() {
@@ -39,8 +34,11 @@ pub view Spread() {
       role="img"
       aria-label="{cloth.label}, {cloth.width} by {cloth.height}"
       on.mount={watch_width(element)}
-      on.pointerdown={choose(event)}
+      on.pointerdown={hand.press_cloth(event)}
+      on.pointermove={hand.move(event)}
+      on.pointerup={hand.release(event)}
+      on.pointercancel={hand.cancel()}
     ></canvas>
-    <Report bench={workshop.bench}/>
+    <Report bench={hand.preview}/>
   </div>
 }

@@ -3,6 +3,7 @@ import browser
 import ../paint/scenes
 import ../rules/blocks { Block }
 import ../rules/cloths { blocks_for }
+import ../state/hand
 import ../state/workshop
 
 pub view Tray() {
@@ -13,14 +14,36 @@ pub view Tray() {
         <button
           class="plain"
           aria-label="{block.label}, {block.length} long"
-          on.click={workshop.add(block)}
+          on.click={hand.click_tray(block, event)}
+          on.pointerdown={hand.press_tray(block, event)}
+          on.pointermove={hand.move(event)}
+          on.pointerup={hand.release(event)}
+          on.pointercancel={hand.cancel()}
         >
           <Face block={block}/>
           <span>{block.label} <b>"{block.length}"</b></span>
         </button>
       }
     </div>
+    <p>
+      "Click a block to lay it, or drag it to any side. Once it's down, you can slide it along, flip it, or drag it off again."
+    </p>
   </section>
+}
+
+// The block that's being carried, which follows the pointer until it's over a side with room for
+// it.
+pub view Carried() {
+  drag = hand.airborne else return
+
+  <div
+    class="carried"
+    class.flipped={drag.grip.is_flipped}
+    style.left="{drag.x}px"
+    style.top="{drag.y}px"
+  >
+    <Face key={drag.grip.block} block={drag.grip.block}/>
+  </div>
 }
 
 view Face(block: Block) {

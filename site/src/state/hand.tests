@@ -1,0 +1,77 @@
+import test_tabs { BrowserTab, css, open_tab }
+import ../helpers { color_at, joins, point_at, tallies, wood_vine }
+
+with test_tabs
+
+fn carry_from_tray(tab: BrowserTab, block: Str, x: F64, y: F64) {
+  tab.hover(block)
+  tab.pointer_down()
+  point_at(tab, x, y)
+}
+
+// Picks up the bottom side's half of the two-headed elephant.
+fn carry_the_elephant(tab: BrowserTab, x: F64, y: F64) {
+  point_at(tab, 25.0, 20.0)
+  tab.pointer_down()
+  point_at(tab, x, y)
+}
+
+test "a block that's dragged from the tray lands once, under the pointer" {
+  tab = open_tab("/")
+  carry_from_tray(tab, "Sprig, 3 long", 20.5, 20.0)
+  tab.pointer_up()
+  expect tallies(tab)[0] == "24 of 30"
+  expect [18.7, 19.3, 21.7, 22.3].map(x => color_at(tab, x, 20.0) == wood_vine)
+    == [false, true, true, false]
+  tab.press_in("Sprig, 3 long", "enter")
+  tab.click("Sprig, 3 long")
+  expect tallies(tab)[0] == "30 of 30"
+}
+
+test "a corner is judged while a block slides, and the whole drag is one move" {
+  tab = open_tab("/")
+  carry_the_elephant(tab, 24.0, 20.0)
+  expect joins(tab)[1] == "Two-headed elephant"
+  point_at(tab, 23.0, 20.0)
+  expect joins(tab)[1] == "Cut elephant"
+  tab.pointer_up()
+  tab.click("Undo")
+  expect joins(tab)[1] == "Two-headed elephant" and tab.is_disabled("Undo")
+}
+
+test "a block that's dragged off the border is lifted" {
+  tab = open_tab("/")
+  carry_the_elephant(tab, 15.0, 11.0)
+  expect tab.count(css(".carried")) == 1
+  tab.pointer_up()
+  expect tab.count(css(".carried")) == 0 and tallies(tab)[0] == "16 of 30"
+}
+
+test "a block that's dropped on a full side goes back where it was" {
+  tab = open_tab("/")
+  carry_the_elephant(tab, 15.0, 2.0)
+  tab.pointer_up()
+  expect tab.is_visible("That block is 5 long, and the top side has 0 to spare.")
+  expect tallies(tab)[0] == "21 of 30" and tab.is_disabled("Undo")
+}
+
+test "Escape abandons a drag, and so does a key that makes another move" {
+  tab = open_tab("/")
+  for (key, join) in [("escape", "Two-headed elephant"), ("f", "Bent elephant")] {
+    carry_the_elephant(tab, 15.0, 11.0)
+    tab.press(key)
+    tab.pointer_up()
+    expect tallies(tab)[0] == "21 of 30" and joins(tab)[1] == join
+  }
+}
+
+test "a second finger is ignored, and an interrupted touch changes nothing" {
+  tab = open_tab("/")
+  tab.finger_down(css("#cloth"), 715.0, 577.0)
+  tab.finger_move(css("#cloth"), 440.0, 420.0)
+  tab.finger_down(css("#cloth"), 440.0, 80.0, finger: 2)
+  tab.finger_up(finger: 2)
+  expect tallies(tab)[0] == "16 of 30" and tab.is_disabled("Undo")
+  tab.cancel_touch()
+  expect tallies(tab)[0] == "21 of 30" and tab.is_disabled("Undo")
+}
