@@ -148,6 +148,15 @@ h2 small { font: 400 0.85rem var(--font-sans); color: var(--faded) }
 .carried { position: fixed; translate: -50% -50%; rotate: -4deg; pointer-events: none }
 .carried.flipped { scale: -1 1 }
 
+/* The outcome. */
+
+.outcome { grid-area: tray; padding: 1.25rem; border-top: 1px solid var(--rule) }
+.outcome p { margin: 0.5rem 0 1rem; font: 1.15rem / 1.4 var(--font-heading) }
+.outcome .stars { font-size: 2rem }
+.stars { display: inline-flex; gap: 0.1em; color: var(--faded) }
+.stars svg { display: block; stroke-width: 1.25 }
+.stars .earned svg { color: var(--saffron); fill: currentColor }
+
 /* The toolbar. Its arrows turn to point along the side that's being worked on. */
 
 .toolbar { grid-area: tools; display: flex; justify-content: center; padding: 0.4rem }

@@ -4,26 +4,28 @@ import widgets/toasts
 import widgets/tooltips
 import ./state/commands
 import ./state/hand
+import ./state/press
 import ./views/cloth { Spread }
 import ./views/order { Order }
+import ./views/outcome { Outcome }
 import ./views/toolbar { Toolbar }
 import ./views/tray { Carried, Tray }
 
 var listener = shortcuts.Listener()
 
-fn press(event: KeyEvent) {
+fn hear_key(event: KeyEvent) {
   if event.key == "Escape" { hand.cancel() }
   if @listener.press(event, commands.keyed) is some(command) { commands.run(command) }
 }
 
 view Page() {
-  <main class="dark" on.keydown={press(event)}>
+  <main class="dark" on.keydown={hear_key(event)}>
     <header>
       <h1>"Elephants " <span>"Around the Corner"</span></h1>
     </header>
     <div class="table"><Spread/></div>
     <Order border={hand.preview.border}/>
-    <Tray/>
+    if press.print is some(print) { <Outcome print={print}/> } else { <Tray/> }
     <Toolbar/>
     <Carried/>
     <toasts.ToastList/>

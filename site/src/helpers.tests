@@ -3,6 +3,7 @@
 import test_tabs { BrowserTab, css }
 
 pub const wood_vine = "b5e07a"
+pub const printed_vine = "35622f"
 pub const loose_end = "ff3b30"
 
 fn unit(tab: BrowserTab) -> F64 {
@@ -42,4 +43,21 @@ pub fn lift_the_blunder(tab: BrowserTab) {
   tab.click("Lift")
   click_at(tab, 25.0, 20.0)
   tab.click("Lift")
+}
+
+// Lays all that the first cloth needs for three stars, except its last marigold.
+pub fn all_but_finish(tab: BrowserTab) {
+  lift_the_blunder(tab)
+  tab.click(css(".on-right"))
+  for control in ["Marigold, 4 long", "Tendril, 2 long"] { tab.click(control) }
+  tab.click(css(".on-bottom"))
+  for control in ["Elephant, 5 long", "Tendril, 2 long", "Flip", "Sprig, 3 long"] {
+    tab.click(control)
+  }
+}
+
+pub fn print_the_first_cloth(tab: BrowserTab) {
+  all_but_finish(tab)
+  tab.click("Marigold, 4 long")
+  tab.click("Skip to the end")
 }

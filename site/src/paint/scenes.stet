@@ -6,14 +6,16 @@ import ../rules/benches { Bench }
 import ../rules/blocks { Block }
 import ../rules/cloths { Cloth, Side }
 import ../rules/layout { full_height, full_width, margin }
+import ../rules/prints { Print }
 import ../rules/rows { Laid }
 import ../rules/sides
 import ./faults
 import ./guides
 import ./pens { Pen, band, between_masks, draw_bridge, fresh_pen, on_side, points }
+import ./stamping
 import ./wood
 
-pub fn paint(canvas: HTMLCanvasElement, pixels: F64, bench: Bench) {
+pub fn paint_bench(canvas: HTMLCanvasElement, pixels: F64, bench: Bench) {
   cloth = bench.border.cloth
   pen = spread_cloth(canvas, pixels, cloth) else return
   for side in Side.all {
@@ -43,6 +45,11 @@ fn draw_side(pen: Pen, bench: Bench, side: Side) {
   }
 
   for laid in row.laid { wood.draw_block(pen, laid) }
+}
+
+pub fn paint_print(canvas: HTMLCanvasElement, pixels: F64, print: Print, beat: F64) {
+  pen = spread_cloth(canvas, pixels, print.border.cloth) else return
+  stamping.draw(pen, print, beat)
 }
 
 pub fn paint_block(canvas: HTMLCanvasElement, block: Block) {

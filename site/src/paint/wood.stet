@@ -2,12 +2,29 @@
 import browser
 import ../art/dyes { Dyes }
 import ../rules/rows { Laid }
-import ./pens { Pen, band, draw_carving, points, set_line }
+import ./pens { Pen, band, draw_carving, points, scoped, set_line }
 
 // A block that's lying with its carved face up.
 pub fn draw_block(pen: Pen, laid: Laid) {
   draw_plank(pen, laid)
   draw_carving(pen, laid, :wood)
+}
+
+// A block that's held face down by its handle, where a height of 0 is on the cloth.
+pub fn draw_stamp(pen: Pen, laid: Laid, height: F64) {
+  width = points(laid.block.length)
+  scoped(pen, () => {
+    pen.translate(-14.0 * height, -34.0 * height)
+    pen.fill_style = "rgb(0 0 0 / 0.25)"
+    pen.fill_rect(points(laid.at) + 2.0 + 16.0 * height, 3.0 + 36.0 * height, width, band)
+    draw_plank(pen, laid)
+    pen.begin_path()
+    pen.round_rect(points(laid.at) + 0.2 * width, 0.37 * band, 0.6 * width, 0.26 * band, 12)
+    pen.fill_style = "#a9743f"
+    pen.fill()
+    set_line(pen, Dyes.wood.outline, 2.5)
+    pen.stroke()
+  })
 }
 
 pub fn draw_highlight(pen: Pen, laid: Laid) {

@@ -2,6 +2,7 @@
 import ./borders { Border }
 import ./cloths { Cloth, Side }
 import ./corners { Join }
+import ./prints
 import ./rows { total_length }
 import ./sides
 
@@ -59,4 +60,16 @@ pub fn tally(border: Border, side: Side) -> Text {
 pub fn gap_rule(cloth: Cloth) -> Text {
   if cloth.gaps == 0 { return "No gaps are allowed." }
   "A side may have {cloth.gaps.with_noun("gap", "gaps")} of one unit."
+}
+
+// The customer's opinion of a finished cloth.
+pub fn review(border: Border) -> Text {
+  wanted = "{border.cloth.herd} elephants marching one way"
+  match (prints.grants(border, :rosettes), prints.grants(border, :procession)) {
+    (true, true) => "A master's work! Four rosettes, and the whole procession on the march."
+    (true, false) => "Lovely corners. For the last star, find room for {wanted}."
+    (false, true) => "A fine procession. For the last star, cut two flowers of a kind through their hearts in each corner."
+    (false, false) =>
+      "It closes, and it will do. The customer had hoped for four rosettes and {wanted}."
+  }
 }

@@ -21,6 +21,13 @@ pub fn Print.impressions(self) -> List<Impression> {
   Side.all.flat_map(side => @border.row(side).laid.map(laid => Impression { side, laid }))
 }
 
+// Stamping is timed in beats. The blocks are lifted off, each is stamped in one beat, and then the
+// middle of the cloth is filled in.
+pub const lifting_beats = 4.0
+pub const finishing_beats = 6.0
+
+pub fn Print.beats(self) -> F64 { lifting_beats + F64(@impressions().size) + finishing_beats }
+
 // A print earns a star for each wish that it grants.
 pub type Wish = closed | rosettes | procession
 pub type Stars = Int where 0 <= it <= 3

@@ -1,5 +1,6 @@
 // What the toolbar's buttons and the keys do.
 import widgets/shortcuts
+import ./press
 import ./workshop
 
 pub table Command | label: Str  | tip: Str                             | keys: Str {
@@ -18,6 +19,7 @@ pub table Command | label: Str  | tip: Str                             | keys: S
 pub live keyed = Command.all.map(id => shortcuts.Command { id, label: id.tip, keys: id.keys })
 
 pub fn is_possible(command: Command) -> Bool {
+  if press.print is not none { return false }
   match command {
     :back | :forward | :flip | :lift => workshop.bench.chosen is not none
     :repeat | :clear | :next => not workshop.bench.row().laid.is_empty()

@@ -5,6 +5,7 @@ import ../rules/benches { Bench }
 import ../rules/blocks { Block }
 import ../rules/grips { Grip }
 import ../rules/layout { Spot }
+import ./press
 import ./workshop
 
 // A press that moves by fewer pixels than this is a click.
@@ -60,7 +61,7 @@ pub fn press_cloth(event: PointerEvent) {
 }
 
 fn can_grab(event: PointerEvent) -> Bool {
-  event.button == 0 and (@drag is none or @drag?.pointer == event.id)
+  press.print is none and event.button == 0 and (@drag is none or @drag?.pointer == event.id)
 }
 
 fn grab(take grip: Grip, event: PointerEvent) {

@@ -5,6 +5,8 @@ import ../rules/benches { Bench, NoRoom }
 import ../rules/blocks { Block }
 import ../rules/borders { Border }
 import ../rules/cloths { opening_side }
+import ../rules/prints { Print }
+import ./press
 
 pub var bench = Bench(Border.of(:tray, side => opening_side(:tray, side)))
 pub var history = undo.History<Bench>.new()
@@ -14,7 +16,17 @@ pub live cloth = @bench.border.cloth
 // Every move comes through here. Choosing a side or a block isn't a step to undo.
 pub fn move_to(take next: Bench) {
   if next.border != @bench.border { @history.record(@bench) }
+
+  // Only the move that closes a border stamps it, so that a closed one can be adjusted in peace.
+  was_open = not @bench.border.closes()
   @bench = next
+  if was_open { stamp() }
+}
+
+// Does nothing unless the border closes.
+pub fn stamp() {
+  print = Print.of(@bench.border) else return
+  press.start(print)
 }
 
 pub fn add(block: Block) {

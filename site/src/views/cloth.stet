@@ -3,6 +3,7 @@ import browser
 import ../paint/scenes
 import ../rules/layout { full_height, full_width }
 import ../state/hand
+import ../state/press
 import ../state/workshop
 import ./report { Report }
 
@@ -16,9 +17,13 @@ fn watch_width(canvas: HTMLCanvasElement) {
 
 task repaint {
   run while @pixels > 0.0
-  restart on @pixels, hand.preview
+  restart on @pixels, hand.preview, press.print, press.beat
 
-  scenes.paint(document.element("canvas#cloth"), @pixels, hand.preview)
+  canvas = document.element("canvas#cloth")
+  match press.print {
+    some(print) => scenes.paint_print(canvas, @pixels, print, press.beat)
+    none => scenes.paint_bench(canvas, @pixels, hand.preview)
+  }
 }
 
 pub view Spread() {
@@ -39,6 +44,6 @@ pub view Spread() {
       on.pointerup={hand.release(event)}
       on.pointercancel={hand.cancel()}
     ></canvas>
-    <Report bench={hand.preview}/>
+    if press.print is none { <Report bench={hand.preview}/> }
   </div>
 }

@@ -14,6 +14,9 @@ pub view Report(bench: Bench) {
     }
     <div class="advice">
       <p role="status">{advice.first_fault(bench.border, bench.side) else "The border closes."}</p>
+      if bench.border.closes() and bench == workshop.bench {
+        <button class="primary" on.click={workshop.stamp()}>"Stamp the cloth"</button>
+      }
     </div>
   </div>
 }

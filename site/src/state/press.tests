@@ -1,0 +1,55 @@
+import test_tabs { BrowserTab, becomes_true, css, open_tab, wait }
+import ../helpers {
+  all_but_finish, click_at, color_at, print_the_first_cloth, printed_vine, wishes,
+}
+
+with test_tabs
+
+// Whether the vine is printed under an elephant on each side, counterclockwise from the bottom.
+fn inked_sides(tab: BrowserTab) -> List<Bool> {
+  [(8.0, 21.0), (29.0, 14.0), (22.0, 1.0), (1.0, 8.0)].map(
+    ((x, y)) => color_at(tab, x, y) == printed_vine
+  )
+}
+
+test "the block that closes the border starts the stamping, which goes around in order" {
+  tab = open_tab("/")
+  tab.set_frame_rate(5)
+  all_but_finish(tab)
+  expect not tab.is_visible("Stamping 28 blocks…")
+  tab.click("Marigold, 4 long")
+  expect tab.is_visible("Stamping 28 blocks…")
+  wait(2500ms)
+  expect inked_sides(tab) == [true, false, false, false]
+  wait(3s)
+  expect inked_sides(tab) == [true, true, true, false]
+  expect becomes_true(5s, () => tab.is_visible("Rework the border"))
+  expect inked_sides(tab) == [true, true, true, true]
+  expect wishes(tab) == ["closed", "4 of 4", "10 of 10"]
+  expect tab.name_of(css(".outcome .stars")) == "3 of 3 stars"
+}
+
+test "a print can't be changed until it's reworked, and is then stamped on request" {
+  tab = open_tab("/")
+  print_the_first_cloth(tab)
+  for key in ["c", "ctrl+z"] { tab.press(key) }
+  expect wishes(tab) == ["closed", "4 of 4", "10 of 10"] and tab.is_disabled("Clear")
+  tab.click("Rework the border")
+  click_at(tab, 8.0, 20.0)
+  tab.click("Flip")
+  tab.click("Stamp the cloth")
+  tab.click("Skip to the end")
+  expect tab.name_of(css(".outcome .stars")) == "2 of 3 stars"
+  expect tab.has_text(css(".outcome"), "find room for 10 elephants marching one way")
+}
+
+test "the vine is painted across a gap, and at once for someone who prefers less motion" {
+  tab = open_tab("/")
+  tab.set_reduced_motion(true)
+  all_but_finish(tab)
+  tab.click("Forward")
+  tab.click("Sprig, 3 long")
+  expect color_at(tab, 23.5, 20.0) == printed_vine
+  expect wishes(tab) == ["closed", "3 of 4", "10 of 10"]
+  expect tab.has_text(css(".outcome"), "A fine procession.")
+}

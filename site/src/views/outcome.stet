@@ -1,0 +1,34 @@
+// What takes the tray's place once the border closes.
+import icons { Icon }
+import ../rules/advice
+import ../rules/prints { Print }
+import ../state/press
+
+pub view Outcome(print: Print) {
+  <section class="outcome" aria-label="The print">
+    <div role="status">
+      if press.is_stamping {
+        <h2>"The vine meets itself!"</h2>
+        <p>"Stamping {print.impressions().size} blocks…"</p>
+      } else {
+        <Stars count={print.stars()}/>
+        <p>{advice.review(print.border)}</p>
+      }
+    </div>
+    <div class="row">
+      if press.is_stamping {
+        <button on.click={press.finish()}>"Skip to the end"</button>
+      } else {
+        <button on.click={press.put_away()}>"Rework the border"</button>
+      }
+    </div>
+  </section>
+}
+
+pub view Stars(count: Int) {
+  <span class="stars" role="img" aria-label="{count} of 3 stars">
+    for star in 0..3 {
+      <span class.earned={star < count}><Icon name={icons.star}/></span>
+    }
+  </span>
+}
