@@ -29,6 +29,7 @@ main {
 }
 
 main > header { grid-area: header; padding: 1.25rem 1.25rem 1rem }
+main > header > .row { --gap: 0.4rem; margin-top: 0.9rem }
 
 h1 { font-size: 2.3rem; line-height: 1; color: var(--saffron) }
 h1 span { display: block; margin-top: 0.3rem; font-size: 1.25rem; font-style: italic; font-weight: 400; color: var(--cream) }
@@ -167,3 +168,12 @@ h2 small { font: 400 0.85rem var(--font-sans); color: var(--faded) }
 .along-right :is(.tool-back, .tool-forward) svg { rotate: -90deg }
 .along-top :is(.tool-back, .tool-forward) svg { rotate: 180deg }
 .along-left :is(.tool-back, .tool-forward) svg { rotate: 90deg }
+
+/* The shelf of cloths. */
+
+dialog.shelf { width: 58rem; max-width: calc(100vw - 1.5rem) }
+.swatches { display: grid; grid-template-columns: repeat(auto-fill, minmax(min(11rem, 45%), 1fr)); gap: 0.5rem }
+.swatches button { display: grid; justify-items: center; gap: 0.2rem; padding: 0.6rem; border-radius: 6px }
+.swatches button:is(:hover, [aria-current="true"]) { background: var(--rule) }
+.swatches canvas { width: 100%; aspect-ratio: 4 / 3; object-fit: contain }
+.swatches small { display: flex; align-items: center; gap: 0.6em; font-size: 0.9rem }

@@ -8,6 +8,7 @@ import ./state/press
 import ./views/cloth { Spread }
 import ./views/order { Order }
 import ./views/outcome { Outcome }
+import ./views/shelf { Shelf }
 import ./views/toolbar { Toolbar }
 import ./views/tray { Carried, Tray }
 
@@ -22,6 +23,7 @@ view Page() {
   <main class="dark" on.keydown={hear_key(event)}>
     <header>
       <h1>"Elephants " <span>"Around the Corner"</span></h1>
+      <div class="row"><Shelf/></div>
     </header>
     <div class="table"><Spread/></div>
     <Order border={hand.preview.border}/>

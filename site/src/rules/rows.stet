@@ -1,9 +1,11 @@
 // The blocks that lie along one side of the cloth.
+import json { Json }
 import ./blocks { Block, Lane }
 
 // A block that starts `at` units from a corner. Each block has a twin that's carved as its mirror
 // image, and a flipped block is that twin.
 pub data Laid { block: Block, at: Int, is_flipped: Bool = false }
+Laid is Json
 
 pub fn Laid.end(self) -> Int { @at + @block.length }
 

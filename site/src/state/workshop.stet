@@ -1,31 +1,64 @@
-// The cloth that's on the table, and its history.
+// The cloth that's on the table, its history, and the saved work on all the others.
+import storage
 import extra/undo
 import widgets/toasts
 import ../rules/benches { Bench, NoRoom }
 import ../rules/blocks { Block }
-import ../rules/borders { Border }
-import ../rules/cloths { opening_side }
+import ../rules/cloths { Cloth }
+import ../rules/ledgers { Ledger }
 import ../rules/prints { Print }
 import ./press
 
-pub var bench = Bench(Border.of(:tray, side => opening_side(:tray, side)))
+live saved = storage.slot("ledger", Ledger {}, on.outside_change: follow_another_tab())
+pub live ledger = @saved.value
+
+pub var bench = Bench(@ledger.draft(@ledger.current))
 pub var history = undo.History<Bench>.new()
 
 pub live cloth = @bench.border.cloth
 
+task resume { spread(@cloth) }
+
+fn follow_another_tab() {
+  if @ledger.draft(@cloth) != @bench.border { spread(@cloth) }
+}
+
+pub fn choose(next: Cloth) {
+  if next == @cloth { return }
+  @saved.change(it => it.current = next)
+  spread(next)
+}
+
+fn spread(next: Cloth) {
+  @bench = Bench(@ledger.draft(next))
+  @history.clear()
+  press.put_away()
+  if @ledger.best(next) is some(print) and print.border == @bench.border {
+    press.start(print)
+    press.finish()
+  }
+}
+
 // Every move comes through here. Choosing a side or a block isn't a step to undo.
 pub fn move_to(take next: Bench) {
-  if next.border != @bench.border { @history.record(@bench) }
+  before = replace(edit @bench, next)
+  if before.border == @bench.border { return }
+  @history.record(before)
+  save_draft()
 
   // Only the move that closes a border stamps it, so that a closed one can be adjusted in peace.
-  was_open = not @bench.border.closes()
-  @bench = next
-  if was_open { stamp() }
+  if not before.border.closes() { stamp() }
+}
+
+fn save_draft() {
+  border = @bench.border
+  @saved.change(it => it.keep_draft(border))
 }
 
 // Does nothing unless the border closes.
 pub fn stamp() {
   print = Print.of(@bench.border) else return
+  @saved.change(it => it.keep_print(print))
   press.start(print)
 }
 
@@ -41,6 +74,10 @@ pub fn refuse(no_room: NoRoom) {
   )
 }
 
-pub fn step_back() { @history.undo(edit @bench) }
+pub fn step_back() {
+  if @history.undo(edit @bench) { save_draft() }
+}
 
-pub fn step_forward() { @history.redo(edit @bench) }
+pub fn step_forward() {
+  if @history.redo(edit @bench) { save_draft() }
+}

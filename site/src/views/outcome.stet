@@ -1,8 +1,10 @@
 // What takes the tray's place once the border closes.
 import icons { Icon }
 import ../rules/advice
+import ../rules/cloths { Cloth }
 import ../rules/prints { Print }
 import ../state/press
+import ../state/workshop
 
 pub view Outcome(print: Print) {
   <section class="outcome" aria-label="The print">
@@ -19,6 +21,9 @@ pub view Outcome(print: Print) {
       if press.is_stamping {
         <button on.click={press.finish()}>"Skip to the end"</button>
       } else {
+        if Cloth.all.get(Int(print.border.cloth) + 1) is some(next) {
+          <button class="primary" on.click={workshop.choose(next)}>"Next cloth"</button>
+        }
         <button on.click={press.put_away()}>"Rework the border"</button>
       }
     </div>

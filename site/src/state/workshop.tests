@@ -1,0 +1,46 @@
+import test_tabs { css, open_tab }
+import ../helpers { color_at, joins, print_the_first_cloth, printed_vine, tallies }
+
+with test_tabs
+
+test "each cloth keeps its own blocks through a reload, and Undo doesn't cross between them" {
+  tab = open_tab("/")
+  tab.click("Sprig, 3 long")
+  tab.click("Cloths")
+  tab.click(css(".swatch-picnic"))
+  expect tab.is_disabled("Undo") and tab.is_visible("No gaps are allowed.")
+  expect joins(tab).all(join => join == "Open corner")
+  for control in ["Sunflower, 5 long", "Jasmine, 3 long", "Undo"] { tab.click(control) }
+  tab.reload()
+  expect tallies(tab) == ["5 of 33", "0 of 26", "0 of 33", "0 of 26"]
+  tab.click("Cloths")
+  tab.click(css(".swatch-tray"))
+  expect tallies(tab)[0] == "24 of 30"
+}
+
+test "a finished cloth stays printed, and its stars go on the shelf" {
+  tab = open_tab("/")
+  print_the_first_cloth(tab)
+  tab.reload()
+  expect color_at(tab, 1.0, 8.0) == printed_vine
+  tab.click("Next cloth")
+  expect tallies(tab) == ["0 of 29", "0 of 24", "0 of 29", "0 of 24"]
+  tab.click("Cloths")
+  expect tab.name_of(css(".swatch-tray .stars")) == "3 of 3 stars"
+  expect tab.name_of(css(".swatch-tea .stars")) == "0 of 3 stars"
+}
+
+test "two tabs share a cloth, and neither can undo the other's work" {
+  (one, other) = (open_tab("/"), open_tab("/"))
+  one.click("Sprig, 3 long")
+  other.click("Tendril, 2 long")
+  expect tallies(one)[0] == "26 of 30" and tallies(other)[0] == "26 of 30"
+  expect one.is_disabled("Undo")
+}
+
+test "a cloth can still be finished when nothing can be saved" {
+  tab = open_tab("/")
+  tab.set_storage_full(true)
+  print_the_first_cloth(tab)
+  expect tab.name_of(css(".outcome .stars")) == "3 of 3 stars"
+}
