@@ -68,3 +68,11 @@ test "sliding an elephant out of the corner spares it, and vines that miss are m
   expect joins(tab)[1] == "Vines miss"
   expect color_at(tab, 28.0, 20.0) == loose_end and color_at(tab, 28.67, 20.67) == loose_end
 }
+
+test "hints mend the first cloth, a block at a time" {
+  tab = open_tab("/")
+  tab.click("Hint")
+  expect tallies(tab)[0] == "26 of 30"
+  for _ in 0..5 { tab.click("Hint") }
+  expect wishes(tab) == ["closed", "4 of 4", "10 of 10"] and tab.is_disabled("Hint")
+}

@@ -8,12 +8,11 @@ import ./sides
 
 // Names the most pressing fault, looking first at the side that's being worked on.
 pub fn first_fault(border: Border, current: Side) -> Text? {
-  around = [current, current.next(), current.opposite(), current.previous()]
-  for side in around {
+  for side in current.and_the_rest() {
     if corner_fault(border.join(side), side.corner) is some(fault) { return fault }
   }
 
-  for side in around {
+  for side in current.and_the_rest() {
     if side_fault(border, side) is some(fault) { return fault }
   }
 

@@ -55,6 +55,15 @@ pub fn Bench.add(self, block: Block) -> Bench {
   @lay(Laid { block, at: best?.at else panic("there's a stretch after the last block") })
 }
 
+// Lays a block exactly where it's wanted, having lifted any that were there.
+pub fn Bench.lay_over(self, wanted: Laid) -> Bench {
+  require 0 <= wanted.at and wanted.end() <= @row().length
+
+  var cleared = self
+  for unit in wanted.at..wanted.end() { cleared = cleared.choose_at(@side, unit).lift() }
+  cleared.lay(wanted) catch _ { panic("its place has been cleared") }
+}
+
 pub fn Bench.lift(self) -> Bench {
   var row = copy @row()
   _ = row.lift(@chosen else return self)

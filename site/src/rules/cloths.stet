@@ -31,6 +31,8 @@ pub fn Side.opposite(self) -> Side { Side.all[(Int(self) + 2) % 4] }
 
 pub fn Side.previous(self) -> Side { Side.all[(Int(self) + 3) % 4] }
 
+pub fn Side.and_the_rest(self) -> [Side; 4] { [self, @next(), @opposite(), @previous()] }
+
 pub fn Side.is_long(self) -> Bool { self is :bottom | :top }
 
 pub fn Cloth.length(self, side: Side) -> Count {

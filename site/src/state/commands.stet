@@ -1,5 +1,6 @@
 // What the toolbar's buttons and the keys do.
 import widgets/shortcuts
+import ../rules/hints
 import ./press
 import ./workshop
 
@@ -12,6 +13,7 @@ pub table Command | label: Str  | tip: Str                             | keys: S
   clear           | "Clear"     | "Lift every block on this side"      | "c"
   undo            | "Undo"      | "Take back a move"                   | "mod+z"
   redo            | "Redo"      | "Make that move again"               | "mod+shift+z"
+  hint            | "Hint"      | "Lay one block as the master would"  | "h"
   next_side       | "Next side" | "Turn to the next side"              | "s"
   next            | "Next"      | "Choose the next block on this side" | "n"
 }
@@ -25,6 +27,7 @@ pub fn is_possible(command: Command) -> Bool {
     :repeat | :clear | :next => not workshop.bench.row().laid.is_empty()
     :undo => workshop.history.can_undo()
     :redo => workshop.history.can_redo()
+    :hint => hints.hinted(workshop.bench) is not none
     :next_side => true
   }
 }
@@ -41,6 +44,7 @@ pub fn run(command: Command) {
     :clear => workshop.move_to(bench.clear_side())
     :undo => workshop.step_back()
     :redo => workshop.step_forward()
+    :hint => workshop.move_to(hints.hinted(bench) else return)
     :next_side => workshop.move_to(bench.turned_to(bench.side.next()))
     :next => workshop.move_to(bench.choose_next())
   }

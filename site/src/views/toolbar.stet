@@ -17,6 +17,7 @@ pub view Toolbar() {
     <div role="group" aria-label="Moves">
       <Tool command={:undo}><Icon name={icons.undo_2}/></Tool>
       <Tool command={:redo}><Icon name={icons.redo_2}/></Tool>
+      <Tool command={:hint}><Icon name={icons.lightbulb}/></Tool>
     </div>
   </div>
 }
