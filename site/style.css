@@ -177,3 +177,13 @@ dialog.shelf { width: 58rem; max-width: calc(100vw - 1.5rem) }
 .swatches button:is(:hover, [aria-current="true"]) { background: var(--rule) }
 .swatches canvas { width: 100%; aspect-ratio: 4 / 3; object-fit: contain }
 .swatches small { display: flex; align-items: center; gap: 0.6em; font-size: 0.9rem }
+
+/* How to play. */
+
+dialog.help { width: 49rem; max-width: calc(100vw - 1.5rem) }
+.help li + li { margin-top: 0.4rem }
+.help b { color: var(--saffron) }
+.samples { display: grid; grid-template-columns: repeat(auto-fit, minmax(8.5rem, 1fr)); gap: 0.75rem }
+.samples .tag { white-space: normal }
+.samples figure { display: grid; align-content: start; justify-items: center; gap: 0.4rem; margin: 0 }
+.samples canvas { width: 100%; border-radius: 4px }

@@ -6,6 +6,7 @@ import ./state/commands
 import ./state/hand
 import ./state/press
 import ./views/cloth { Spread }
+import ./views/help { Help }
 import ./views/order { Order }
 import ./views/outcome { Outcome }
 import ./views/shelf { Shelf }
@@ -16,6 +17,7 @@ var listener = shortcuts.Listener()
 
 fn hear_key(event: KeyEvent) {
   if event.key == "Escape" { hand.cancel() }
+  if event.key == "Delete" { commands.run(:lift) }
   if @listener.press(event, commands.keyed) is some(command) { commands.run(command) }
 }
 
@@ -23,7 +25,7 @@ view Page() {
   <main class="dark" on.keydown={hear_key(event)}>
     <header>
       <h1>"Elephants " <span>"Around the Corner"</span></h1>
-      <div class="row"><Shelf/></div>
+      <div class="row"><Shelf/><Help/></div>
     </header>
     <div class="table"><Spread/></div>
     <Order border={hand.preview.border}/>

@@ -76,3 +76,23 @@ test "hints mend the first cloth, a block at a time" {
   for _ in 0..5 { tab.click("Hint") }
   expect wishes(tab) == ["closed", "4 of 4", "10 of 10"] and tab.is_disabled("Hint")
 }
+
+test "the keys choose a block, slide it the way that they point, and lift it" {
+  tab = open_tab("/")
+  for key in ["s", "n", "n", "delete", "n", "up", "up"] { tab.press(key) }
+  expect tallies(tab)[1] == "16 of 22" and joins(tab)[1] == "Cut elephant"
+  tab.press("down")
+  expect joins(tab)[1] == "Two-headed elephant"
+  tab.press("backspace")
+  expect tallies(tab)[1] == "11 of 22"
+}
+
+test "the help shows four kinds of corner, and keeps keys from the cloth behind it" {
+  tab = open_tab("/")
+  tab.click("How to play")
+  expect tab.texts(css("figcaption"))
+    == ["Rosette", "Ragged flower", "Vines miss", "Two-headed elephant"]
+  tab.press("c")
+  tab.click("Close")
+  expect tallies(tab)[0] == "21 of 30"
+}

@@ -11,7 +11,7 @@ import ../rules/rows { Laid }
 import ../rules/sides
 import ./faults
 import ./guides
-import ./pens { Pen, band, between_masks, draw_bridge, fresh_pen, on_side, points }
+import ./pens { Pen, band, between_masks, draw_bridge, draw_carving, fresh_pen, on_side, points }
 import ./stamping
 import ./wood
 
@@ -56,6 +56,24 @@ pub fn paint_block(canvas: HTMLCanvasElement, block: Block) {
   width = points(block.length)
   pen = fresh_pen(canvas, 1.6 * width, width, band) else return
   wood.draw_block(pen, Laid { block, at: 0 })
+}
+
+// One printed corner by itself. Both sides' blocks are placed by their distance from it.
+pub fn paint_corner(canvas: HTMLCanvasElement, one: [Laid], other: [Laid]) {
+  (cloth, size) = (Cloth.tray, points(7))
+  pen = fresh_pen(canvas, 2.0 * size, size, size) else return
+  pen.fill_style = dyes_for(cloth).ground
+  pen.fill_rect(0, 0, size, size)
+  pen.translate(0, size - points(cloth.height))
+  between_masks(pen, cloth, :bottom, () => {
+    for laid in one { draw_carving(pen, laid, dyes_for(cloth)) }
+  })
+
+  between_masks(pen, cloth, :left, () => {
+    for laid in other {
+      draw_carving(pen, laid.mirrored(cloth.height), dyes_for(cloth))
+    }
+  })
 }
 
 // Paints the bare cloth, and leaves the pen's origin at the border's top left corner.

@@ -1,14 +1,15 @@
 // What the toolbar's buttons and the keys do.
 import widgets/shortcuts
+import ../rules/cloths { Side }
 import ../rules/hints
 import ./press
 import ./workshop
 
 pub table Command | label: Str  | tip: Str                             | keys: Str {
-  back            | "Back"      | "Slide the block clockwise"          | "a"
-  forward         | "Forward"   | "Slide the block counterclockwise"   | "d"
+  back            | "Back"      | "Slide the block clockwise"          | ""
+  forward         | "Forward"   | "Slide the block counterclockwise"   | ""
   flip            | "Flip"      | "Swap the block for its mirror twin" | "f"
-  lift            | "Lift"      | "Take the block off the cloth"       | "x"
+  lift            | "Lift"      | "Take the block off the cloth"       | "backspace"
   repeat          | "Repeat"    | "Copy this side to the opposite one" | "r"
   clear           | "Clear"     | "Lift every block on this side"      | "c"
   undo            | "Undo"      | "Take back a move"                   | "mod+z"
@@ -18,7 +19,23 @@ pub table Command | label: Str  | tip: Str                             | keys: S
   next            | "Next"      | "Choose the next block on this side" | "n"
 }
 
-pub live keyed = Command.all.map(id => shortcuts.Command { id, label: id.tip, keys: id.keys })
+pub live keyed = Command.all.map(id => shortcuts.Command { id, label: id.tip, keys: keys_for(id) })
+
+// A block slides by whichever arrow keys point along its side.
+fn keys_for(command: Command) -> Text {
+  match command {
+    :back => forward_arrow(workshop.bench.side.opposite())
+    :forward => forward_arrow(workshop.bench.side)
+    else => command.keys
+  }
+}
+
+table forward_arrow(side: Side) -> Str {
+  :bottom => "right"
+  :right  => "up"
+  :top    => "left"
+  :left   => "down"
+}
 
 pub fn is_possible(command: Command) -> Bool {
   if press.print is not none { return false }

@@ -1,0 +1,76 @@
+// How to play. The sample corners are drawn and judged by the same code as a player's own.
+import browser
+import icons { Icon }
+import widgets/dialog
+import widgets/shortcuts
+import ../paint/scenes
+import ../rules/corners
+import ../rules/rows { Laid }
+import ../state/commands
+
+pub view Help() {
+  var is_open = false
+
+  <button on.click={@is_open = true}><Icon name={icons.book_open}/>"How to play"</button>
+  if @is_open {
+    <dialog.Dialog class="help" aria-label="How to play" on.close={@is_open = false}>
+      <header class="row">
+        <h2>"A border is easy until it reaches a corner"</h2>
+        <button class="ghost end" on.click={@is_open = false}>"Close"</button>
+      </header>
+      <Rules/>
+      <Samples/>
+      <p>
+        "Once the vine meets itself all the way around, the cloth is stamped. Every cloth can earn all three stars."
+      </p>
+      <details>
+        <summary>"Keys"</summary>
+        <shortcuts.Sheet commands={commands.keyed}/>
+      </details>
+    </dialog.Dialog>
+  }
+}
+
+view Rules() {
+  <ol>
+    <li>
+      <b>"Fill each side exactly. "</b>
+      "Some cloths allow gaps of one unit, which the printer bridges with a brush."
+    </li>
+    <li>
+      <b>"Keep the vine whole. "</b>
+      "It runs in three lanes, and has to enter each block where it left the last. Any block can be flipped."
+    </li>
+    <li>
+      <b>"Mind the corners. "</b>
+      "Each side is cut off along the diagonal. The two vines have to meet there, and no elephant may be cut. Two flowers of a kind, cut through their hearts, make a rosette."
+    </li>
+  </ol>
+}
+
+view Samples() {
+  marigold = [Laid { block: :marigold, at: 0 }, Laid { block: :sprig, at: 4 }]
+  late_marigold = [Laid { block: :marigold, at: 1 }, Laid { block: :tendril, at: 5 }]
+  creeper = [Laid { block: :creeper, at: 1 }, Laid { block: :curl, at: 5, is_flipped: true }]
+  sprigs = [Laid { block: :sprig, at: 0 }, Laid { block: :sprig, at: 3 }]
+  elephant = [Laid { block: :elephant, at: 1 }]
+
+  <div class="samples">
+    <Sample one={marigold} other={marigold}/>
+    <Sample one={marigold} other={late_marigold}/>
+    <Sample one={creeper} other={sprigs}/>
+    <Sample one={elephant} other={elephant}/>
+  </div>
+}
+
+view Sample(one: [Laid], other: [Laid]) {
+  join = corners.join(one, other)
+
+  <figure>
+    <canvas aria-hidden="true" on.mount={scenes.paint_corner(element, one, other)}></canvas>
+    <figcaption class="tag" class.good={join.passes} class.bad={not join.passes}>
+      if join.passes { <Icon name={icons.check}/> } else { <Icon name={icons.x}/> }
+      {join.label}
+    </figcaption>
+  </figure>
+}
