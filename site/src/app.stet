@@ -1,10 +1,12 @@
 // A puzzle in which the player fits a block printer's border around a tablecloth.
+import icons { Icon }
 import widgets/shortcuts
 import widgets/toasts
 import widgets/tooltips
 import ./state/commands
 import ./state/hand
 import ./state/press
+import ./state/sound
 import ./views/cloth { Spread }
 import ./views/help { Help }
 import ./views/order { Order }
@@ -25,7 +27,7 @@ view Page() {
   <main class="dark" on.keydown={hear_key(event)}>
     <header>
       <h1>"Elephants " <span>"Around the Corner"</span></h1>
-      <div class="row"><Shelf/><Help/></div>
+      <div class="row"><Shelf/><Help/><SoundSwitch/></div>
     </header>
     <div class="table"><Spread/></div>
     <Order border={hand.preview.border}/>
@@ -35,4 +37,14 @@ view Page() {
     <toasts.ToastList/>
     <tooltips.Tooltips/>
   </main>
+}
+
+view SoundSwitch() {
+  <button
+    class="icon"
+    aria-label={if sound.is_on { "Mute" } else { "Unmute" }}
+    on.click={sound.toggle()}
+  >
+    if sound.is_on { <Icon name={icons.volume_2}/> } else { <Icon name={icons.volume_x}/> }
+  </button>
 }

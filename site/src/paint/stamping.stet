@@ -4,7 +4,7 @@ import math { tau }
 import random
 import ../art/dyes { dyes_for }
 import ../rules/cloths { Cloth }
-import ../rules/prints { Impression, Print, finishing_beats, lifting_beats }
+import ../rules/prints { Impression, Print, finishing_beats, lifting_beats, touchdown }
 import ../rules/sides
 import ./field
 import ./pens {
@@ -12,16 +12,11 @@ import ./pens {
 }
 import ./wood
 
-// A block comes down for this much of its beat, and then leaves its mark and rises.
-const touchdown = 0.4
-
 pub fn draw(pen: Pen, print: Print, beat: F64) {
   cloth = print.border.cloth
   impressions = print.impressions()
   stamped = beat - lifting_beats
-  for i, impression in impressions {
-    if stamped >= F64(i) + touchdown { draw_impression(pen, print, impression) }
-  }
+  for impression in print.stamped_by(beat) { draw_impression(pen, print, impression) }
 
   finished = (stamped - F64(impressions.size)) / finishing_beats
   if finished > 0.0 { field.draw(pen, cloth, finished) }

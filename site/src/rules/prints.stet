@@ -28,6 +28,16 @@ pub const finishing_beats = 6.0
 
 pub fn Print.beats(self) -> F64 { lifting_beats + F64(@impressions().size) + finishing_beats }
 
+// A block comes down for this much of its beat, and then leaves its mark and rises.
+pub const touchdown = 0.4
+
+// The impressions that are on the cloth by this beat.
+pub fn Print.stamped_by(self, beat: F64) -> List<Impression> {
+  var stamped = @impressions()
+  stamped.truncate((beat - lifting_beats - touchdown).ceil().to_int_clamped(0, stamped.size))
+  stamped
+}
+
 // A print earns a star for each wish that it grants.
 pub type Wish = closed | rosettes | procession
 pub type Stars = Int where 0 <= it <= 3

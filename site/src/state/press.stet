@@ -1,5 +1,6 @@
 // Stamping the cloth. The border can't be changed for as long as there's a print on the table.
 import ../rules/prints { Print }
+import ./sound
 
 const beat_ms = 220.0
 
@@ -26,7 +27,16 @@ task stamp {
     now = await Window.next_frame()
 
     // A hidden tab gets no frames, and no block should be skipped when it's shown again.
-    @beat = min(@beat + min((now - last_frame) / beat_ms, 1.0), @print?.beats() else 0.0)
+    advance(min((now - last_frame) / beat_ms, 1.0))
     last_frame = now
+  }
+}
+
+fn advance(beats: F64) {
+  current = @print else return
+  count_before = current.stamped_by(@beat).size
+  @beat = min(@beat + beats, current.beats())
+  if current.stamped_by(@beat).get(count_before) is some(fresh) {
+    sound.thud(fresh.laid.block.length)
   }
 }

@@ -53,3 +53,22 @@ test "the vine is painted across a gap, and at once for someone who prefers less
   expect wishes(tab) == ["closed", "3 of 4", "10 of 10"]
   expect tab.has_text(css(".outcome"), "A fine procession.")
 }
+
+test "a finished cloth can be saved as a picture" {
+  tab = open_tab("/")
+  print_the_first_cloth(tab)
+  tab.click("Save a picture")
+  expect becomes_true(10s, () => tab.downloads().size == 1)
+
+  // A PNG's width and height follow its first 16 bytes.
+  picture = tab.downloads()[0]
+  expect picture.name == "tray-cloth.png"
+  expect picture.body.be32(16) == 2400 and picture.body.be32(20) == 1800
+}
+
+test "the sound stays muted after a reload" {
+  tab = open_tab("/")
+  tab.click("Mute")
+  tab.reload()
+  expect tab.is_visible("Unmute")
+}

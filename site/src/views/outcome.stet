@@ -1,10 +1,15 @@
 // What takes the tray's place once the border closes.
+import browser
 import icons { Icon }
+import widgets/toasts
+import ../paint/scenes
 import ../rules/advice
 import ../rules/cloths { Cloth }
 import ../rules/prints { Print }
 import ../state/press
 import ../state/workshop
+
+const picture_pixels = 2400.0
 
 pub view Outcome(print: Print) {
   <section class="outcome" aria-label="The print">
@@ -25,9 +30,21 @@ pub view Outcome(print: Print) {
           <button class="primary" on.click={workshop.choose(next)}>"Next cloth"</button>
         }
         <button on.click={press.put_away()}>"Rework the border"</button>
+        <button on.click={await download(print)}>
+          <Icon name={icons.download}/>"Save a picture"
+        </button>
       }
     </div>
   </section>
+}
+
+fn download(print: Print) {
+  canvas = document.create_element("canvas")
+  scenes.paint_print(canvas, picture_pixels, print, print.beats())
+  match await canvas.blob("image/png") {
+    some(picture) => Files.download(File([picture], "{print.border.cloth.name}-cloth.png"))
+    none => toasts.show("This browser couldn't make the picture.", kind: :error)
+  }
 }
 
 pub view Stars(count: Int) {
