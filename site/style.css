@@ -51,7 +51,7 @@ h2 small { font: 400 0.85rem var(--font-sans); color: var(--faded) }
     radial-gradient(#65503f, #362923);
 }
 
-.spread { position: relative; width: min(100cqw - 3rem, (100cqh - 3rem) * var(--ratio)) }
+.spread { position: relative; container-type: inline-size; width: min(100cqw - 3rem, (100cqh - 3rem) * var(--ratio)) }
 
 #cloth {
   display: block;
@@ -187,3 +187,33 @@ dialog.help { width: 49rem; max-width: calc(100vw - 1.5rem) }
 .samples .tag { white-space: normal }
 .samples figure { display: grid; align-content: start; justify-items: center; gap: 0.4rem; margin: 0 }
 .samples canvas { width: 100%; border-radius: 4px }
+
+/* The tags shrink with the cloth, until a corner's is only a tick or a cross. */
+
+@container (width < 44rem) {
+  .report .tag { min-width: 0; min-height: 0; font-size: 0.68rem; line-height: 1.2 }
+}
+
+@container (width < 34rem) {
+  .edge svg { display: none }
+  .corner:not(.good, .bad) { opacity: 0 }
+  .corner .verdict { position: absolute; width: 1px; overflow: hidden; clip-path: inset(50%) }
+  .advice { max-width: calc(100% - 3.6rem); padding: 0.3rem 0.5rem; font-size: max(0.75rem, 3cqw); line-height: 1.2 }
+}
+
+/* A narrow window has one column, with the tools and the tray just under the cloth. */
+
+@media (width < 56rem) {
+  main { grid-template: "header" "table" "tools" "tray" "order" 1fr / minmax(0, 1fr); height: auto; min-height: 100dvh }
+  main > header { display: flex; flex-wrap: wrap; align-items: center; justify-content: space-between; gap: 0.5rem; padding: 0.7rem 1rem }
+  main > header > .row { margin: 0 }
+  h1 { font-size: 1.6rem }
+  h1 span { display: inline }
+  .table { container-type: normal; padding: 0.5rem }
+  .spread { width: min(100%, max(58svh, 18rem) * var(--ratio)) }
+  .toolbar { flex-wrap: wrap; padding-inline: 0 }
+  .toolbar > div { padding-inline: 0.1rem }
+  .toolbar button { min-width: 2.2rem; padding: 0 1.1vw; font-size: 0.68rem }
+  .tray, .order, .outcome { padding: 0.8rem 1rem }
+  .face { height: 3.5rem; touch-action: none }
+}

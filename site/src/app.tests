@@ -96,3 +96,25 @@ test "the help shows four kinds of corner, and keeps keys from the cloth behind 
   tab.click("Close")
   expect tallies(tab)[0] == "21 of 30"
 }
+
+test "on a phone, the cloth and its blocks fit on one screen, and a finger can drag between them" {
+  tab = open_tab("/")
+  tab.resize(390, 700)
+  expect not tab.overflows_horizontally(css("html"))
+  blocks = tab.bounding_box(css(".blocks"))
+  expect blocks.y + blocks.height <= 700.0
+  labels = tab.bounding_boxes(css(".report > *"))
+  for i, label in labels { expect not labels[..i].any(other => other.overlaps(label)) }
+  tab.finger_down("Sprig, 3 long", 22.0, 25.0)
+  tab.finger_move(css("#cloth"), 245.0, 245.0)
+  tab.finger_up()
+  tab.tap("Tendril, 2 long")
+  expect tallies(tab)[0] == "26 of 30"
+}
+
+test "nothing that a person might do makes the page panic" {
+  set_time_limit(2m)
+  tab = open_tab("/")
+  tab.set_frame_rate(4)
+  tab.run_random_steps(60)
+}
