@@ -11,16 +11,20 @@ pub table Dyes | ground: Str | outline: Str | hide: Str | shade: Str | bold: Str
   turmeric | "#edc25a" | "#34190f" | "#8f2a22" | "#641b18" | "#1f5f66" | "#f0862b" | "#fff5d9" | "#55792f" | "#31511f"
   forest   | "#1f4a3f" | "#0f2620" | "#ecd9b0" | "#bf9f6b" | "#d9604c" | "#f0b93f" | "#fff8e6" | "#7fae6a" | "#c4dc9a"
   crimson  | "#8a1f2b" | "#3a0c14" | "#f3dfb6" | "#d2a868" | "#1c6a70" | "#eeb23c" | "#fff7e4" | "#c9973b" | "#f2cf7c"
+  plum     | "#4b2352" | "#220e28" | "#f6e3d3" | "#cfa3b4" | "#e2557b" | "#f5b843" | "#fff7ee" | "#4fa596" | "#9fe0cf"
+  iron     | "#1e1b22" | "#09080b" | "#e9c77b" | "#b48a3e" | "#c8372f" | "#f6e7bd" | "#fffaf0" | "#3f8f83" | "#e3b95c"
   wood     | "#74482a" | "#38200f" | "#ecd3a5" | "#c9a26c" | "#b9573a" | "#dfae5c" | "#f8ebce" | "#b39a5a" | "#b5e07a"
 }
 
 pub table dyes_for(cloth: Cloth) -> Dyes {
-  :tray or :palace  => :madder
-  :tea or :festival => :indigo
-  :nursery          => :rose
-  :picnic           => :turmeric
-  :supper           => :forest
-  :wedding          => :crimson
+  :tray     => :madder
+  :tea      => :indigo
+  :nursery  => :rose
+  :picnic   => :turmeric
+  :supper   => :forest
+  :festival => :plum
+  :wedding  => :crimson
+  :palace   => :iron
 }
 
 pub fn Dyes.color(self, ink: Ink) -> Str {
