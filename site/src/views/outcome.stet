@@ -1,5 +1,6 @@
 // What takes the tray's place once the border closes.
 import browser
+import codec
 import icons { Icon }
 import widgets/toasts
 import ../paint/scenes
@@ -30,7 +31,7 @@ pub view Outcome(print: Print) {
           <button class="primary" on.click={workshop.choose(next)}>"Next cloth"</button>
         }
         <button on.click={press.put_away()}>"Rework the border"</button>
-        <button on.click={await download(print)}>
+        <button on.click={download(print)}>
           <Icon name={icons.download}/>"Save a picture"
         </button>
       }
@@ -41,10 +42,16 @@ pub view Outcome(print: Print) {
 fn download(print: Print) {
   canvas = document.create_element("canvas")
   scenes.paint_print(canvas, picture_pixels, print, print.beats())
-  match await canvas.blob("image/png") {
-    some(picture) => Files.download(File([picture], "{print.border.cloth.name}-cloth.png"))
-    none => toasts.show("This browser couldn't make the picture.", kind: :error)
-  }
+  picture = to_png(canvas) else return toasts.show("This browser couldn't make the picture.", kind: :error)
+  Files.download(Files.from_bytes("{print.border.cloth.name}-cloth.png", "image/png", picture))
+}
+
+// Chromium only encodes a blob in its idle time, which can take many seconds on a busy machine. A data address is made at once, and a link gives its text.
+fn to_png(canvas: HTMLCanvasElement) -> List<u8>? {
+  link = document.create_element("a")
+  link.href = canvas.to_data_url("image/png")
+  address = link.href
+  codec.from_base64(try address.strip_prefix("data:image/png;base64,"))
 }
 
 pub view Stars(count: Int) {
