@@ -9,8 +9,9 @@ import ./pens { Pen, band, between_masks, draw_motif, points, scoped }
 
 const sprig_spacing = 40.0
 const medallion_radius = 128.0
-const bud = plants.bud()
-const leaf = plants.leaf()
+const sprig = Motif { shapes: plants.bud(), y: 16.0, scale: 0.72 }
+const medallion_bud = Motif { shapes: plants.bud(), y: -58.0, scale: 1.1 }
+const medallion_leaf = Motif { shapes: plants.leaf(), y: -84.0, scale: 0.7 }
 
 const medallion_heart: List<Motif> = [
   Motif { shapes: plants.sunflower(), scale: 1.55 },
@@ -52,9 +53,9 @@ fn draw_stripe(pen: Pen, length: Int, y: F64, outward: F64, colors: Dyes) {
 fn draw_medallion(pen: Pen, colors: Dyes) {
   scoped(pen, () => {
     for _ in 0..12 {
-      draw_motif(pen, Motif { shapes: bud, y: -58.0, scale: 1.1 }, colors)
+      draw_motif(pen, medallion_bud, colors)
       pen.rotate(tau / 24.0)
-      draw_motif(pen, Motif { shapes: leaf, y: -84.0, scale: 0.7 }, colors)
+      draw_motif(pen, medallion_leaf, colors)
       pen.rotate(tau / 24.0)
     }
   })
@@ -71,7 +72,10 @@ fn draw_sprigs(pen: Pen, reach_x: F64, reach_y: F64, share: F64, colors: Dyes) {
       (x, y) = (reach_x * F64(column) / F64(columns), reach_y * F64(row) / F64(rows))
       is_reached = medallion_radius < x.hypot(y) < share * reach_x.hypot(reach_y) + 1.0
       if is_reached and (row + rows + column + columns) % 2 == 0 {
-        draw_motif(pen, Motif { shapes: bud, x, y: y + 16.0, scale: 0.72 }, colors)
+        scoped(pen, () => {
+          pen.translate(x, y)
+          draw_motif(pen, sprig, colors)
+        })
       }
     }
   }

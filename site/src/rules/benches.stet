@@ -23,7 +23,7 @@ pub fn Bench.chosen_block(self) -> Laid? { @row().laid[try @chosen] }
 pub fn Bench.turned_to(self, side: Side) -> Bench { Bench { border: @border, side } }
 
 // Turns to a side, and chooses whichever block covers that unit of it.
-pub fn Bench.choose_at(self, side: Side, unit: Int) -> Bench {
+pub fn Bench.choose_at(take self, side: Side, unit: Int) -> Bench {
   chosen = @border.row(side).laid.find_where(laid => laid.at <= unit < laid.end())
   Bench { border: @border, side, chosen }
 }

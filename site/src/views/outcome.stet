@@ -42,11 +42,13 @@ pub view Outcome(print: Print) {
 fn download(print: Print) {
   canvas = document.create_element("canvas")
   scenes.paint_print(canvas, picture_pixels, print, print.beats())
-  picture = to_png(canvas) else return toasts.show("This browser couldn't make the picture.", kind: :error)
+  picture =
+    to_png(canvas) else return toasts.show("This browser couldn't make the picture.", kind: :error)
   Files.download(Files.from_bytes("{print.border.cloth.name}-cloth.png", "image/png", picture))
 }
 
-// Chromium only encodes a blob in its idle time, which can take many seconds on a busy machine. A data address is made at once, and a link gives its text.
+// Chromium only encodes a blob in its idle time, which can take many seconds on a busy machine. A
+// data address is made at once, and a link gives its text.
 fn to_png(canvas: HTMLCanvasElement) -> List<u8>? {
   link = document.create_element("a")
   link.href = canvas.to_data_url("image/png")
