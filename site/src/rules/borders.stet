@@ -85,5 +85,7 @@ proof fn spared_at_both_ends(row: Row) {
     has_whole_elephants(row)
   }
 
-  prove every i, laid in row.laid { row.mirrored()[i] == laid.mirrored(row.length) }
+  prove every i, laid in row.laid {
+    row.mirrored()[row.laid.size - 1 - i] == laid.mirrored(row.length)
+  }
 }

@@ -31,3 +31,12 @@ test "sides that add up don't close while the vines miss at a corner" {
   expect Side.all.all(it => border.fit(it) == :exact) and not border.closes()
   expect Side.all.filter(it => border.join(it) == :missed) == [side.next()]
 }
+
+test "a rosette is a rosette at either end of a side, even beside a break in the vine" {
+  laid = [Laid { block: :poppy, at: 0 }, Laid { block: :curl, at: 2 }]
+  border = Border.of(
+    :festival,
+    side => laid + laid.reversed().map(it => it.mirrored(Cloth.festival.length(side))),
+  )
+  expect Side.all.all(side => border.join(side) == :rosette)
+}

@@ -21,7 +21,7 @@ pub fn hinted(bench: Bench) -> Bench? {
 // clockwise.
 fn nearer_goal(border: Border) -> Border {
   known = known_border(border.cloth)
-  mirrored = Border.of(border.cloth, side => known.row(side).mirrored().reversed())
+  mirrored = Border.of(border.cloth, side => known.row(side).mirrored())
   if distance(border, mirrored) < distance(border, known) { mirrored } else { known }
 }
 

@@ -21,7 +21,7 @@ test "hints lead from any muddle to three stars" (
 
 test "hints don't turn a clockwise procession around" {
   cloth = each(Cloth.all)
-  top = known_border(cloth).row(:top).mirrored().reversed()
+  top = known_border(cloth).row(:top).mirrored()
   finished = follow_hints(Bench(Border.of(cloth, side => if side == :top { top } else { [] })))
   expect finished.row(:top).laid == top and Print.of(finished)?.stars() == 3
 }

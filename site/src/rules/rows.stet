@@ -69,8 +69,8 @@ pub fn Row.stretches(self) -> List<Stretch> {
   })
 }
 
-// The blocks as they're seen from the corner at the end of the side.
-pub fn Row.mirrored(self) -> List<Laid> { @laid.map(it => it.mirrored(@length)) }
+// The blocks as they're seen from the corner at the end of the side, nearest first.
+pub fn Row.mirrored(self) -> List<Laid> { @laid.map(it => it.mirrored(@length)).reversed() }
 
 // Lays a block as near as it can to where it's wanted, and pushes its neighbors aside to make room.
 // Returns its index, or none if the side has too little bare cloth left.
