@@ -56,16 +56,6 @@ pub fn Border.closes(self) -> Bool {
     sides.adds_up(@row(side), @cloth.gaps) and sides.carries_vine(@row(side)) and @join(side).passes
   })
 
-  claim if result {
-    every side: Side { has_whole_elephants(@row(side)) }
-  }
-
-  prove every side: Side {
-    if @join(side).passes and @join(side.next()).passes { has_whole_elephants(@row(side)) }
-  } by {
-    spared_at_both_ends(@row(side))
-  }
-
   Side.all.all(side => @fit(side) == :exact and @join(side).passes)
 }
 
@@ -78,6 +68,16 @@ spec fn has_whole_elephants(row: Row) -> Bool {
       behind >= tail_room and ahead >= head_room
     }
   }
+}
+
+pub proof fn closed_borders_have_whole_elephants(border: Border, side: Side) {
+  require border.closes()
+  claim has_whole_elephants(border.row(side))
+
+  prove border.join(side).passes and border.join(side.next()).passes
+  prove side.next().previous() == side
+
+  spared_at_both_ends(border.row(side))
 }
 
 proof fn spared_at_both_ends(row: Row) {

@@ -72,6 +72,9 @@ pub fn vine_crossing(side: [Laid]) -> Int? {
 // The same for one block. It's none if its vine doesn't touch the diagonal.
 pub fn crossing(laid: Laid) -> Int? {
   claim if result is some(thirds) { touches_diagonal(laid, thirds) }
+  claim every thirds: Int {
+    if touches_diagonal(laid, thirds) { result == thirds }
+  }
 
   for along in 0..=laid.block.length {
     distance = laid.at + along

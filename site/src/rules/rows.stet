@@ -50,6 +50,7 @@ pub fn Row.bare(self) -> Int { @length - total_length(@laid) }
 pub fn Row.gaps(self) -> List<Int> {
   claim total_length(@laid) + result.sum() == @length
   claim every gap in result { gap > 0 }
+  claim every i in 1..@laid.size { is_listed(@laid[i].at - @laid[i - 1].end(), result) }
 
   var gaps = List<Int>(), reached = 0
   for laid in @laid {
@@ -59,6 +60,10 @@ pub fn Row.gaps(self) -> List<Int> {
 
   if reached < @length { gaps.push(@length - reached) }
   gaps
+}
+
+spec fn is_listed(gap: Int, gaps: [Int]) -> Bool {
+  gap == 0 or any listed in gaps { listed == gap }
 }
 
 // The bare cloth before each block and after the last, even where there's none.

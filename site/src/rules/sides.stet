@@ -9,6 +9,9 @@ pub type Fit = short | wide_gap | broken_vine | exact
 
 pub fn fit(row: Row, gaps_permitted: Size) -> Fit {
   claim (result == :exact) == (adds_up(row, gaps_permitted) and carries_vine(row))
+  claim if result == :exact {
+    every i in 1..row.laid.size { row.laid[i].at - row.laid[i - 1].end() <= 1 }
+  }
 
   gaps = row.gaps()
   if row.bare() > gaps_permitted * gap_length { return :short }
