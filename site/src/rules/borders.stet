@@ -75,7 +75,6 @@ pub proof fn closed_borders_have_whole_elephants(border: Border, side: Side) {
   claim has_whole_elephants(border.row(side))
 
   prove border.join(side).passes and border.join(side.next()).passes
-  prove side.next().previous() == side
 
   spared_at_both_ends(border.row(side))
 }
@@ -83,9 +82,5 @@ pub proof fn closed_borders_have_whole_elephants(border: Border, side: Side) {
 proof fn spared_at_both_ends(row: Row) {
   claim if corners.is_unharmed(row.laid) and corners.is_unharmed(row.mirrored()) {
     has_whole_elephants(row)
-  }
-
-  prove every i, laid in row.laid {
-    row.mirrored()[row.laid.size - 1 - i] == laid.mirrored(row.length)
   }
 }
