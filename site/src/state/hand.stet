@@ -37,11 +37,11 @@ fn landing(held: Drag?) -> Bench? {
   grip.dropped(try spot) catch _ { grip.rest }
 }
 
-// A key may change the bench in the middle of a drag.
+// A key may change the bench, or start the stamping, in the middle of a drag.
 task abandon_stale_drag {
-  restart on workshop.bench
+  restart on workshop.bench, press.print
 
-  if @drag?.origin != workshop.bench { cancel() }
+  if @drag?.origin != workshop.bench or press.print is not none { cancel() }
 }
 
 pub fn press_tray(block: Block, event: PointerEvent) {

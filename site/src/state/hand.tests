@@ -1,5 +1,5 @@
 import test_tabs { BrowserTab, css, open_tab }
-import ../helpers { color_at, joins, point_at, tallies, wood_vine }
+import ../helpers { color_at, joins, point_at, print_the_first_cloth, tallies, wood_vine }
 
 with test_tabs
 
@@ -74,4 +74,16 @@ test "a second finger is ignored, and an interrupted touch changes nothing" {
   expect tallies(tab)[0] == "16 of 30" and tab.is_disabled("Undo")
   tab.cancel_touch()
   expect tallies(tab)[0] == "21 of 30" and tab.is_disabled("Undo")
+}
+
+test "a block that's being carried is put back when the stamping starts" {
+  set_time_limit(2m)
+  tab = open_tab("/")
+  print_the_first_cloth(tab)
+  tab.click("Rework the border")
+  carry_from_tray(tab, "Sprig, 3 long", 9.0, 8.0)
+  expect tab.count(css(".carried")) == 1
+  tab.press_in("Stamp the cloth", "enter")
+  tab.pointer_up()
+  expect tab.count(css(".carried")) == 0
 }

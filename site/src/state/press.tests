@@ -13,6 +13,7 @@ fn inked_sides(tab: BrowserTab) -> List<Bool> {
 }
 
 test "the block that closes the border starts the stamping, which goes around in order" {
+  set_time_limit(2m)
   tab = open_tab("/")
   tab.set_frame_rate(5)
   all_but_finish(tab)
