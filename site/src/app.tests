@@ -31,6 +31,27 @@ test "a block from the tray goes on the chosen side, and each move can be undone
   expect tallies(tab) == ["16 of 30", "0 of 22", "30 of 30", "19 of 22"]
 }
 
+test "the tray gives each block's length" {
+  tab = open_tab("/")
+  expect tab.texts(css(".blocks b")) == ["5", "4", "2", "3"]
+}
+
+test "a block is drawn up to the diagonal, and no further" {
+  tab = open_tab("/")
+  click_at(tab, 28.0, 17.0)
+  tab.click("Lift")
+  tab.click("Sprig, 3 long")
+  expect color_at(tab, 28.0, 19.6) == wood_vine and color_at(tab, 28.0, 20.4) != wood_vine
+}
+
+test "a flipped block is drawn as its mirror image" {
+  tab = open_tab("/")
+  tab.click("Tendril, 2 long")
+  expect color_at(tab, 17.8, 20.98) == wood_vine
+  tab.click("Flip")
+  expect color_at(tab, 17.8, 20.98) != wood_vine and color_at(tab, 17.8, 20.02) == wood_vine
+}
+
 test "a block that's too long for the side is refused" {
   tab = open_tab("/")
   tab.press("s")

@@ -8,6 +8,7 @@ fn starts(row: Row) -> List<Int> { row.laid.map(it => it.at) }
 
 expect sprigs(12, [1, 4, 8]).gaps() == [1, 1, 1]
 expect sprigs(6, [0, 3]).gaps().is_empty()
+expect sprigs(12, [1, 4]).stretches().map(it => (it.at, it.length)) == [(0, 1), (4, 0), (7, 5)]
 expect Row(9).gaps() == [9]
 
 test "a row refuses blocks that overlap, overhang or are out of order" {

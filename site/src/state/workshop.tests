@@ -1,7 +1,12 @@
-import test_tabs { css, open_tab }
+import test_tabs { BrowserTab, TestColor, css, open_tab }
 import ../helpers { color_at, joins, print_the_first_cloth, printed_vine, tallies }
 
 with test_tabs
+
+fn middle(tab: BrowserTab, selector: Str) -> TestColor {
+  box = tab.bounding_box(css(selector))
+  tab.color_at(css(selector), box.width / 2.0, box.height / 2.0)
+}
 
 test "each cloth keeps its own blocks through a reload, and Undo doesn't cross between them" {
   tab = open_tab("/")
@@ -28,6 +33,10 @@ test "a finished cloth stays printed, and its stars go on the shelf" {
   tab.click("Cloths")
   expect tab.name_of(css(".swatch-tray .stars")) == "3 of 3 stars"
   expect tab.name_of(css(".swatch-tea .stars")) == "0 of 3 stars"
+
+  // The middle of a print is its medallion's red heart, and the bare tea cloth is indigo.
+  expect middle(tab, ".swatch-tray canvas").r > 150 and middle(tab, ".swatch-tray canvas").g < 110
+  expect middle(tab, ".swatch-tea canvas").r < 50
 }
 
 test "two tabs share a cloth, and neither can undo the other's work" {
