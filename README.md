@@ -29,14 +29,14 @@ These are claims in site/src/rules, and they're about calls that return. The pag
 - No block overlaps another or hangs off its side, even in a border that's read from storage.
 - Laying a block in a row is refused just when the side has too little bare cloth. Otherwise it keeps all the other blocks, in their order.
 - A side is accepted just when its blocks and permitted gaps total its length, and its vine keeps its lane from block to block. No two of its neighbors are then more than a unit apart.
-- A corner passes just when both sides' vines cross the diagonal at one depth, and each elephant has the room that the table of blocks gives it. A block's crossing is really on its vine, taken as straight from unit to unit, and none is overlooked.
+- A corner passes just when both sides' vines first cross the diagonal at the same depth, and each elephant has the room that the table of blocks gives it. A block's crossing is really on its vine, taken as straight from unit to unit, and none is overlooked.
 - A border closes just when all four sides and corners pass, and then every elephant has room at both ends. A `Print`, which is what the stamping code takes, can only hold a closed border.
 - Each cloth's known border closes. The build works that out by running the rules on it.
 
 ## What's only tested
 
 - That the artwork agrees with the rules. Tests trace the outline of every elephant, flower and vine at each place near a corner, and compare it with what the rules call cut or crossing.
-- That each known border earns three stars with the blocks on offer, and that hints lead to three stars from any position.
+- That each known border earns three stars with the blocks on offer, and that hints lead to three stars from randomly laid borders.
 - The names of the joins, rosettes, stars, advice, where a pushed block ends up, and saving.
 - The page: clicks, drags, touch, keys, the order of stamping, two tabs and a phone's layout. These tests read back its words and figures, and sample the canvas's pixels.
 
