@@ -1,6 +1,6 @@
 import ./benches { Bench }
-import ./blocks { Block }
 import ./borders { known_border }
+import ./helpers { offered }
 
 expect tally(known_border(:palace), :left) == "28 + 2 gaps = 30"
 expect tally(Border(:tea), :top) == "0 of 29"
@@ -16,11 +16,12 @@ test "there's advice just when a border doesn't close" (
   cloth: Cloth,
   side: Side,
   unit: u8,
-  blocks: List<Block>,
+  picks: List<u8>,
   is_flipped: Bool,
 ) {
   var bench = Bench(known_border(cloth)).choose_at(side, Int(unit) % cloth.length(side)).lift()
-  for block in blocks {
+  for pick in picks {
+    block = offered(cloth, pick)
     if block.length <= bench.row().bare() { bench = bench.add(block) }
   }
 

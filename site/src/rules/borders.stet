@@ -6,27 +6,40 @@ import ./sides { Fit }
 
 pub type Border { pub readonly cloth: Cloth, rows: [Row; 4] }
   claim every side: Side { @rows[Int(side)].length == @cloth.length(side) }
+  // It only has blocks that are set out for its cloth.
+  claim every row in @rows {
+    every laid in row.laid { @cloth.offers(laid.block) }
+  }
 
 pub fn Border.new(cloth: Cloth) -> Border {
   Border { cloth, rows: [Row(cloth.width), Row(cloth.height), Row(cloth.width), Row(cloth.height)] }
 }
 
 // A border with the blocks that `laid_on` gives for each side. A side is left bare if they don't
-// fit.
+// fit, or the cloth doesn't offer one of them.
 pub fn Border.of(cloth: Cloth, laid_on: fn(Side) -> List<Laid>) -> Border {
   Border {
     cloth,
     rows: [
-      row_or_bare(cloth.width, laid_on(:bottom)),
-      row_or_bare(cloth.height, laid_on(:right)),
-      row_or_bare(cloth.width, laid_on(:top)),
-      row_or_bare(cloth.height, laid_on(:left)),
+      row_or_bare(cloth, :bottom, laid_on(:bottom)),
+      row_or_bare(cloth, :right, laid_on(:right)),
+      row_or_bare(cloth, :top, laid_on(:top)),
+      row_or_bare(cloth, :left, laid_on(:left)),
     ],
   }
 }
 
-fn row_or_bare(length: Size, take laid: List<Laid>) -> Row {
+fn row_or_bare(cloth: Cloth, side: Side, take laid: List<Laid>) -> Row {
+  claim result.length == cloth.length(side)
+  claim if can_hold(cloth, side, laid) { result.laid == laid } else { result.laid.is_empty() }
+
+  length = cloth.length(side)
+  if not laid.all(it => cloth.offers(it.block)) { return Row(length) }
   Row.checked(length, laid) else Row(length)
+}
+
+pub spec fn can_hold(cloth: Cloth, side: Side, laid: [Laid]) -> Bool {
+  rows.fit_in_order(laid, cloth.length(side)) and every it in laid { cloth.offers(it.block) }
 }
 
 pub fn known_border(cloth: Cloth) -> Border { Border.of(cloth, side => known_side(cloth, side)) }
@@ -40,6 +53,7 @@ pub fn Border.row(self, side: Side) -> read Row { @rows[Int(side)] }
 
 pub fn Border.set_row(edit self, side: Side, take row: Row) {
   require row.length == @cloth.length(side)
+  require row.laid.all(it => @cloth.offers(it.block))
 
   @rows[Int(side)] = row
 }

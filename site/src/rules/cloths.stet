@@ -51,6 +51,10 @@ pub table blocks_for(cloth: Cloth) -> List<Block> {
   :palace   => Block.all.map(block => block)
 }
 
+pub fn Cloth.offers(self, block: Block) -> Bool { blocks_for(self).has(block) }
+
+expect Cloth.tray.offers(:sprig) and not Cloth.tray.offers(:mother)
+
 // In each known border, opposite sides are the same.
 pub fn known_side(cloth: Cloth, side: Side) -> List<Laid> {
   if side.is_long() { known_long_side(cloth) } else { known_short_side(cloth) }

@@ -1,5 +1,5 @@
-import ./blocks { Block }
 import ./cloths { Cloth }
+import ./helpers { offered }
 import ./prints { Print }
 
 fn follow_hints(take bench: Bench) -> Border {
@@ -9,10 +9,11 @@ fn follow_hints(take bench: Bench) -> Border {
 
 test "hints lead from any muddle to three stars" (
   cloth: Cloth,
-  muddle: List<(Side, Block, u8, Bool)>,
+  muddle: List<(Side, u8, u8, Bool)>,
 ) {
   var bench = Bench(Border(cloth))
-  for (side, block, at, is_flipped) in muddle {
+  for (side, pick, at, is_flipped) in muddle {
+    block = offered(cloth, pick)
     bench = bench.turned_to(side).lay(Laid { block, at: at % 44, is_flipped }) catch _ { continue }
   }
 

@@ -26,3 +26,17 @@ test "a damaged plan earns nothing, and can still be opened" (cloth: Cloth, plan
   ledger.best_prints[cloth.name] = plan
   expect ledger.stars(cloth) == 0 and ledger.draft(cloth).cloth == cloth
 }
+
+test "a saved side is left bare if it has a block that its cloth doesn't offer" {
+  side = each(Side.all)
+  var plan = to_plan(known_border(:tray))
+
+  // These two have the length and the lanes of the two elephants that they replace.
+  plan[Int(side)][2] = Laid { block: :mother, at: 6 }
+  plan[Int(side)][3] = Laid { block: :poppy, at: 14 }
+  var ledger = Ledger {}
+  ledger.drafts["tray"] = plan
+  ledger.best_prints["tray"] = plan
+  expect ledger.stars(:tray) == 0
+  expect ledger.draft(:tray) == Bench(known_border(:tray)).turned_to(side).clear_side().border
+}

@@ -35,12 +35,20 @@ pub fn Row.new(length: Size) -> Row { Row { length, laid: [] } }
 
 // This is none if the blocks overlap, are out of order or don't fit.
 pub fn Row.checked(length: Size, take laid: List<Laid>) -> Row? {
+  claim (result is not none) == fit_in_order(laid, length)
+  claim if result is some(row) { row.length == length and row.laid == laid }
+
   if laid.any(it => it.at < 0 or it.at > length - it.block.length) { return none }
   for i in 1..laid.size {
     if laid[i - 1].end() > laid[i].at { return none }
   }
 
   Row { length, laid }
+}
+
+pub spec fn fit_in_order(laid: [Laid], length: Int) -> Bool {
+  (every it in laid { 0 <= it.at and it.at + it.block.length <= length })
+    and every i in 1..laid.size { laid[i - 1].at + laid[i - 1].block.length <= laid[i].at }
 }
 
 // How much of the side has no block on it.
