@@ -9,14 +9,16 @@ import ./rows { Laid }
 // The blocks along each side, in the order of `Side`.
 pub type Plan = List<List<Laid>>
 
-// Both maps are by the cloth's name.
-pub data Ledger {
-  current: Cloth = :tray,
+// Both maps are by the cloth's name. They're private, so that only this file edits them.
+pub type Ledger {
+  pub current: Cloth = :tray,
   drafts: Map<Text, Plan> = Map(),
   best_prints: Map<Text, Plan> = Map(),
 }
 
-Ledger is Json
+pub Ledger is Json
+
+pub fn Ledger.new() -> Ledger { Ledger {} }
 
 pub fn Ledger.draft(self, cloth: Cloth) -> Border {
   plan = @drafts.get(cloth.name) else return Border.of(cloth, side => opening_side(cloth, side))
@@ -29,16 +31,44 @@ pub fn Ledger.best(self, cloth: Cloth) -> Print? {
 
 pub fn Ledger.stars(self, cloth: Cloth) -> Stars { @best(cloth)?.stars() else 0 }
 
-pub fn Ledger.keep_draft(edit self, border: Border) { @drafts[border.cloth.name] = to_plan(border) }
+pub fn Ledger.keep_draft(edit self, border: Border) {
+  claim @draft(border.cloth) == border
+  claim every other: Cloth { other == border.cloth or @draft(other) == old @draft(other) }
+  claim identical(self, Ledger { ..old self, drafts: @drafts })
+
+  @drafts[border.cloth.name] = to_plan(border)
+}
 
 // A print never replaces a better one.
 pub fn Ledger.keep_print(edit self, print: Print) {
+  spec printed = print.border.cloth
+  claim @best(printed)
+    == if print.stars() < old @stars(printed) { old @best(printed) } else { some(print) }
+  claim every other: Cloth { other == printed or @best(other) == old @best(other) }
+  claim identical(self, Ledger { ..old self, best_prints: @best_prints })
+
+  // Nobody loses a star by printing.
+  claim every it: Cloth { @stars(it) >= old @stars(it) }
+
   cloth = print.border.cloth
   if print.stars() >= @stars(cloth) { @best_prints[cloth.name] = to_plan(print.border) }
 }
 
-fn to_plan(border: Border) -> Plan { Side.all.map(side => border.row(side).laid) }
+fn to_plan(border: Border) -> Plan {
+  claim from_plan(border.cloth, result) == border
+
+  Side.all.map(side => border.row(side).laid)
+}
 
 fn from_plan(cloth: Cloth, plan: [List<Laid>]) -> Border {
+  claim result.cloth == cloth
+  claim every side: Side {
+    if plan.get(Int(side)) is some(saved) and borders.can_hold(cloth, side, saved) {
+      result.row(side).laid == saved
+    } else {
+      result.row(side).laid.is_empty()
+    }
+  }
+
   Border.of(cloth, side => plan.get(Int(side)) else [])
 }

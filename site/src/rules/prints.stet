@@ -10,6 +10,7 @@ pub type Print { pub readonly border: Border }
 
 pub fn Print.of(take border: Border) -> Print? {
   claim (result is not none) == border.closes()
+  claim if result is some(print) { print.border == border }
 
   if border.closes() { Print { border } } else { none }
 }

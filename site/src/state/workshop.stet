@@ -9,7 +9,7 @@ import ../rules/ledgers { Ledger }
 import ../rules/prints { Print }
 import ./press
 
-live saved = storage.slot("ledger", Ledger {}, on.outside_change: follow_another_tab())
+live saved = storage.slot("ledger", Ledger(), on.outside_change: follow_another_tab())
 pub live ledger = @saved.value
 
 pub var bench = Bench(@ledger.draft(@ledger.current))

@@ -1,5 +1,5 @@
 import test_tabs { BrowserTab, TestColor, css, open_tab }
-import ../helpers { color_at, joins, print_the_first_cloth, printed_vine, tallies }
+import ../helpers { click_at, color_at, joins, print_the_first_cloth, printed_vine, tallies }
 
 with test_tabs
 
@@ -52,4 +52,32 @@ test "a cloth can still be finished when nothing can be saved" {
   tab.set_storage_full(true)
   print_the_first_cloth(tab)
   expect tab.name_of(css(".outcome .stars")) == "3 of 3 stars"
+}
+
+test "a worse print doesn't take a star away, even in a tab that missed the better one" {
+  tab = open_tab("/")
+  print_the_first_cloth(tab)
+  three_stars = tab.stored(:local, "ledger")
+
+  // This tab goes on as if nothing had been printed, and doesn't hear when the print comes back.
+  tab.store(:local, "ledger", three_stars.map(it => it.replace("best_prints", "forgotten")))
+  tab.reload()
+  click_at(tab, 8.0, 20.0)
+  tab.click("Flip")
+  tab.store(:local, "ledger", three_stars, is_heard: false)
+  tab.click("Stamp the cloth")
+  tab.reload()
+  tab.click("Cloths")
+  expect tab.name_of(css(".swatch-tray .stars")) == "3 of 3 stars"
+}
+
+test "a saved side with another cloth's block opens bare, and the other sides are kept" {
+  tab = open_tab("/")
+  tab.store(
+    :local,
+    "ledger",
+    `{"drafts": {"tray": [[{"block": "mother", "at": 6}], [{"block": "sprig", "at": 6}]]}}`,
+  )
+  tab.reload()
+  expect tallies(tab) == ["0 of 30", "3 of 22", "0 of 30", "0 of 22"]
 }
