@@ -1,4 +1,6 @@
 import ./borders { known_border }
+import ./cloths { Cloth }
+import ./helpers { Muddle, muddled, offered }
 
 fn with_blocks(blocks: [Block]) -> Bench {
   var bench = Bench(Border(:tray))
@@ -39,4 +41,51 @@ test "with no block chosen, there's nothing to lift, flip or slide" {
 test "a side is repeated opposite, and can then be cleared by itself" {
   bench = with_blocks([:marigold, :sprig]).repeat_opposite().clear_side()
   expect Side.all.map(side => listed(bench.turned_to(side))) == ["", "", "marigold 0, sprig 4", ""]
+}
+
+// A slide, worked out as a person would: the block shoves whatever it's touching.
+fn plainly_slid(row: Row, index: Int, step: Int) -> List<Laid> {
+  var laid = row.laid, front = index
+  while 0 <= front + step < laid.size
+      and laid[min(front, front + step)].end() == laid[max(front, front + step)].at {
+    front += step
+  }
+
+  if laid[front].at + step >= 0 and laid[front].end() + step <= row.length {
+    for i in min(index, front)..=max(index, front) { laid[i].at += step }
+  } else if front != index {
+    laid[index].at += step * laid[index + step].block.length
+    laid[index + step].at -= step * laid[index].block.length
+    laid.swap(index, index + step)
+  }
+
+  laid
+}
+
+test "a slide leaves each block where a plain model does" (cloth: Cloth, muddle: Muddle) {
+  for border in [muddled(cloth, muddle).border, known_border(cloth)] {
+    for side in Side.all {
+      row = border.row(side)
+      for index, laid in row.laid {
+        bench = Bench(border).choose_at(side, laid.at)
+        expect bench.slide(true).row().laid == plainly_slid(row, index, 1)
+        expect bench.slide(false).row().laid == plainly_slid(row, index, -1)
+      }
+    }
+  }
+}
+
+test "a block that's laid over others lifts just those that it overlaps" (
+  cloth: Cloth,
+  side: Side,
+  pick: u8,
+  place: u8,
+) {
+  bench = Bench(known_border(cloth)).turned_to(side)
+  block = offered(cloth, pick)
+  wanted = Laid { block, at: Int(place) % (cloth.length(side) - block.length + 1) }
+  expect bench.lay_over(wanted).row().laid
+    == bench.row().laid.filter(it => it.end() <= wanted.at)
+      + [wanted]
+      + bench.row().laid.filter(it => it.at >= wanted.end())
 }

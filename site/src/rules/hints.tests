@@ -1,5 +1,5 @@
 import ./cloths { Cloth }
-import ./helpers { offered }
+import ./helpers { Muddle, muddled }
 import ./prints { Print }
 
 fn follow_hints(take bench: Bench) -> Border {
@@ -7,17 +7,8 @@ fn follow_hints(take bench: Bench) -> Border {
   panic("the hints never end")
 }
 
-test "hints lead from any muddle to three stars" (
-  cloth: Cloth,
-  muddle: List<(Side, u8, u8, Bool)>,
-) {
-  var bench = Bench(Border(cloth))
-  for (side, pick, at, is_flipped) in muddle {
-    block = offered(cloth, pick)
-    bench = bench.turned_to(side).lay(Laid { block, at: at % 44, is_flipped }) catch _ { continue }
-  }
-
-  expect Print.of(follow_hints(bench))?.stars() == 3
+test "hints lead from any muddle to three stars" (cloth: Cloth, muddle: Muddle) {
+  expect Print.of(follow_hints(muddled(cloth, muddle)))?.stars() == 3
 }
 
 test "hints don't turn a clockwise procession around" {

@@ -2,6 +2,8 @@
 import json { Json }
 import ./blocks { Block, Lane }
 
+part proofs/rows
+
 // A block that starts `at` units from a corner. Each block has a twin that's carved as its mirror
 // image, and a flipped block is that twin.
 pub data Laid { block: Block, at: Int, is_flipped: Bool = false }
@@ -98,19 +100,38 @@ pub fn Row.lay(edit self, wanted: Laid) -> Size? {
       }
   }
 
+  claim @length == old @length
+
+  // It goes after just those blocks whose middles are before its own.
+  claim if result is some(index) {
+    every i, it in old @laid { (i < index) == (it.at + it.end() < wanted.at + wanted.end()) }
+  }
+
+  // Where the cloth is bare, it lands exactly as it's wanted and nothing else moves.
+  claim if result is some(index) and (old self).has_place_for(wanted) {
+    @laid == old @laid[..index] + [wanted] + old @laid[index..]
+  }
+
   if wanted.block.length > @bare() { return none }
 
   // Comparing middles lets a block that's dragged halfway over another change places with it.
   index = @laid.count(it => it.at + it.end() < wanted.at + wanted.end())
+  prove every i, it in @laid { (i < index) == (it.at + it.end() < wanted.at + wanted.end()) }
   earliest = total_length(@laid[..index])
   slack = (wanted.at - earliest).clamp(0, @bare() - wanted.block.length)
   var crowded = @laid
   crowded.insert(index, Laid { ..wanted, at: earliest + slack })
+  proof bare_places_need_no_pushing(self, wanted, index)
   @laid = pushed_apart(crowded, index, slack, @length)
   index
 }
 
-spec fn is_same_carving(a: Laid, b: Laid) -> Bool {
+pub spec fn Row.has_place_for(self, wanted: Laid) -> Bool {
+  0 <= wanted.at <= @length - wanted.block.length
+    and every it in @laid { it.end() <= wanted.at or wanted.end() <= it.at }
+}
+
+pub spec fn is_same_carving(a: Laid, b: Laid) -> Bool {
   a.block == b.block and a.is_flipped == b.is_flipped
 }
 
@@ -125,9 +146,18 @@ fn pushed_apart(crowded: [Laid], index: Size, slack: Int, length: Size) -> List<
 
   claim every i in 1..result.size { result[i - 1].end() <= result[i].at }
 
+  spec is_already_apart =
+    fit_in_order(crowded, length) and index < crowded.size and slack == bare_up_to(crowded, index)
+  claim if is_already_apart { result == crowded }
+
   bare = length - total_length(crowded)
   var apart = List<Laid>(), covered = 0, bare_before = 0
   for i, laid in crowded {
+    invariant if is_already_apart {
+      apart == crowded[..i] and bare_before == if i == 0 { 0 } else { bare_up_to(crowded, i - 1) }
+    }
+
+    proof bare_cloth_accumulates(crowded, length, min(i, index), max(i, index))
     most_bare = if i <= index { slack } else { bare }
     bare_before = (laid.at - covered).clamp(bare_before, most_bare)
     apart.push(Laid { ..laid, at: covered + bare_before })
@@ -137,8 +167,16 @@ fn pushed_apart(crowded: [Laid], index: Size, slack: Int, length: Size) -> List<
   apart
 }
 
+spec fn bare_up_to(laid: [Laid], index: Size) -> Int {
+  require index < laid.size
+
+  laid[index].at - laid[..index].sum(it => Int(it.block.length))
+}
+
 pub fn Row.lift(edit self, index: Size) -> Laid {
   require index < @laid.size
+  claim result == old @laid[index] and @length == old @length
+  claim @laid == old @laid[..index] + old @laid[index + 1..]
 
   @laid.remove(index)
 }
