@@ -62,6 +62,13 @@ pub fn Border.fit(self, side: Side) -> Fit { sides.fit(@row(side), @cloth.gaps) 
 
 // The join at the corner where this side starts.
 pub fn Border.join(self, side: Side) -> Join {
+  // It's made with the far end of whichever side ends at that point of the cloth.
+  spec corner = @cloth.point(side, 0, 0, 1)
+  claim any other: Side {
+    @cloth.point(other, @cloth.length(other), 0, 1) == corner
+      and result == corners.join(@row(side).laid, @row(other).mirrored())
+  }
+
   corners.join(@row(side).laid, @row(side.previous()).mirrored())
 }
 

@@ -40,3 +40,15 @@ test "a rosette is a rosette at either end of a side, even beside a break in the
   )
   expect Side.all.all(side => border.join(side) == :rosette)
 }
+
+test "an elephant at one end of a side is judged by that corner alone" {
+  (side, start, end) = each(
+    (Side.bottom, "bottom left", "bottom right"),
+    (Side.right, "bottom right", "top right"),
+    (Side.top, "top right", "top left"),
+    (Side.left, "top left", "bottom left"),
+  )
+  (at, corner) = each((0, start), (Cloth.tray.length(side) - 5, end))
+  border = Border.of(:tray, it => if it == side { [Laid { block: :elephant, at }] } else { [] })
+  expect Side.all.filter(it => border.join(it) == :half).map(it => it.corner) == [corner]
+}

@@ -39,6 +39,30 @@ pub fn Cloth.length(self, side: Side) -> Count {
   if side.is_long() { @width } else { @height }
 }
 
+// Where a side's point lies on the cloth, as x and y from the border's top left corner. All four
+// numbers count in parts of a unit.
+pub spec fn Cloth.point(self, side: Side, along: Int, depth: Int, parts: Int) -> (Int, Int) {
+  match side {
+    :bottom => (along, parts * @height - depth)
+    :right => (parts * @width - depth, parts * @height - along)
+    :top => (parts * @width - along, depth)
+    :left => (depth, along)
+  }
+}
+
+// The advice names each corner for where it really is.
+claim every cloth: Cloth {
+  every side: Side {
+    (x, y) = cloth.point(side, 0, 0, 1)
+    side.corner == match (y == 0, x == 0) {
+      (true, true) => "top left"
+      (true, false) => "top right"
+      (false, true) => "bottom left"
+      (false, false) => "bottom right"
+    }
+  }
+}
+
 // The blocks that are set out for a cloth.
 pub table blocks_for(cloth: Cloth) -> List<Block> {
   :tray     => [:elephant, :marigold, :tendril, :sprig]

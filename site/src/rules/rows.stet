@@ -85,7 +85,17 @@ pub fn Row.stretches(self) -> List<Stretch> {
 }
 
 // The blocks as they're seen from the corner at the end of the side, nearest first.
-pub fn Row.mirrored(self) -> List<Laid> { @laid.map(it => it.mirrored(@length)).reversed() }
+pub fn Row.mirrored(self) -> List<Laid> {
+  claim result.size == @laid.size
+  claim every i, seen in result {
+    real = @laid[@laid.size - 1 - i]
+    seen.block == real.block
+      and seen.is_flipped != real.is_flipped
+      and real.at + real.block.length + seen.at == @length
+  }
+
+  @laid.map(it => it.mirrored(@length)).reversed()
+}
 
 // Lays a block as near as it can to where it's wanted, and pushes its neighbors aside to make room.
 // Returns its index, or none if the side has too little bare cloth left.
