@@ -5,7 +5,6 @@ import random
 import ../art/dyes { dyes_for }
 import ../rules/cloths { Cloth }
 import ../rules/prints { Impression, Print, finishing_beats, lifting_beats, touchdown }
-import ../rules/sides
 import ./field
 import ./pens {
   Pen, band, between_masks, draw_bridge, draw_carving, draw_line, on_side, points, scoped, set_line,
@@ -16,7 +15,7 @@ pub fn draw(pen: Pen, print: Print, beat: F64) {
   cloth = print.border.cloth
   impressions = print.impressions()
   stamped = beat - lifting_beats
-  for impression in print.stamped_by(beat) { draw_impression(pen, print, impression) }
+  for impression in print.stamped_by(beat) { draw_impression(pen, cloth, impression) }
 
   finished = (stamped - F64(impressions.size)) / finishing_beats
   if finished > 0.0 { field.draw(pen, cloth, finished) }
@@ -34,14 +33,10 @@ pub fn draw(pen: Pen, print: Print, beat: F64) {
   }
 }
 
-fn draw_impression(pen: Pen, print: Print, impression: Impression) {
-  Impression { side, laid } = impression
-  cloth = print.border.cloth
+fn draw_impression(pen: Pen, cloth: Cloth, impression: Impression) {
+  Impression { side, laid, bridge } = impression
   between_masks(pen, cloth, side, () => {
-    for bridge in sides.bridges(print.border.row(side)) {
-      if bridge.at == laid.end() { draw_bridge(pen, bridge, dyes_for(cloth)) }
-    }
-
+    if bridge is some(stroke) { draw_bridge(pen, stroke, dyes_for(cloth)) }
     draw_carving(pen, laid, dyes_for(cloth))
   })
 }

@@ -3,6 +3,7 @@ import ./borders { Border }
 import ./cloths { Side }
 import ./corners { is_elephant_cut }
 import ./rows { Laid }
+import ./sides { Bridge, bridge_after }
 
 // The page only stamps a Print, so it can't stamp a border that doesn't close.
 pub type Print { pub readonly border: Border }
@@ -15,11 +16,32 @@ pub fn Print.of(take border: Border) -> Print? {
   if border.closes() { Print { border } } else { none }
 }
 
-pub data Impression { side: Side, laid: Laid }
+// What one beat puts on the cloth: a block, and any bridge from it to the next.
+pub data Impression { side: Side, laid: Laid, bridge: Bridge? }
 
 // The blocks in the order that they're stamped, which is once around the cloth.
 pub fn Print.impressions(self) -> List<Impression> {
-  Side.all.flat_map(side => @border.row(side).laid.map(laid => Impression { side, laid }))
+  claim result
+    == @impressions_on(:bottom)
+      + @impressions_on(:right)
+      + @impressions_on(:top)
+      + @impressions_on(:left)
+
+  Side.all.flat_map(side => @impressions_on(side))
+}
+
+pub fn Print.impressions_on(self, side: Side) -> List<Impression> {
+  claim result.size == @border.row(side).laid.size
+  claim every i, laid in @border.row(side).laid {
+    result[i] == Impression { side, laid, bridge: bridge_after(@border.row(side), i) }
+  }
+
+  row = @border.row(side)
+  List.filled_by(row.laid.size, i => Impression {
+    side,
+    laid: row.laid[i],
+    bridge: bridge_after(row, i),
+  })
 }
 
 // Stamping is timed in beats. The blocks are lifted off, each is stamped in one beat, and then the
@@ -34,8 +56,23 @@ pub const touchdown = 0.4
 
 // The impressions that are on the cloth by this beat.
 pub fn Print.stamped_by(self, beat: F64) -> List<Impression> {
+  spec all = @impressions()
+  claim result.size <= all.size and result == all[..result.size]
+  claim if beat >= @beats() { result == all }
+
+  // Each block lands during its own beat.
+  claim every i in 0..all.size {
+    if beat <= lifting_beats + F64(i) { result.size <= i }
+  }
+
+  claim every i in 1..=all.size {
+    if beat >= lifting_beats + F64(i) { result.size >= i }
+  }
+
   var stamped = @impressions()
   stamped.truncate((beat - lifting_beats - touchdown).ceil().to_int_clamped(0, stamped.size))
+  prove @beats() >= lifting_beats + F64(all.size)
+  prove if beat >= lifting_beats + F64(all.size) { stamped.size == all.size }
   stamped
 }
 

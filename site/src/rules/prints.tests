@@ -39,3 +39,14 @@ test "the blocks are stamped in order, a side at a time" {
   expect stamped.size == 28
   expect stamped[6..10].join(", ") == "bottom 23, bottom 26, right 0, right 4"
 }
+
+test "on every cloth, a block leaves its mark just as it touches down" {
+  print = Print.of(known_border(each(Cloth.all))) else panic("it doesn't close")
+  all = print.impressions()
+  for i in 0..all.size {
+    expect print.stamped_by(4.39 + F64(i)) == all[..i]
+    expect print.stamped_by(4.41 + F64(i)) == all[..i + 1]
+  }
+
+  expect print.stamped_by(0.0).is_empty() and print.stamped_by(print.beats()) == all
+}

@@ -19,6 +19,16 @@ pub fn Laid.exit(self) -> Lane {
   if @is_flipped { @block.entry } else { @block.exit }
 }
 
+// The vine's depth in sixths of a unit, at a distance along the side in thirds. It runs straight
+// from mark to mark, and is taken as level beyond the block's ends.
+pub spec fn Laid.vine_sixths(self, thirds: Int) -> Int {
+  into = max(0, min(thirds - 3 * @at, 3 * @block.length))
+  along = if @is_flipped { 3 * @block.length - into } else { into }
+  before = @block.vine_halves(along / 3)
+  after = @block.vine_halves((along + 2) / 3)
+  3 * before + (after - before) * (along % 3)
+}
+
 // The same block as it's seen from the corner at the other end of the side.
 pub fn Laid.mirrored(self, side_length: Int) -> Laid {
   Laid { block: @block, at: side_length - @end(), is_flipped: not @is_flipped }

@@ -54,13 +54,35 @@ pub spec fn carries_vine(row: Row) -> Bool {
 pub data Bridge { at: Int, lane: Lane }
 
 pub fn bridges(row: Row) -> List<Bridge> {
+  claim every bridge in result {
+    any i in 0..row.laid.size { bridge_after(row, i) == bridge }
+  }
+
+  claim every i in 0..row.laid.size {
+    if bridge_after(row, i) is some(bridge) { result.has(bridge) }
+  }
+
   var found = List<Bridge>()
-  for i in 1..row.laid.size {
-    (before, after) = (row.laid[i - 1], row.laid[i])
-    if after.at - before.end() == gap_length and before.exit() == after.entry() {
-      found.push(Bridge { at: before.end(), lane: before.exit() })
-    }
+  for i in 0..row.laid.size {
+    if bridge_after(row, i) is some(bridge) { found.push(bridge) }
   }
 
   found
+}
+
+// The bridge from a block to the next, if they're a unit apart and their vines are level.
+pub fn bridge_after(row: Row, index: Size) -> Bridge? {
+  require index < row.laid.size
+  spec from = row.laid[index]
+  claim (result is not none)
+    == (row.laid.get(index + 1) is some(to)
+      and to.at == from.at + from.block.length + 1
+      and to.vine_sixths(3 * to.at) == from.vine_sixths(3 * from.end()))
+  claim if result is some(bridge) {
+    bridge.at == from.at + from.block.length and 6 * bridge.lane == from.vine_sixths(3 * bridge.at)
+  }
+
+  (before, after) = (row.laid[index], try row.laid.get(index + 1))
+  if after.at - before.end() != gap_length or before.exit() != after.entry() { return none }
+  Bridge { at: before.end(), lane: before.exit() }
 }
