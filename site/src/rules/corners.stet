@@ -66,6 +66,12 @@ pub fn is_flower_cut(laid: Laid) -> Bool {
 
 // The depth at which a side's vine reaches the diagonal, in thirds of a unit.
 pub fn vine_crossing(side: [Laid]) -> Int? {
+  claim if result is some(thirds) {
+    any laid in side { touches_diagonal(laid, thirds) }
+  }
+
+  claim (result is none) == every laid in side { crossing(laid) is none }
+
   crossing(try side.first_where(laid => crossing(laid) is not none))
 }
 
