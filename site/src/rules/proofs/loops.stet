@@ -185,18 +185,22 @@ proof fn each_mask_cuts_once(row: Row, thirds: Int) {
   }
 }
 
+proof fn exact_sides_are_linked(row: Row, gaps: Size) {
+  claim if sides.adds_up(row, gaps) and sides.carries_vine(row) { is_linked(row) }
+
+  prove if sides.fit(row, gaps) == :exact { is_linked(row) }
+}
+
 proof fn closed_sides_are_strands(print: Print, side: Side) {
   spec row = print.border.row(side)
   claim is_strand(row)
   claim end(row) + start(print.border.row(side.next())) == 3 * row.length
 
-  prove print.border.fit(side) == :exact
-  prove is_linked(row)
+  exact_sides_are_linked(row, print.border.cloth.gaps)
   prove print.border.join(side).passes and print.border.join(side.next()).passes
   prove side.next().previous() == side
   next_row = print.border.row(side.next())
-  prove print.border.fit(side.next()) == :exact
-  prove is_linked(next_row)
+  exact_sides_are_linked(next_row, print.border.cloth.gaps)
   crossings_are_on_blocks(row)
   crossings_are_on_blocks(next_row)
   each_mask_cuts_once(row, corners.vine_crossing(row.laid) else 0)
