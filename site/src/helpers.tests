@@ -1,10 +1,34 @@
 // Steps and questions that the page tests share. Points on the cloth are in units from the top left
 // corner of its border.
-import test_tabs { BrowserTab, css }
+import json
+import test_tabs { BrowserTab, TestColor, css, open_blank_tab }
+import ./rules/borders { Border }
+import ./rules/cloths { Cloth, Side }
+import ./rules/ledgers { Ledger }
 
 pub const wood_vine = "b5e07a"
 pub const printed_vine = "35622f"
 pub const loose_end = "ff3b30"
+
+// Opens the page as it would be if this border had been left on the table.
+pub fn open_with(border: Border) -> BrowserTab {
+  var ledger = Ledger()
+  ledger.current = border.cloth
+  ledger.keep_draft(border)
+  tab = open_blank_tab()
+  tab.store(:local, "ledger", json.encode(ledger))
+  tab.visit("/")
+  tab
+}
+
+pub fn on_cloth(cloth: Cloth, side: Side, along: F64, depth: F64) -> (F64, F64) {
+  match side {
+    :bottom => (along, F64(cloth.height) - depth)
+    :right => (F64(cloth.width) - depth, F64(cloth.height) - along)
+    :top => (F64(cloth.width) - along, depth)
+    :left => (depth, along)
+  }
+}
 
 fn unit(tab: BrowserTab) -> F64 {
   width = tab.name_of(css("#cloth")).words().list()[2].to_float() else panic("it has no width")
@@ -22,9 +46,13 @@ pub fn click_at(tab: BrowserTab, x: F64, y: F64) {
   tab.pointer_up()
 }
 
-pub fn color_at(tab: BrowserTab, x: F64, y: F64) -> Text {
+pub fn colors_at(tab: BrowserTab, points: [(F64, F64)]) -> List<TestColor> {
   pixels = unit(tab)
-  color = tab.color_at(css("#cloth"), (x + 1.0) * pixels, (y + 1.0) * pixels)
+  points.map(((x, y)) => tab.color_at(css("#cloth"), (x + 1.0) * pixels, (y + 1.0) * pixels))
+}
+
+pub fn color_at(tab: BrowserTab, x: F64, y: F64) -> Text {
+  color = colors_at(tab, [(x, y)])[0]
   "{color.r.hex(2)}{color.g.hex(2)}{color.b.hex(2)}"
 }
 

@@ -3,8 +3,8 @@ import browser
 import math { tau }
 import ../art/dyes { dyes_for }
 import ../rules/cloths { Cloth, Side }
+import ../rules/measures { measured }
 import ../rules/rows { Row }
-import ../rules/sides { gap_length }
 import ./pens { Pen, band, draw_line, points, scoped, set_line }
 
 // Marks out the band, the vine's three lanes and a ruler along the hem.
@@ -38,20 +38,26 @@ pub fn draw_chalk(pen: Pen, cloth: Cloth, side: Side, is_current: Bool) {
 
 // Writes the length of each bare stretch on it, to save counting.
 pub fn draw_measures(pen: Pen, cloth: Cloth, side: Side, row: Row) {
+  claim before draw_numeral(_, _, _, numeral) {
+    any stretch in measured(row) { numeral == "{stretch.length}" }
+  }
+
   pen.font = "italic 30px Georgia, serif"
   pen.text_align = :center
   pen.text_baseline = :middle
   pen.fill_style = dyes_for(cloth).vine
-  for stretch in row.stretches() {
+  for stretch in measured(row) {
     middle = points(stretch.at) + points(stretch.length) / 2.0
-    is_near_corner = min(middle, points(row.length) - middle) < points(3)
-    if stretch.length <= gap_length or is_near_corner { continue }
-    scoped(pen, () => {
-      pen.translate(middle, band / 2.0)
-      pen.rotate(F64(Int(side)) * tau / 4.0)
-      pen.fill_text("{stretch.length}", 0, 0)
-    })
+    draw_numeral(pen, side, middle, "{stretch.length}")
   }
+}
+
+fn draw_numeral(pen: Pen, side: Side, along: F64, numeral: Str) {
+  scoped(pen, () => {
+    pen.translate(along, band / 2.0)
+    pen.rotate(F64(Int(side)) * tau / 4.0)
+    pen.fill_text(numeral, 0, 0)
+  })
 }
 
 // The edge of the mask, at the corner where a side starts.

@@ -88,10 +88,23 @@ spec fn is_listed(gap: Int, gaps: [Int]) -> Bool {
 
 // The bare cloth before each block and after the last, even where there's none.
 pub fn Row.stretches(self) -> List<Stretch> {
+  claim result.size == @laid.size + 1
+  claim every stretch in result { @is_whole_stretch(stretch) }
+  claim result[0].at == 0 and every i, it in @laid { result[i + 1].at == it.at + it.block.length }
+
   List.filled_by(@laid.size + 1, i => {
     at = if i == 0 { 0 } else { @laid[i - 1].end() }
     Stretch { at, length: (@laid.get(i)?.at else @length) - at }
   })
+}
+
+// No block lies on any of it, and each of its ends is against a block or a corner.
+pub spec fn Row.is_whole_stretch(self, stretch: Stretch) -> Bool {
+  (from, to) = (stretch.at, stretch.at + stretch.length)
+  0 <= from <= to <= @length
+    and (every it in @laid { it.at + it.block.length <= from or to <= it.at })
+    and (from == 0 or any it in @laid { it.at + it.block.length == from })
+    and (to == @length or any it in @laid { it.at == to })
 }
 
 // The blocks as they're seen from the corner at the end of the side, nearest first.
