@@ -1,7 +1,10 @@
 import test_tabs { css, open_tab }
 import ./helpers {
-  advice, click_at, color_at, joins, lift_the_blunder, loose_end, tallies, wishes, wood_vine,
+  advice, click_at, color_at, joins, lift_the_blunder, loose_end, open_with, printed_vine, tallies,
+  wishes, wood_vine,
 }
+import ./rules/borders { Border }
+import ./rules/rows { Laid }
 
 with test_tabs
 
@@ -50,6 +53,11 @@ test "a flipped block is drawn as its mirror image" {
   expect color_at(tab, 17.8, 20.98) == wood_vine
   tab.click("Flip")
   expect color_at(tab, 17.8, 20.98) != wood_vine and color_at(tab, 17.8, 20.02) == wood_vine
+}
+
+test "only as many gaps are bridged as the cloth allows" {
+  tab = open_with(Border.of(:tray, _ => [4, 8, 12].map(at => Laid { block: :sprig, at })))
+  expect [7.5, 11.5].map(x => color_at(tab, x, 20.0) == printed_vine) == [true, false]
 }
 
 test "a block that's too long for the side is refused" {

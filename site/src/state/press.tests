@@ -44,6 +44,29 @@ test "a print can't be changed until it's reworked, and is then stamped on reque
   expect tab.has_text(css(".outcome"), "find room for 10 elephants marching one way")
 }
 
+test "a border that's closed by Undo or Redo waits to be stamped" {
+  set_time_limit(2m)
+  tab = open_tab("/")
+  print_the_first_cloth(tab)
+  tab.click("Rework the border")
+  for (opener, closer) in [("Undo", "Redo"), ("Clear", "Undo")] {
+    tab.click(opener)
+    expect wishes(tab)[0] == "open" and not tab.is_visible("Stamp the cloth")
+    tab.click(closer)
+    expect wishes(tab)[0] == "closed" and tab.is_visible("Stamp the cloth")
+  }
+}
+
+test "slow frames don't make the stamping skip blocks" {
+  set_time_limit(2m)
+  tab = open_tab("/")
+  all_but_finish(tab)
+  tab.set_frame_rate(1)
+  tab.click("Marigold, 4 long")
+  wait(10s)
+  expect inked_sides(tab) == [true, false, false, false]
+}
+
 test "the vine is painted across a gap, and at once for someone who prefers less motion" {
   tab = open_tab("/")
   tab.set_reduced_motion(true)
