@@ -21,29 +21,45 @@ There are eight cloths. Each gives a star for closing the border, one for four r
 3. A corner passes only if the two vines reach its diagonal at the same point, and no elephant is cut. Elephants are the only protected figures, so a badly cut flower passes, but isn't a rosette.
 4. Only a closed border is stamped. The move that closes it starts the stamping. A border that's changed while it's closed, or is closed by Undo or Redo, waits for **Stamp the cloth**.
 5. Every cloth has a known border that works.
+6. A border only has blocks that its cloth offers. A saved side that has any other, or whose blocks don't fit, opens bare, and a saved print that has such a side earns nothing.
+7. A print never replaces one that has more stars.
+8. A bare stretch of two units or more has its length chalked on it, unless its middle is less than three units from a corner.
 
 ## What's proved
 
-These are claims in site/src/rules, and they're about calls that return. The page isn't proved free of panics.
+These claims are about calls that return. The page isn't proved free of panics, and no proof reaches the canvas.
 
-- No block overlaps another or hangs off its side, even in a border that's read from storage.
-- Laying a block in a row is refused just when the side has too little bare cloth. Otherwise it keeps all the other blocks, in their order.
-- A side is accepted just when its blocks and permitted gaps total its length, and its vine keeps its lane from block to block. No two of its neighbors are then more than a unit apart.
-- A corner passes just when both sides' vines first cross the diagonal at the same depth, and each elephant has the room that the table of blocks gives it. A block's crossing is really on its vine, taken as straight from unit to unit, and none is overlooked.
-- A border closes just when all four sides and corners pass, and then every elephant has room at both ends. A `Print`, which is what the stamping code takes, can only hold a closed border.
-- Each cloth's known border closes. The build works that out by running the rules on it.
+| Proved | Where the proof stops |
+|-|-|
+| **The printed vine is one unbroken loop.** After masking, each side shows a single strand of blocks and bridges, with no hole, jump or stray piece. It ends at the point of the cloth where the next side's starts. | The vine is taken as straight from unit to unit, and followed a third of a unit at a time. The drawn curves and masks are only tested. |
+| **Every block is stamped once, in order.** A `Print` holds just the border that it was given, and only a closed one. Each block lands in its own beat, counterclockwise, and all are down by the last. | Advancing the beat, and drawing it, are only tested. |
+| **A border closes** just when all four sides and corners pass, and then every elephant has room at both ends. | The room is what the table of blocks gives. That it fits the artwork is only tested. |
+| **A side passes** just when its blocks and permitted gaps total its length, and its vine keeps its lane. A bridge joins two blocks just when they're a unit apart and their vines are level. | Its written tally is only tested. |
+| **A corner passes** just when both vines first cross the diagonal at the same depth, and each elephant has room. It's judged from the two ends that really meet there. A crossing is on the vine, and none is overlooked. | Which name it gets, such as rosette, is only tested. |
+| **No block overlaps another, hangs off its side or belongs to another cloth,** even in a border that's read from storage. | |
+| **Laying a block** is refused just when the side has too little bare cloth. Otherwise the others keep their order and facing. Laid in a bare place in a row, it lands exactly there and pushes nothing. | Where a click or a drag wants it, and where pushed blocks end up, are only tested. |
+| **A move leaves the other sides alone.** Lift and Flip change just the chosen block. A slide keeps every block and its facing, and the others' order. Clear empties its side, and Repeat changes only the opposite side, into a copy. | Where a slide leaves each block, and what a hint lifts, are only tested. |
+| **Printing never loses a star.** A print is kept unless the one before has more. Drafts and prints come back from the ledger as they went in, and leave other cloths alone. | Counting the stars, JSON and the browser's storage are only tested. |
+| **Each chalked numeral is the length of a whole bare stretch** of its side, and the stretches that are picked are just those of rule 8. | That each is drawn, and on its own stretch, is only tested. |
+| **Each cloth's known border closes.** The build works that out by running the rules on it. | That it earns three stars is only tested. |
+
+## What's checked as it runs
+
+A move panics, and so changes nothing, if it's given a block that the cloth doesn't offer, a row of the wrong length, or a block's index that's out of range. So does a hint that would hang off its side. That the page never asks for one of those is only tested.
 
 ## What's only tested
 
 - That the artwork agrees with the rules. Tests trace the outline of every elephant, flower and vine at each place near a corner, and compare it with what the rules call cut or crossing.
-- That each known border earns three stars with the blocks on offer, and that hints lead to three stars from randomly laid borders.
-- The names of the joins, rosettes, stars, advice, where a pushed block ends up, and saving.
-- The page: clicks, drags, touch, keys, the order of stamping, two tabs and a phone's layout. These tests read back its words and figures, and sample the canvas's pixels.
+- That the canvas shows the loop. On each cloth's known border, a test samples the printed vine at every unit and gap, except where a flower lies over it.
+- The numerals as they're drawn. A test reads them from the canvas on all four sides, telling the digits apart by their loops.
+- Slides, against a plain model, and that hints lead to three stars, both from randomly laid borders.
+- The names of the joins, rosettes, stars and advice.
+- The page: clicks, drags, touch, keys, Undo, when stamping starts, two tabs and a phone's layout. These tests read back its words and figures, and sample the canvas's pixels.
 
-The ornament and the numerals that are chalked on the cloth have only been checked by eye. Nobody has listened to the stamping's thud.
+The ornament has only been checked by eye. Nobody has listened to the stamping's thud.
 
 ## The code
 
-In site/src, rules/ has the game, with no vars or views. art/ has the carvings as plain data, paint/ draws them, state/ has the vars, and views/ has the markup.
+In site/src, rules/ has the game, with no vars or views. The claim that the vine is one loop is in rules/loops.stet, and the longer proofs are in rules/proofs/. art/ has the carvings as plain data, paint/ draws them, state/ has the vars, and views/ has the markup.
 
 It uses Stet's look, icons, dialog, toasts, tooltips, shortcuts and extra/undo. It leaves out extra/sortable, which puts HTML rows in order, since these blocks lie on a canvas, at exact distances along four sides that each face a different way.
