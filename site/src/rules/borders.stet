@@ -96,12 +96,4 @@ pub proof fn closed_borders_have_whole_elephants(border: Border, side: Side) {
   claim has_whole_elephants(border.row(side))
 
   prove border.join(side).passes and border.join(side.next()).passes
-
-  spared_at_both_ends(border.row(side))
-}
-
-proof fn spared_at_both_ends(row: Row) {
-  claim if corners.is_unharmed(row.laid) and corners.is_unharmed(row.mirrored()) {
-    has_whole_elephants(row)
-  }
 }

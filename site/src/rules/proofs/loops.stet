@@ -60,11 +60,9 @@ proof fn the_course_follows(row: Row, index: Size, along: Int) {
   require if index + 1 < row.laid.size { along <= 3 * row.laid[index + 1].at }
   claim course(row, along) == row.laid[index].vine_sixths(along)
 
-  prove every i in index + 2..row.laid.size { row.laid[index + 1].at < row.laid[i].at }
   prove index <= latest(row, along) <= index + 1
 
   carved_vines_are_gentle(row.laid[index], along)
-  carved_vines_are_gentle(row.laid[latest(row, along)], along)
 }
 
 proof fn steps_are_small(row: Row, along: Int) {
@@ -107,7 +105,6 @@ proof fn strands_span_the_diagonals(row: Row) {
   claim course(row, end(row)) == 2 * (3 * row.length - end(row))
 
   ink_is_on_the_course(row, start(row), 2 * start(row))
-  ink_is_on_the_course(row, end(row), 2 * (3 * row.length - end(row)))
 }
 
 proof fn the_course_is_inked(row: Row, along: Int) {
@@ -117,12 +114,13 @@ proof fn the_course_is_inked(row: Row, along: Int) {
   index = latest(row, along)
   laid = row.laid[index]
   carved_vines_are_gentle(laid, along)
-  prove 3 * laid.at <= along
   if along <= 3 * (laid.at + laid.block.length) {
+    // The point is either on the latest block,
     prove is_on_block(laid, along, course(row, along))
   } else {
     prove every i in 0..index { row.laid[i].at + row.laid[i].block.length <= laid.at }
-    prove index + 1 < row.laid.size
+
+    // or on the bridge that follows it.
     prove is_on_bridge(bridge_after(row, index), along, course(row, along))
   }
 }
@@ -148,12 +146,6 @@ proof fn crossings_are_on_blocks(row: Row) {
 
   claim if corners.vine_crossing(row.mirrored()) is some(thirds) {
     is_on_a_block(row, 3 * row.length - thirds, 2 * thirds)
-  }
-
-  if corners.vine_crossing(row.laid) is some(thirds) {
-    prove every laid in row.laid {
-      if corners.touches_diagonal(laid, thirds) { is_on_block(laid, thirds, 2 * thirds) }
-    }
   }
 
   if corners.vine_crossing(row.mirrored()) is some(thirds) {
@@ -187,8 +179,6 @@ proof fn each_mask_cuts_once(row: Row, thirds: Int) {
 
 proof fn exact_sides_are_linked(row: Row, gaps: Size) {
   claim if sides.adds_up(row, gaps) and sides.carries_vine(row) { is_linked(row) }
-
-  prove if sides.fit(row, gaps) == :exact { is_linked(row) }
 }
 
 proof fn closed_sides_are_strands(print: Print, side: Side) {

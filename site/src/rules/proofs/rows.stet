@@ -31,8 +31,6 @@ proof fn bare_places_need_no_pushing(row: Row, wanted: Laid, index: Size) {
   }
 
   if row.has_place_for(wanted) {
-    prove if index > 0 { row.laid[index - 1].end() <= wanted.at }
-    prove if index < row.laid.size { wanted.end() <= row.laid[index].at }
     prove fit_in_order(unmoved, row.length)
     bare_cloth_accumulates(unmoved, row.length, index, index)
   }
