@@ -81,3 +81,18 @@ test "a saved side with another cloth's block opens bare, and the other sides ar
   tab.reload()
   expect tallies(tab) == ["0 of 30", "3 of 22", "0 of 30", "0 of 22"]
 }
+
+test "a move in a tab that missed another's work doesn't erase that work" {
+  tab = open_tab("/")
+  untouched = tab.stored(:local, "ledger")
+  tab.click("Sprig, 3 long")
+  with_sprig = tab.stored(:local, "ledger")
+  tab.store(:local, "ledger", untouched)
+  tab.store(:local, "ledger", with_sprig, is_heard: false)
+  expect tallies(tab)[0] == "21 of 30"
+
+  for key in ["s", "c"] { tab.press(key) }
+  shown = tallies(tab)
+  tab.reload()
+  expect tallies(tab)[0] == "24 of 30" and tallies(tab) == shown
+}
