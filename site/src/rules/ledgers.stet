@@ -31,8 +31,15 @@ pub fn Ledger.best(self, cloth: Cloth) -> Print? {
 
 pub fn Ledger.stars(self, cloth: Cloth) -> Stars { @best(cloth)?.stars() else 0 }
 
-pub fn Ledger.keep_draft(edit self, border: Border) {
-  claim @draft(border.cloth) == border
+// Keeps a border that was made by changing `before`.
+pub fn Ledger.keep_draft(edit self, border: Border, before: Border) {
+  // It only replaces the draft that it was made from, so nobody erases work that they haven't seen.
+  claim if old @draft(border.cloth) == before {
+    @draft(border.cloth) == border
+  } else {
+    identical(self, old self)
+  }
+
   claim every other: Cloth { other == border.cloth or @draft(other) == old @draft(other) }
   claim identical(self, Ledger { ..old self, drafts: @drafts })
 

@@ -4,6 +4,7 @@ import extra/undo
 import widgets/toasts
 import ../rules/benches { Bench, NoRoom }
 import ../rules/blocks { Block }
+import ../rules/borders { Border }
 import ../rules/cloths { Cloth }
 import ../rules/ledgers { Ledger }
 import ../rules/prints { Print }
@@ -16,6 +17,10 @@ pub var bench = Bench(@ledger.draft(@ledger.current))
 pub var history = undo.History<Bench>.new()
 
 pub live cloth = @bench.border.cloth
+
+// The table shows just what's saved, and a print on it is of that border.
+tested claim @bench.border == @ledger.draft(@cloth)
+tested claim if press.print is some(print) { print.border == @bench.border }
 
 task resume { spread(@cloth) }
 
@@ -44,15 +49,15 @@ pub fn move_to(take next: Bench) {
   before = replace(edit @bench, next)
   if before.border == @bench.border { return }
   @history.record(before)
-  save_draft()
+  save_draft(before.border)
 
   // Only the move that closes a border stamps it, so that a closed one can be adjusted in peace.
   if not before.border.closes() { stamp() }
 }
 
-fn save_draft() {
+fn save_draft(before: Border) {
   border = @bench.border
-  @saved.change(it => it.keep_draft(border))
+  @saved.change(it => it.keep_draft(border, before))
 }
 
 // Does nothing unless the border closes.
@@ -75,9 +80,11 @@ pub fn refuse(no_room: NoRoom) {
 }
 
 pub fn step_back() {
-  if @history.undo(edit @bench) { save_draft() }
+  before = @bench.border
+  if @history.undo(edit @bench) { save_draft(before) }
 }
 
 pub fn step_forward() {
-  if @history.redo(edit @bench) { save_draft() }
+  before = @bench.border
+  if @history.redo(edit @bench) { save_draft(before) }
 }

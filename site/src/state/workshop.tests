@@ -1,5 +1,10 @@
+import json
 import test_tabs { BrowserTab, TestColor, css, open_tab }
-import ../helpers { click_at, color_at, joins, print_the_first_cloth, printed_vine, tallies }
+import ../helpers {
+  click_at, color_at, joins, open_with, point_at, print_the_first_cloth, printed_vine, tallies,
+}
+import ../rules/borders { known_border }
+import ../rules/rows { Laid }
 
 with test_tabs
 
@@ -95,4 +100,46 @@ test "a move in a tab that missed another's work doesn't erase that work" {
   shown = tallies(tab)
   tab.reload()
   expect tallies(tab)[0] == "24 of 30" and tallies(tab) == shown
+}
+
+test "whatever a tab does after missing another's work, it keeps that work and shows it" {
+  set_time_limit(3m)
+  act = each(
+    "Back",
+    "Forward",
+    "Flip",
+    "Lift",
+    "Repeat",
+    "Clear",
+    "Undo",
+    "Redo",
+    "Hint",
+    "Stamp the cloth",
+    "Poppy, 2 long",
+    "a drag",
+  )
+
+  // The border is closed, and has a chosen block, an elephant out of step and moves both ways.
+  tab = open_with(known_border(:palace))
+  click_at(tab, 20.0, 28.0)
+  for control in ["Flip", "Lift"] { tab.click(control) }
+  if act != "Poppy, 2 long" { tab.click("Undo") }
+
+  newer = Border.of(:palace, _ => [Laid { block: :sprig, at: 9 }])
+  var theirs = Ledger()
+  theirs.current = :palace
+  theirs.keep_draft(newer, Border(:palace))
+  tab.store(:local, "ledger", json.encode(theirs), is_heard: false)
+
+  if act == "a drag" {
+    point_at(tab, 20.0, 28.0)
+    tab.pointer_down()
+    point_at(tab, 20.0, 15.0)
+    tab.pointer_up()
+  } else {
+    tab.click(act)
+  }
+
+  expect json.decode<Ledger>(tab.stored(:local, "ledger") else "").draft(:palace) == newer
+  expect tallies(tab) == ["3 of 44", "3 of 30", "3 of 44", "3 of 30"]
 }
