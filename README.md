@@ -24,6 +24,7 @@ There are eight cloths. Each gives a star for closing the border, one for four r
 6. A border only has blocks that its cloth offers. A saved side that has any other, or whose blocks don't fit, opens bare, and a saved print that has such a side earns nothing.
 7. A print never replaces one that has more stars.
 8. A bare stretch of two units or more has its length chalked on it, unless its middle is less than three units from a corner.
+9. Tabs share each cloth. A move in a tab that has missed another's work on that cloth isn't made, and the tab shows the newer border.
 
 ## What's proved
 
@@ -40,6 +41,7 @@ These claims are about calls that return. The page isn't proved free of panics, 
 | **Laying a block** is refused just when the side has too little bare cloth. Otherwise the others keep their order and facing. Laid in a bare place in a row, it lands exactly there and pushes nothing. | Where a click or a drag wants it, and where pushed blocks end up, are only tested. |
 | **A move leaves the other sides alone.** Lift and Flip change just the chosen block. A slide keeps every block and its facing, and the others' order. Clear empties its side, and Repeat changes only the opposite side, into a copy. | Where a slide leaves each block, and what a hint lifts, are only tested. |
 | **Printing never loses a star.** A print is kept unless the one before has more. Drafts and prints come back from the ledger as they went in, and leave other cloths alone. | Counting the stars, JSON and the browser's storage are only tested. |
+| **A draft only replaces the one that it was made from,** and is always kept if that's the saved one. | That each move passes the border that it began with is only tested. |
 | **Each chalked numeral is the length of a whole bare stretch** of its side, and the stretches that are picked are just those of rule 8. | That each is drawn, and on its own stretch, is only tested. |
 | **Each cloth's known border closes.** The build works that out by running the rules on it. | That it earns three stars is only tested. |
 

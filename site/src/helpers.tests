@@ -14,7 +14,7 @@ pub const loose_end = "ff3b30"
 pub fn open_with(border: Border) -> BrowserTab {
   var ledger = Ledger()
   ledger.current = border.cloth
-  ledger.keep_draft(border, ledger.draft(border.cloth))
+  expect ledger.keep_draft(border, ledger.draft(border.cloth))
   tab = open_blank_tab()
   tab.store(:local, "ledger", json.encode(ledger))
   tab.visit("/")

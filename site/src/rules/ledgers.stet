@@ -31,19 +31,17 @@ pub fn Ledger.best(self, cloth: Cloth) -> Print? {
 
 pub fn Ledger.stars(self, cloth: Cloth) -> Stars { @best(cloth)?.stars() else 0 }
 
-// Keeps a border that was made by changing `before`.
-pub fn Ledger.keep_draft(edit self, border: Border, before: Border) {
+// Keeps a border that was made by changing `before`. Returns false if that's no longer the draft.
+pub fn Ledger.keep_draft(edit self, border: Border, before: Border) -> Bool {
   // It only replaces the draft that it was made from, so nobody erases work that they haven't seen.
-  claim if old @draft(border.cloth) == before {
-    @draft(border.cloth) == border
-  } else {
-    identical(self, old self)
-  }
-
+  claim result == (old @draft(border.cloth) == before)
+  claim if result { @draft(border.cloth) == border } else { identical(self, old self) }
   claim every other: Cloth { other == border.cloth or @draft(other) == old @draft(other) }
   claim identical(self, Ledger { ..old self, drafts: @drafts })
 
+  if @draft(border.cloth) != before { return false }
   @drafts[border.cloth.name] = to_plan(border)
+  true
 }
 
 // A print never replaces a better one.

@@ -6,7 +6,7 @@ fn print_of(border: Border) -> Print { Print.of(border) else panic("it doesn't c
 test "a draft comes back from JSON as it was" {
   border = known_border(each(Cloth.all))
   var ledger = Ledger {}
-  ledger.keep_draft(border, ledger.draft(border.cloth))
+  expect ledger.keep_draft(border, ledger.draft(border.cloth))
   expect json.decode<Ledger>(json.encode(ledger)).draft(border.cloth) == border
 }
 

@@ -49,22 +49,29 @@ pub fn move_to(take next: Bench) {
   before = replace(edit @bench, next)
   if before.border == @bench.border { return }
   @history.record(before)
-  save_draft(before.border)
+  if not save_draft(before.border) { return }
 
   // Only the move that closes a border stamps it, so that a closed one can be adjusted in peace.
   if not before.border.closes() { stamp() }
 }
 
-fn save_draft(before: Border) {
+// A tab that has been asleep only hears of other tabs' work when it saves, and is then given their
+// border in place of its own.
+fn save_draft(before: Border) -> ignorable Bool {
   border = @bench.border
-  @saved.change(it => it.keep_draft(border, before))
+  if @saved.change(it => it.keep_draft(border, before)) { return true }
+  follow_another_tab()
+  toasts.show("Another tab had changed this cloth, so that move wasn't made.")
+  false
 }
 
 // Does nothing unless the border closes.
 pub fn stamp() {
   print = Print.of(@bench.border) else return
   @saved.change(it => it.keep_print(print))
-  press.start(print)
+
+  // Saving may have brought another tab's border to the table.
+  if print.border == @bench.border { press.start(print) }
 }
 
 pub fn add(block: Block) {

@@ -97,6 +97,7 @@ test "a move in a tab that missed another's work doesn't erase that work" {
   expect tallies(tab)[0] == "21 of 30"
 
   for key in ["s", "c"] { tab.press(key) }
+  expect tab.is_visible("Another tab had changed this cloth, so that move wasn't made.")
   shown = tallies(tab)
   tab.reload()
   expect tallies(tab)[0] == "24 of 30" and tallies(tab) == shown
@@ -128,7 +129,7 @@ test "whatever a tab does after missing another's work, it keeps that work and s
   newer = Border.of(:palace, _ => [Laid { block: :sprig, at: 9 }])
   var theirs = Ledger()
   theirs.current = :palace
-  theirs.keep_draft(newer, Border(:palace))
+  expect theirs.keep_draft(newer, Border(:palace))
   tab.store(:local, "ledger", json.encode(theirs), is_heard: false)
 
   if act == "a drag" {
@@ -142,4 +143,14 @@ test "whatever a tab does after missing another's work, it keeps that work and s
 
   expect json.decode<Ledger>(tab.stored(:local, "ledger") else "").draft(:palace) == newer
   expect tallies(tab) == ["3 of 44", "3 of 30", "3 of 44", "3 of 30"]
+}
+
+test "moves that couldn't be saved stay on the table, and are saved with the next that can be" {
+  tab = open_tab("/")
+  tab.set_storage_full(true)
+  for _ in 0..2 { tab.click("Sprig, 3 long") }
+  tab.set_storage_full(false)
+  tab.click("Tendril, 2 long")
+  tab.reload()
+  expect tallies(tab)[0] == "29 + 1 gap = 30"
 }
