@@ -154,3 +154,18 @@ test "moves that couldn't be saved stay on the table, and are saved with the nex
   tab.reload()
   expect tallies(tab)[0] == "29 + 1 gap = 30"
 }
+
+test "a saved block that doesn't exist costs its side, and not every cloth's work" {
+  tab = open_tab("/")
+  print_the_first_cloth(tab)
+  for control in ["Next cloth", "Jasmine, 3 long", css(".on-right"), "Tendril, 2 long"] {
+    tab.click(control)
+  }
+
+  damaged = tab.stored(:local, "ledger").map(it => it.replace("jasmine", "peacock"))
+  tab.store(:local, "ledger", damaged, is_heard: false)
+  tab.reload()
+  expect tallies(tab) == ["0 of 29", "2 of 24", "0 of 29", "0 of 24"]
+  tab.click("Cloths")
+  expect tab.name_of(css(".swatch-tray .stars")) == "3 of 3 stars"
+}
