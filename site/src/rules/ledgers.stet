@@ -20,6 +20,8 @@ pub Ledger is Json
 
 pub fn Ledger.new() -> Ledger { Ledger {} }
 
+pub fn read_ledger(text: Str) -> Ledger? { json.try_decode<Ledger>(text) }
+
 pub fn Ledger.draft(self, cloth: Cloth) -> Border {
   plan = @drafts.get(cloth.name) else return Border.of(cloth, side => opening_side(cloth, side))
   from_plan(cloth, plan)

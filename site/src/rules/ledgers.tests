@@ -40,3 +40,49 @@ test "a saved side is left bare if it has a block that its cloth doesn't offer" 
   expect ledger.stars(:tray) == 0
   expect ledger.draft(:tray) == Bench(known_border(:tray)).turned_to(side).clear_side().border
 }
+
+// Every cloth has its known border as its draft and as its best print.
+fn full_ledger() -> Ledger {
+  var ledger = Ledger { current: :wedding }
+  for cloth in Cloth.all {
+    expect ledger.keep_draft(known_border(cloth), ledger.draft(cloth))
+    ledger.keep_print(print_of(known_border(cloth)))
+  }
+
+  ledger
+}
+
+// Whether one of these places in some JSON is inside the other.
+fn overlap(one: [Str], other: [Str]) -> Bool {
+  shared = min(one.size, other.size)
+  one[..shared] == other[..shared]
+}
+
+type Book = drafts | best_prints
+type Field = block | at | is_flipped
+
+test "whatever is written over one part of the saved text, the other parts are still read" (
+  book: Book,
+  damaged: Cloth,
+  damaged_side: Side,
+  field: Field,
+  junk: json.Sample,
+) {
+  indexes = ["0", "1", "2", "3"]
+  deepest = [book.name, damaged.name, indexes[Int(damaged_side)], "0", field.name]
+  for depth in 0..=deepest.size {
+    path: List<Str> = if depth == 0 { ["current"] } else { deepest[..depth] }
+    var tree = json.parse(json.encode(full_ledger())).tree()
+    expect tree.put_at(path, junk.tree())
+    found = read_ledger(tree.json()) else Ledger()
+    expect overlap(path, ["current"]) or found.current == :wedding
+    for cloth in Cloth.all {
+      known = known_border(cloth)
+      expect overlap(path, ["best_prints", cloth.name]) or found.best(cloth)?.border == known
+      for side in Side.all {
+        expect overlap(path, ["drafts", cloth.name, indexes[Int(side)]])
+          or found.draft(cloth).row(side) == known.row(side)
+      }
+    }
+  }
+}

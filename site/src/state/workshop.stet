@@ -6,11 +6,11 @@ import ../rules/benches { Bench, NoRoom }
 import ../rules/blocks { Block }
 import ../rules/borders { Border }
 import ../rules/cloths { Cloth }
-import ../rules/ledgers { Ledger }
+import ../rules/ledgers { Ledger, read_ledger }
 import ../rules/prints { Print }
 import ./press
 
-live saved = storage.slot("ledger", Ledger(), on.outside_change: follow_another_tab())
+live saved = storage.slot("ledger", Ledger(), from_text: read_ledger, on.outside_change: follow_another_tab())
 pub live ledger = @saved.value
 
 pub var bench = Bench(@ledger.draft(@ledger.current))
