@@ -21,7 +21,7 @@ There are eight cloths. Each gives a star for closing the border, one for four r
 3. A corner passes only if the two vines reach its diagonal at the same point, and no elephant is cut. Elephants are the only protected figures, so a badly cut flower passes, but isn't a rosette.
 4. Only a closed border is stamped. The move that closes it starts the stamping. A border that's changed while it's closed, or is closed by Undo or Redo, waits for **Stamp the cloth**.
 5. Every cloth has a known border that works.
-6. A border only has blocks that its cloth offers. A saved side that has any other, or whose blocks don't fit, opens bare, and a saved print that has such a side earns nothing.
+6. A border only has blocks that its cloth offers. A saved side that has any other, or whose blocks don't fit or can't be read, opens bare, and a saved print that has such a side earns nothing. If the saved text isn't JSON at all, every cloth starts afresh. The browser keeps a copy of text that couldn't all be read.
 7. A print never replaces one that has more stars.
 8. A bare stretch of two units or more has its length chalked on it, unless its middle is less than three units from a corner.
 9. Tabs share each cloth. A move in a tab that has missed another's work on that cloth isn't made, and the tab shows the newer border.

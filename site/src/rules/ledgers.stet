@@ -20,7 +20,31 @@ pub Ledger is Json
 
 pub fn Ledger.new() -> Ledger { Ledger {} }
 
-pub fn read_ledger(text: Str) -> Ledger? { json.try_decode<Ledger>(text) }
+// Saved text may come from another version of the page, and a part that makes no sense mustn't cost
+// the others. This is none if the text isn't JSON at all.
+pub fn read_ledger(text: Str) -> Ledger? {
+  if json.try_decode<Ledger>(text) is some(whole) { return whole }
+  saved = json.parse(text) catch _ { return none }
+  Ledger {
+    current: Cloth.from_name(saved.at("current").as_text() else "") else Ledger().current,
+    drafts: read_plans(saved.at("drafts")),
+    best_prints: read_plans(saved.at("best_prints")),
+  }
+}
+
+// A plan for a cloth that isn't on offer is read too, so that saving doesn't drop it.
+fn read_plans(saved: json.Node) -> Map<Text, Plan> {
+  var plans = Map<Text, Plan>()
+  for entry in saved.entries() catch _ { return plans } {
+    plans[entry.name] = Side.all.map(side => read_side(entry.value.item(Int(side))))
+  }
+
+  plans
+}
+
+fn read_side(saved: json.Node) -> List<Laid> {
+  saved.decode<List<Laid>>() catch _ { [] }
+}
 
 pub fn Ledger.draft(self, cloth: Cloth) -> Border {
   plan = @drafts.get(cloth.name) else return Border.of(cloth, side => opening_side(cloth, side))

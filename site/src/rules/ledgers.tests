@@ -7,7 +7,7 @@ test "a draft comes back from JSON as it was" {
   border = known_border(each(Cloth.all))
   var ledger = Ledger {}
   expect ledger.keep_draft(border, ledger.draft(border.cloth))
-  expect json.decode<Ledger>(json.encode(ledger)).draft(border.cloth) == border
+  expect read_ledger(json.encode(ledger))?.draft(border.cloth) == border
 }
 
 test "a cloth keeps the stars of its best print" {

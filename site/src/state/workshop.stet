@@ -10,7 +10,9 @@ import ../rules/ledgers { Ledger, read_ledger }
 import ../rules/prints { Print }
 import ./press
 
-live saved = storage.slot("ledger", Ledger(), from_text: read_ledger, on.outside_change: follow_another_tab())
+live saved =
+  storage.slot("ledger", Ledger(), from_text: read_ledger, on.outside_change: follow_another_tab())
+
 pub live ledger = @saved.value
 
 pub var bench = Bench(@ledger.draft(@ledger.current))

@@ -169,3 +169,17 @@ test "a saved block that doesn't exist costs its side, and not every cloth's wor
   tab.click("Cloths")
   expect tab.name_of(css(".swatch-tray .stars")) == "3 of 3 stars"
 }
+
+test "saved text that can't all be read is set aside before a move saves over it" {
+  (text, copy_key) = each(
+    (`{"drafts":{"tea":[[{"block":"peacock","at":6}]]}}`, "ledger.replaced"),
+    (`{"drafts":{"tea":[[`, "ledger.unread"),
+  )
+  tab = open_tab("/")
+  tab.store(:local, "ledger", text, is_heard: false)
+  tab.reload()
+  tab.click("Sprig, 3 long")
+  expect tab.stored(:local, copy_key) == text
+  tab.reload()
+  expect tallies(tab)[0] == "24 of 30"
+}
