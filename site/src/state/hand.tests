@@ -87,3 +87,11 @@ test "a block that's being carried is put back when the stamping starts" {
   tab.pointer_up()
   expect tab.count(css(".carried")) == 0
 }
+
+test "a tap on a tray's block lays it, though the finger rolls a little" {
+  tab = open_tab("/")
+  tab.finger_down("Sprig, 3 long", 20.0, 20.0)
+  tab.finger_move("Sprig, 3 long", 27.0, 20.0)
+  tab.finger_up()
+  expect tallies(tab)[0] == "24 of 30"
+}
