@@ -95,3 +95,25 @@ test "a tap on a tray's block lays it, though the finger rolls a little" {
   tab.finger_up()
   expect tallies(tab)[0] == "24 of 30"
 }
+
+test "a click anywhere on a tray's block lays it once, unless the pointer has left it" {
+  set_time_limit(2m)
+  (x, y, has_left) = each(
+    (22.0, 20.0, false),
+    (2.0, 20.0, false),
+    (40.0, 2.0, false),
+    (20.0, 80.0, false),
+    (-30.0, 20.0, true),
+    (20.0, 140.0, true),
+  )
+
+  // In the taller window, the tray's first block is within reach of the cloth's right side.
+  tab = open_tab("/")
+  tab.resize(2560, each(800, 2000))
+  tab.point_at("Elephant, 5 long", 20.0, 20.0)
+  tab.pointer_down()
+  tab.point_at("Elephant, 5 long", x, y)
+  if has_left { tab.point_at("Elephant, 5 long", 80.0, 20.0) }
+  tab.pointer_up()
+  expect tallies(tab)[0] == if has_left { "21 of 30" } else { "26 of 30" }
+}
