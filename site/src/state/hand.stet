@@ -83,6 +83,12 @@ pub fn move(event: PointerEvent) {
   @drag = Drag { ..held, x: event.client_x, y: event.client_y, spot: spot_under(event) }
 }
 
+// A press on a tray's button is a click until the pointer leaves that button.
+pub fn move_from_tray(event: PointerEvent) {
+  is_on_button = 0.0 <= event.x <= event.width and 0.0 <= event.y <= event.height
+  if @has_dragged or not is_on_button { move(event) }
+}
+
 pub fn release(event: PointerEvent) {
   if @drag?.pointer != event.id { return }
   held = @drag.take() else return

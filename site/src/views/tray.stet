@@ -16,7 +16,7 @@ pub view Tray() {
           aria-label="{block.label}, {block.length} long"
           on.click={hand.click_tray(block, event)}
           on.pointerdown={hand.press_tray(block, event)}
-          on.pointermove={hand.move(event)}
+          on.pointermove={hand.move_from_tray(event)}
           on.pointerup={hand.release(event)}
           on.pointercancel={hand.cancel()}
         >
