@@ -1,4 +1,4 @@
-import test_tabs { css, open_tab }
+import test_tabs { css, open_tab, wait }
 import ./helpers {
   advice, click_at, color_at, joins, lift_the_blunder, loose_end, open_with, printed_vine, tallies,
   wishes, wood_vine,
@@ -114,6 +114,23 @@ test "the keys choose a block, slide it the way that they point, and lift it" {
   expect joins(tab)[1] == "Two-headed elephant"
   tab.press("backspace")
   expect tallies(tab)[1] == "11 of 22"
+}
+
+test "the browser's own Ctrl+Shift+Delete doesn't lift a block" {
+  tab = open_tab("/")
+  for key in ["n", "ctrl+shift+delete"] { tab.press(key) }
+  expect tallies(tab)[0] == "21 of 30"
+}
+
+test "an arrow key scrolls the page, unless there's a block for it to slide" {
+  is_chosen = each(false, true)
+  tab = open_tab("/")
+  tab.resize(600, 400)
+  tab.press("s")
+  if is_chosen { tab.press("n") }
+  tab.press("down")
+  wait(1s)
+  expect (tab.bounding_box(css("main")).y == 0.0) == is_chosen
 }
 
 test "the help shows four kinds of corner, and keeps keys from the cloth behind it" {
