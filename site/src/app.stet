@@ -19,8 +19,7 @@ var listener = shortcuts.Listener()
 
 fn hear_key(event: KeyEvent) {
   if event.key == "Escape" { hand.cancel() }
-  if event.key == "Delete" { commands.run(:lift) }
-  if @listener.press(event, commands.keyed) is some(command) { commands.run(command) }
+  if @listener.press(event, commands.possible()) is some(command) { commands.run(command) }
 }
 
 view Page() {

@@ -21,6 +21,12 @@ pub table Command | label: Str  | tip: Str                             | keys: S
 
 pub live keyed = Command.all.map(id => shortcuts.Command { id, label: id.tip, keys: keys_for(id) })
 
+// The keys that would do something now. The browser keeps all the others.
+pub fn possible() -> List<shortcuts.Command<Command>> {
+  delete = shortcuts.Command { id: Command.lift, label: Command.lift.tip, keys: "delete" }
+  (@keyed + [delete]).filter(it => is_possible(it.id))
+}
+
 // A block slides by whichever arrow keys point along its side.
 fn keys_for(command: Command) -> Text {
   match command {
