@@ -35,14 +35,14 @@ These claims are about calls that return. The page isn't proved free of panics, 
 | **The printed vine is one unbroken loop.** After masking, each side shows a single strand of blocks and bridges, with no hole, jump or stray piece. It ends at the point of the cloth where the next side's starts. | The vine is taken as straight from unit to unit, and followed a third of a unit at a time. The drawn curves and masks are only tested. |
 | **Every block is stamped once, in order.** A `Print` holds just the border that it was given, and only a closed one. Each block lands in its own beat, counterclockwise, and all are down by the last. | Advancing the beat, and drawing it, are only tested. |
 | **A border closes** just when all four sides and corners pass, and then every elephant has room at both ends. | The room is what the table of blocks gives. That it fits the artwork is only tested. |
-| **A side passes** just when its blocks and permitted gaps total its length, and its vine keeps its lane. A bridge joins two blocks just when they're a unit apart and their vines are level. | Its written tally is only tested. |
+| **A side passes** just when its blocks and permitted gaps total its length, and its vine keeps its lane. No gap is then wider than a unit, even at a corner. A bridge joins two blocks just when they're a unit apart and their vines are level. | Its written tally is only tested. |
 | **A corner passes** just when both vines first cross the diagonal at the same depth, and each elephant has room. It's judged from the two ends that really meet there. A crossing is on the vine, and none is overlooked. | Which name it gets, such as rosette, is only tested. |
 | **No block overlaps another, hangs off its side or belongs to another cloth,** even in a border that's read from storage. | |
 | **Laying a block** is refused just when the side has too little bare cloth. Otherwise the others keep their order and facing. Laid in a bare place in a row, it lands exactly there and pushes nothing. | Where a click or a drag wants it, and where pushed blocks end up, are only tested. |
 | **A move leaves the other sides alone.** Lift and Flip change just the chosen block. A slide keeps every block and its facing, and the others' order. Clear empties its side, and Repeat changes only the opposite side, into a copy. | Where a slide leaves each block, and what a hint lifts, are only tested. |
 | **Printing never loses a star.** A print is kept unless the one before has more. Drafts and prints come back from the ledger as they went in, and leave other cloths alone. | Counting the stars, JSON and the browser's storage are only tested. |
 | **A draft only replaces the one that it was made from,** and is always kept if that's the saved one. | That each move passes the border that it began with is only tested. |
-| **Each chalked numeral is the length of a whole bare stretch** of its side, and the stretches that are picked are just those of rule 8. | That each is drawn, and on its own stretch, is only tested. |
+| **Each chalked numeral is the length of the whole bare stretch that it's centered on,** and just the stretches of rule 8 get one. | Turning a numeral and its place into pixels is only tested. |
 | **Each cloth's known border closes.** The build works that out by running the rules on it. | That it earns three stars is only tested. |
 
 ## What's checked as it runs

@@ -38,8 +38,16 @@ pub fn draw_chalk(pen: Pen, cloth: Cloth, side: Side, is_current: Bool) {
 
 // Writes the length of each bare stretch on it, to save counting.
 pub fn draw_measures(pen: Pen, cloth: Cloth, side: Side, row: Row) {
-  claim before draw_numeral(_, _, _, numeral) {
-    any stretch in measured(row) { numeral == "{stretch.length}" }
+  // Each stretch that's measured gets its own length, in its own middle, and nothing else is
+  // written.
+  claim before draw_numeral(_, _, halves, numeral) {
+    any stretch in measured(row) {
+      numeral == "{stretch.length}" and halves == 2 * stretch.at + stretch.length
+    }
+  }
+
+  claim every stretch in measured(row) {
+    draw_numeral(halves: 2 * stretch.at + stretch.length) called
   }
 
   pen.font = "italic 30px Georgia, serif"
@@ -47,14 +55,14 @@ pub fn draw_measures(pen: Pen, cloth: Cloth, side: Side, row: Row) {
   pen.text_baseline = :middle
   pen.fill_style = dyes_for(cloth).vine
   for stretch in measured(row) {
-    middle = points(stretch.at) + points(stretch.length) / 2.0
-    draw_numeral(pen, side, middle, "{stretch.length}")
+    draw_numeral(pen, side, 2 * stretch.at + stretch.length, "{stretch.length}")
   }
 }
 
-fn draw_numeral(pen: Pen, side: Side, along: F64, numeral: Str) {
+// It's centered this many half units along the side.
+fn draw_numeral(pen: Pen, side: Side, halves: Int, numeral: Str) {
   scoped(pen, () => {
-    pen.translate(along, band / 2.0)
+    pen.translate(points(halves) / 2.0, band / 2.0)
     pen.rotate(F64(Int(side)) * tau / 4.0)
     pen.fill_text(numeral, 0, 0)
   })

@@ -72,6 +72,13 @@ pub fn vine_crossing(side: [Laid]) -> Int? {
 
   claim (result is none) == every laid in side { crossing(laid) is none }
 
+  // A broken vine may cross twice, and it's the first crossing that counts.
+  claim every i, laid in side {
+    if crossing(laid) is not none and every nearer in side[..i] { crossing(nearer) is none } {
+      result == crossing(laid)
+    }
+  }
+
   crossing(try side.first_where(laid => crossing(laid) is not none))
 }
 

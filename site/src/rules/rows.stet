@@ -72,14 +72,25 @@ pub fn Row.gaps(self) -> List<Int> {
   claim every gap in result { gap > 0 }
   claim every i in 1..@laid.size { is_listed(@laid[i].at - @laid[i - 1].end(), result) }
 
+  // No stretch is split or joined to another, even at a corner.
+  claim result == range_list(0, @laid.size + 1).map(it => @bare_before(it)).filter(gap => gap > 0)
+
   var gaps = List<Int>(), reached = 0
-  for laid in @laid {
+  for i, laid in @laid {
+    invariant gaps == range_list(0, i).map(it => @bare_before(it)).filter(gap => gap > 0)
+
     if laid.at > reached { gaps.push(laid.at - reached) }
     reached = laid.end()
   }
 
   if reached < @length { gaps.push(@length - reached) }
   gaps
+}
+
+// The bare cloth just before a block, or before the far corner if there's no such block.
+spec fn Row.bare_before(self, index: Int) -> Int {
+  (@laid.get(index)?.at else @length)
+    - (if @laid.get(index - 1) is some(it) { it.at + it.block.length } else { 0 })
 }
 
 spec fn is_listed(gap: Int, gaps: [Int]) -> Bool {

@@ -13,6 +13,10 @@ pub fn fit(row: Row, gaps_permitted: Size) -> Fit {
     every i in 1..row.laid.size { row.laid[i].at - row.laid[i - 1].end() <= 1 }
   }
 
+  // Nor is there a wide gap at either corner.
+  claim if result == :exact and row.laid.first() is some(first) { first.at <= 1 }
+  claim if result == :exact and row.laid.last() is some(last) { row.length - last.end() <= 1 }
+
   gaps = row.gaps()
   if row.bare() > gaps_permitted * gap_length { return :short }
   if gaps.any(gap => gap != gap_length) { return :wide_gap }

@@ -10,7 +10,7 @@ test "a side may have only as many gaps as are permitted, of one unit each" {
   expect fit(sprigs(7, each([0, 3], [0, 4], [1, 4])), 1) == :exact
   expect fit(sprigs(8, [1, 5]), 1) == :short
   expect fit(sprigs(8, [1, 5]), 2) == :exact
-  expect fit(sprigs(8, [0, 5]), 2) == :wide_gap
+  expect fit(sprigs(8, each([0, 5], [0, 3], [2, 5])), 2) == :wide_gap
   expect fit(sprigs(8, []), 2) == :short
 }
 
