@@ -36,14 +36,16 @@ These claims are about calls that return. The page isn't proved free of panics, 
 | **Every block is stamped once, in order.** A `Print` holds just the border that it was given, and only a closed one. Each block lands in its own beat, counterclockwise, and all are down by the last. | Advancing the beat, and drawing it, are only tested. |
 | **A border closes** just when all four sides and corners pass, and then every elephant has room at both ends. | The room is what the table of blocks gives. That it fits the artwork is only tested. |
 | **A side passes** just when its blocks and permitted gaps total its length, and its vine keeps its lane. No gap is then wider than a unit, even at a corner. A bridge joins two blocks just when they're a unit apart and their vines are level. | Its written tally is only tested. |
-| **A corner passes** just when both vines first cross the diagonal at the same depth, and each elephant has room. It's judged from the two ends that really meet there. A crossing is on the vine, and none is overlooked. | Which name it gets, such as rosette, is only tested. |
+| **A corner passes** just when both vines first cross the diagonal at the same depth, and each elephant has room. It's judged from the two ends that really meet there. A crossing is on the vine, and none is overlooked. | Which name a failing corner gets, and whether a passing one is ragged or plain, are only tested. |
+| **A rosette** is just a passing corner with a flower of one kind from each side, both cut through their hearts. | That the hearts are drawn there is only tested. |
+| **A print earns** one star, a second just when every corner is a rosette, and another just when enough of its elephants face one way. | The counts that are shown while a border is open are only tested. |
 | **No block overlaps another, hangs off its side or belongs to another cloth,** even in a border that's read from storage. | |
 | **Laying a block** is refused just when the side has too little bare cloth. Otherwise the others keep their order and facing. Laid in a bare place in a row, it lands exactly there and pushes nothing. | Where a click or a drag wants it, and where pushed blocks end up, are only tested. |
 | **A move leaves the other sides alone.** Lift and Flip change just the chosen block. A slide keeps every block and its facing, and the others' order. Clear empties its side, and Repeat changes only the opposite side, into a copy. | Where a slide leaves each block, and what a hint lifts, are only tested. |
-| **Printing never loses a star.** A print is kept unless the one before has more. Drafts and prints come back from the ledger as they went in, and leave other cloths alone. | Counting the stars, JSON and the browser's storage are only tested. |
+| **Printing never loses a star.** A print is kept unless the one before has more. Drafts and prints come back from the ledger as they went in, and leave other cloths alone. | JSON, reading damaged text and the browser's storage are only tested. |
 | **A draft only replaces the one that it was made from,** and is always kept if that's the saved one. | That each move passes the border that it began with is only tested. |
 | **Each chalked numeral is the length of the whole bare stretch that it's centered on,** and just the stretches of rule 8 get one. | Turning a numeral and its place into pixels is only tested. |
-| **Each cloth's known border closes.** The build works that out by running the rules on it. | That it earns three stars is only tested. |
+| **Each cloth's known border closes, and earns three stars.** The build works that out by running the rules on it. | |
 
 ## What's checked as it runs
 
@@ -55,7 +57,7 @@ A move panics, and so changes nothing, if it's given a block that the cloth does
 - That the canvas shows the loop. On each cloth's known border, a test samples the printed vine at every unit and gap, except where a flower lies over it.
 - The numerals as they're drawn. A test reads them from the canvas on all four sides, telling the digits apart by their loops.
 - Slides, against a plain model, and that hints lead to three stars, both from randomly laid borders.
-- The names of the joins, rosettes, stars and advice.
+- The names of the joins other than rosettes, the tallies and the advice.
 - The page: clicks, drags, touch, keys, Undo, when stamping starts, two tabs and a phone's layout. These tests read back its words and figures, and sample the canvas's pixels.
 
 The ornament has only been checked by eye. Nobody has listened to the stamping's thud.

@@ -81,7 +81,7 @@ pub fn Border.closes(self) -> Bool {
 }
 
 // Each elephant has room at both of its ends, whichever corner it's nearer to.
-spec fn has_whole_elephants(row: Row) -> Bool {
+pub spec fn has_whole_elephants(row: Row) -> Bool {
   every laid in row.laid {
     if laid.block.figure is :elephants(_, tail_room, head_room) {
       beyond = row.length - laid.at - laid.block.length

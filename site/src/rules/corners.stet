@@ -21,6 +21,13 @@ pub type End = head | tail
 pub fn join(one: [Laid], other: [Laid]) -> Join {
   claim result.passes == (vines_meet(one, other) and is_unharmed(one) and is_unharmed(other))
 
+  // A rosette is a passing corner that has a flower from each side, of one kind and with one heart.
+  claim if result == :rosette {
+    any a in one {
+      any b in other { a.block == b.block and is_halved(a) and is_halved(b) }
+    }
+  }
+
   if lost_end(one) is some(lost) { return monster(lost, lost_end(other)) }
   if lost_end(other) is not none { return :half }
   here = vine_crossing(one) else return :unfinished
@@ -120,6 +127,12 @@ pub spec fn touches_diagonal(laid: Laid, thirds: Int) -> Bool {
   3 * before + (after - before) * (along % 3) == 2 * thirds
 }
 
+// The diagonal goes through its flower's heart.
+pub spec fn is_halved(laid: Laid) -> Bool {
+  laid.block.figure is :flower(along, depth, _)
+    and depth == laid.at + if laid.is_flipped { laid.block.length - along } else { along }
+}
+
 spec fn vines_meet(one: [Laid], other: [Laid]) -> Bool {
   vine_crossing(one) is not none and vine_crossing(one) == vine_crossing(other)
 }
@@ -140,4 +153,23 @@ pub proof fn passing_vines_touch(one: [Laid], other: [Laid]) {
       any thirds: Int { touches_diagonal(a, thirds) and touches_diagonal(b, thirds) }
     }
   }
+}
+
+// Two halves of a flower are never denied their rosette at a corner that passes.
+pub proof fn halves_make_a_rosette(one: [Laid], other: [Laid], length: Int, a: Laid, b: Laid) {
+  require rows.fit_in_order(one, length) and rows.fit_in_order(other, length)
+  require one.has(a) and other.has(b) and a.block == b.block and is_halved(a) and is_halved(b)
+  require join(one, other).passes
+  claim join(one, other) == :rosette
+
+  only_the_first_is_halved(one, length, a)
+  only_the_first_is_halved(other, length, b)
+}
+
+proof fn only_the_first_is_halved(side: [Laid], length: Int, laid: Laid) {
+  require rows.fit_in_order(side, length) and side.has(laid) and is_halved(laid)
+  claim side[0] == laid
+
+  prove laid.at <= 1
+  prove every i in 1..side.size { side[i].at >= 2 }
 }

@@ -1,8 +1,8 @@
 // A cloth that's ready to be stamped, and how well it pleases the customer.
-import ./borders { Border }
-import ./cloths { Side }
+import ./borders { Border, known_border }
+import ./cloths { Cloth, Side }
 import ./corners { is_elephant_cut }
-import ./rows { Laid }
+import ./rows { Laid, Row }
 import ./sides { Bridge, bridge_after }
 
 // The page only stamps a Print, so it can't stamp a border that doesn't close.
@@ -80,9 +80,50 @@ pub fn Print.stamped_by(self, beat: F64) -> List<Impression> {
 pub type Wish = closed | rosettes | procession
 pub type Stars = Int where 0 <= it <= 3
 
-pub fn Print.stars(self) -> Stars { Wish.all.count(wish => grants(@border, wish)) }
+pub fn Print.stars(self) -> Stars {
+  claim result
+    == 1 + (if has_rosettes(@border) { 1 } else { 0 }) + (if has_herd(@border) { 1 } else { 0 })
+
+  Wish.all.count(wish => grants(@border, wish))
+}
+
+spec fn has_rosettes(border: Border) -> Bool {
+  opaque
+
+  every side: Side { border.join(side) == :rosette }
+}
+
+spec fn has_herd(border: Border) -> Bool {
+  opaque
+
+  any is_flipped: Bool { elephants_facing(border, is_flipped) >= border.cloth.herd }
+}
+
+spec fn elephants_facing(border: Border, is_flipped: Bool) -> Int {
+  Side.all.sum(side => elephants_along(border.row(side), is_flipped))
+}
+
+spec fn elephants_along(row: Row, is_flipped: Bool) -> Int {
+  opaque
+
+  row.laid.filter(it => it.is_flipped == is_flipped).sum(it => it.block.elephant_count())
+}
+
+// The help promises that every cloth can earn all three. The build tries each known border.
+const known_borders_earn_all: Bool =
+  Cloth.all.all(cloth => Print.of(known_border(cloth))?.stars() == 3)
+
+claim known_borders_earn_all
 
 pub fn grants(border: Border, wish: Wish) -> Bool {
+  claim if border.closes() {
+    result == match wish {
+      :closed => true
+      :rosettes => has_rosettes(border)
+      :procession => has_herd(border)
+    }
+  }
+
   match wish {
     :closed => border.closes()
     :rosettes => rosettes(border) == 4
@@ -90,18 +131,39 @@ pub fn grants(border: Border, wish: Wish) -> Bool {
   }
 }
 
-pub fn rosettes(border: Border) -> Int { Side.all.count(side => border.join(side) == :rosette) }
+pub fn rosettes(border: Border) -> Int {
+  claim (result == 4) == has_rosettes(border)
+
+  Side.all.count(side => border.join(side) == :rosette)
+}
 
 // How many whole elephants march the same way around, counting whichever way has more.
 pub fn procession(border: Border) -> Int { max(marching(border, false), marching(border, true)) }
 
 fn marching(border: Border, is_clockwise: Bool) -> Int {
-  Side.all.sum(side => {
-    row = border.row(side)
-    marchers =
-      row.laid.filter(laid => laid.is_flipped == is_clockwise and is_whole(laid, row.length))
-    marchers.sum(laid => laid.block.elephant_count())
-  })
+  claim if border.closes() { result == elephants_facing(border, is_clockwise) }
+
+  var count = 0
+  for i, side in Side.all {
+    invariant if border.closes() {
+      count == Side.all[..i].sum(it => elephants_along(border.row(it), is_clockwise))
+    }
+
+    proof {
+      if border.closes() { borders.closed_borders_have_whole_elephants(border, side) }
+    }
+
+    count += marching_along(border.row(side), is_clockwise)
+  }
+
+  count
+}
+
+fn marching_along(row: Row, is_clockwise: Bool) -> Int {
+  claim if borders.has_whole_elephants(row) { result == elephants_along(row, is_clockwise) }
+
+  marchers = row.laid.filter(laid => laid.is_flipped == is_clockwise and is_whole(laid, row.length))
+  marchers.sum(laid => laid.block.elephant_count())
 }
 
 fn is_whole(laid: Laid, side_length: Int) -> Bool {
