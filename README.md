@@ -39,9 +39,9 @@ These claims are about calls that return. The page isn't proved free of panics, 
 | **A corner passes** just when both vines first cross the diagonal at the same depth, and each elephant has room. It's judged from the two ends that really meet there. A crossing is on the vine, and none is overlooked. | Which name a failing corner gets, and whether a passing one is ragged or plain, are only tested. |
 | **A rosette** is just a passing corner with a flower of one kind from each side, both cut through their hearts. | That the hearts are drawn there is only tested. |
 | **A print earns** one star, a second just when every corner is a rosette, and another just when enough of its elephants face one way. | The counts that are shown while a border is open are only tested. |
-| **No block overlaps another, hangs off its side or belongs to another cloth,** even in a border that's read from storage. | |
+| **No block overlaps another, hangs off its side or belongs to another cloth,** even in a border that's read from storage. No saved list of blocks can make the page panic as it's laid out. | |
 | **Laying a block** is refused just when the side has too little bare cloth. Otherwise the others keep their order and facing. Laid in a bare place in a row, it lands exactly there and pushes nothing. | Where a click or a drag wants it, and where pushed blocks end up, are only tested. |
-| **A move leaves the other sides alone.** Lift and Flip change just the chosen block. A slide keeps every block and its facing, and the others' order. Clear empties its side, and Repeat changes only the opposite side, into a copy. | Where a slide leaves each block, and what a hint lifts, are only tested. |
+| **A move leaves the other sides alone.** Lift and Flip change just the chosen block. A slide keeps every block and its facing, and the others' order. Clear empties its side, and Repeat changes only the opposite side, into a copy. A hint's block lands exactly where it's wanted, and the key that chooses the next block skips none. | That a slide moves a block at all, and to where, and what a hint picks and lifts, are only tested. |
 | **Printing never loses a star.** A print is kept unless the one before has more. Drafts and prints come back from the ledger as they went in, and leave other cloths alone. | JSON, reading damaged text and the browser's storage are only tested. |
 | **A draft only replaces the one that it was made from,** and is always kept if that's the saved one. | That each move passes the border that it began with is only tested. |
 | **Each chalked numeral is the length of the whole bare stretch that it's centered on,** and just the stretches of rule 8 get one. | Turning a numeral and its place into pixels is only tested. |

@@ -37,6 +37,10 @@ pub fn Bench.choose_at(take self, side: Side, unit: Int) -> Bench {
 pub fn Bench.choose_next(self) -> Bench {
   claim result.border == @border and result.side == @side
 
+  // It skips no block, so the keyboard can reach them all.
+  spec next = if @chosen is some(index) and index + 1 < @row().laid.size { index + 1 } else { 0 }
+  claim if not @row().laid.is_empty() { result.chosen == next }
+
   count = @row().laid.size
   if count == 0 { return self }
   Bench { ..self, chosen: if @chosen is some(index) { (index + 1) % count } else { 0 } }
@@ -75,6 +79,8 @@ pub fn Bench.lay(self, wanted: Laid) -> Bench {
     result.chosen_block() is some(laid) and is_same_carving(laid, wanted)
   }
 
+  claim if succeeds and @row().has_place_for(wanted) { result.chosen_block() == wanted }
+
   var row = copy @row()
   index = row.lay(wanted) else fail NoRoom { block: wanted.block, side: @side, bare: row.bare() }
   @with_row(row, chosen: index)
@@ -97,9 +103,18 @@ pub fn Bench.add(self, block: Block) -> Bench {
 pub fn Bench.lay_over(self, wanted: Laid) -> Bench {
   require 0 <= wanted.at and wanted.end() <= @row().length
   claim result.differs_only_on(@side, self)
+  claim result.chosen_block() == wanted
 
   var cleared = self
-  for unit in wanted.at..wanted.end() { cleared = cleared.choose_at(@side, unit).lift() }
+  for unit in wanted.at..wanted.end() {
+    invariant cleared.differs_only_on(@side, self)
+    invariant every it in cleared.row().laid {
+      unit == wanted.at or it.end() <= wanted.at or unit <= it.at
+    }
+
+    cleared = cleared.choose_at(@side, unit).lift()
+  }
+
   cleared.lay(wanted) catch _ { panic("its place has been cleared") }
 }
 

@@ -50,6 +50,14 @@ pub spec fn Cloth.point(self, side: Side, along: Int, depth: Int, parts: Int) ->
   }
 }
 
+// A side's opposite, which Repeat copies it to, starts at the far corner of the cloth.
+claim every cloth: Cloth {
+  every side: Side {
+    (x, y) = cloth.point(side, 0, 0, 1)
+    cloth.point(side.opposite(), 0, 0, 1) == (cloth.width - x, cloth.height - y)
+  }
+}
+
 // The advice names each corner for where it really is.
 claim every cloth: Cloth {
   every side: Side {

@@ -92,6 +92,7 @@ fn to_plan(border: Border) -> Plan {
 }
 
 fn from_plan(cloth: Cloth, plan: [List<Laid>]) -> Border {
+  claim never panics
   claim result.cloth == cloth
   claim every side: Side {
     if plan.get(Int(side)) is some(saved) and borders.can_hold(cloth, side, saved) {
