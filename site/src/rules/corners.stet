@@ -166,10 +166,8 @@ pub proof fn halves_make_a_rosette(one: [Laid], other: [Laid], length: Int, a: L
   only_the_first_is_halved(other, length, b)
 }
 
+// A halved flower starts within a unit of the corner, which leaves no room for a block before it.
 proof fn only_the_first_is_halved(side: [Laid], length: Int, laid: Laid) {
   require rows.fit_in_order(side, length) and side.has(laid) and is_halved(laid)
   claim side[0] == laid
-
-  prove laid.at <= 1
-  prove every i in 1..side.size { side[i].at >= 2 }
 }

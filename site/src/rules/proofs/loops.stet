@@ -61,8 +61,6 @@ proof fn the_course_follows(row: Row, index: Size, along: Int) {
   claim course(row, along) == row.laid[index].vine_sixths(along)
 
   prove index <= latest(row, along) <= index + 1
-
-  carved_vines_are_gentle(row.laid[index], along)
 }
 
 proof fn steps_are_small(row: Row, along: Int) {

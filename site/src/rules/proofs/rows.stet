@@ -30,8 +30,5 @@ proof fn bare_places_need_no_pushing(row: Row, wanted: Laid, index: Size) {
     0 <= wanted.at - total_length(row.laid[..index]) <= row.bare() - wanted.block.length
   }
 
-  if row.has_place_for(wanted) {
-    prove fit_in_order(unmoved, row.length)
-    bare_cloth_accumulates(unmoved, row.length, index, index)
-  }
+  if row.has_place_for(wanted) { bare_cloth_accumulates(unmoved, row.length, index, index) }
 }
