@@ -8,9 +8,20 @@ A block printer's puzzle, drawn on a canvas. Line a tablecloth with carved eleph
 
 It's written in Stet, whose pages are experimental. It has only been tried in Chromium.
 
+## Open questions
+
+The spec doesn't settle these. Each says what the game does today.
+
+- **Should a break that the mask hides count?** It does. On the nursery cloth, a curl in the corner followed by a marigold is refused as a broken vine, though its print would be unbroken. The vine could be judged only between the masks.
+- **Should every closed border be stamped at once?** One that's improved while it's closed, or closed by Undo or Redo, waits for **Stamp the cloth**. Until then the order shows its stars, but the shelf doesn't.
+- **Should a best print be reopened?** Once its border has been reworked and Undo is gone, it's only a swatch, and can't be saved as a picture. A new print with as many stars replaces it, even one that's made by hints.
+- **Should Hint stop at three stars?** It takes a player's own perfect border apart to lay the known one. Undo puts it back.
+- **How far may a tap on the cloth roll?** Five pixels makes it a drag, which on a phone can slide the block by a unit. Allowing more would lose a drag of one unit.
+- **Should saves outlast a browser that's killed?** The last minute's may not. Storage that does would need the saved games moved into it.
+
 ## Playing
 
-Click a block to lay it on the highlighted side, or drag it to any side. Drag it along to slide it, or off the border to lift it. **Flip** swaps a block for its mirror twin, **Repeat** copies a side to the opposite one, and **Hint** lays one block of a known border, in place of any that are in its way. **How to play** lists the keys.
+Click a block to lay it on the highlighted side, or drag it to any side. Drag it along to slide it, or off the border to lift it. **Flip** swaps a block for its mirror twin, **Repeat** copies a side to the opposite one, and **Hint** lays one block of a known border, in place of any that are in its way. **How to play** lists the keys. Delete lifts a block too, and Escape abandons a drag.
 
 There are eight cloths. Each gives a star for closing the border, one for four rosettes, and one for enough elephants marching the same way. The browser keeps each cloth's draft and best print, and a print can be saved as a picture.
 
@@ -24,7 +35,7 @@ There are eight cloths. Each gives a star for closing the border, one for four r
 6. A border only has blocks that its cloth offers. A saved side that has any other, or whose blocks don't fit or can't be read, opens bare, and a saved print that has such a side earns nothing. If the saved text isn't JSON at all, every cloth starts afresh. The browser keeps a copy of text that couldn't all be read.
 7. A print never replaces one that has more stars.
 8. A bare stretch of two units or more has its length chalked on it, unless its middle is less than three units from a corner.
-9. Tabs share each cloth. A move in a tab that has missed another's work on that cloth isn't made, and the tab shows the newer border.
+9. Tabs share each cloth. A move in a tab that has missed another's work on that cloth isn't made, and the tab shows the newer border. A reload opens the cloth that was last chosen in any tab.
 
 ## What's proved
 
@@ -39,7 +50,7 @@ These claims are about calls that return. The page isn't proved free of panics, 
 | **A corner passes** just when both vines first cross the diagonal at the same depth, and each elephant has room. It's judged from the two ends that really meet there. A crossing is on the vine, and none is overlooked. | Which name a failing corner gets, and whether a passing one is ragged or plain, are only tested. |
 | **A rosette** is just a passing corner with a flower of one kind from each side, both cut through their hearts. | That the hearts are drawn there is only tested. |
 | **A print earns** one star, a second just when every corner is a rosette, and another just when enough of its elephants face one way. | The counts that are shown while a border is open are only tested. |
-| **No block overlaps another, hangs off its side or belongs to another cloth,** even in a border that's read from storage. No saved list of blocks can make the page panic as it's laid out. | |
+| **No block overlaps another, hangs off its side or belongs to another cloth,** even in a border that's read from storage. Turning saved lists of blocks into a border never panics. | |
 | **Laying a block** is refused just when the side has too little bare cloth. Otherwise the others keep their order and facing. Laid in a bare place in a row, it lands exactly there and pushes nothing. | Where a click or a drag wants it, and where pushed blocks end up, are only tested. |
 | **A move leaves the other sides alone.** Lift and Flip change just the chosen block. A slide keeps every block and its facing, and the others' order. Clear empties its side, and Repeat changes only the opposite side, into a copy. A hint's block lands exactly where it's wanted, and the key that chooses the next block skips none. | That a slide moves a block at all, and to where, and what a hint picks and lifts, are only tested. |
 | **Printing never loses a star.** A print is kept unless the one before has more. Drafts and prints come back from the ledger as they went in, and leave other cloths alone. | JSON, reading damaged text and the browser's storage are only tested. |
@@ -58,7 +69,9 @@ A move panics, and so changes nothing, if it's given a block that the cloth does
 - The numerals as they're drawn. A test reads them from the canvas on all four sides, telling the digits apart by their loops.
 - Slides, against a plain model, and that hints lead to three stars, both from randomly laid borders.
 - The names of the joins other than rosettes, the tallies and the advice.
-- The page: clicks, drags, touch, keys, Undo, when stamping starts, two tabs and a phone's layout. These tests read back its words and figures, and sample the canvas's pixels.
+- That damage to one part of the saved text costs no other part, with any JSON written over it.
+- That the table shows just what's saved, and that a print on it is of that border. Both are checked after every event of every page test.
+- The page: clicks, drags, touch, keys, Undo, when stamping starts, two tabs, a tab that has missed saves, and a phone's layout. These tests read back its words and figures, and sample the canvas's pixels.
 
 The ornament has only been checked by eye. Nobody has listened to the stamping's thud.
 
