@@ -8,34 +8,28 @@ A block printer's puzzle, drawn on a canvas. Line a tablecloth with carved eleph
 
 It's written in Stet, whose pages are experimental. It has only been tried in Chromium.
 
-## Open questions
-
-The spec doesn't settle these. Each says what the game does today.
-
-- **Should a break that the mask hides count?** It does. On the nursery cloth, a curl in the corner followed by a marigold is refused as a broken vine, though its print would be unbroken. The vine could be judged only between the masks.
-- **Should every closed border be stamped at once?** One that's improved while it's closed, or closed by Undo or Redo, waits for **Stamp the cloth**. Until then the order shows its stars, but the shelf doesn't.
-- **Should a best print be reopened?** Once its border has been reworked and Undo is gone, it's only a swatch, and can't be saved as a picture. A new print with as many stars replaces it, even one that's made by hints.
-- **Should Hint stop at three stars?** It takes a player's own perfect border apart to lay the known one. Undo puts it back.
-- **How far may a tap on the cloth roll?** Five pixels makes it a drag, which on a phone can slide the block by a unit. Allowing more would lose a drag of one unit.
-- **Should saves outlast a browser that's killed?** The last minute's may not. Storage that does would need the saved games moved into it.
-
 ## Playing
 
 Click a block to lay it on the highlighted side, or drag it to any side. Drag it along to slide it, or off the border to lift it. **Flip** swaps a block for its mirror twin, **Repeat** copies a side to the opposite one, and **Hint** lays one block of a known border, in place of any that are in its way. **How to play** lists the keys. Delete lifts a block too, and Escape abandons a drag.
 
 There are eight cloths. Each gives a star for closing the border, one for four rosettes, and one for enough elephants marching the same way. The browser keeps each cloth's draft and best print, and a print can be saved as a picture.
 
-## The rules
+## Rules and limits
 
 1. Block lengths and gaps are whole numbers, which have to total each side exactly. A gap is one unit, and a cloth allows none, one or two on each side. Bare cloth at the end of a side counts as a gap.
-2. The vine has to enter each block in the lane where it left the last. It's painted across a gap.
+2. The vine has to enter each block in the lane where it left the last. It's painted across a gap. A break counts even where a mask would hide it, and the page marks it.
 3. A corner passes only if the two vines reach its diagonal at the same point, and no elephant is cut. Elephants are the only protected figures, so a badly cut flower passes, but isn't a rosette.
-4. Only a closed border is stamped. The move that closes it starts the stamping. A border that's changed while it's closed, or is closed by Undo or Redo, waits for **Stamp the cloth**.
+4. Only a closed border is stamped. The move that closes it starts the stamping. A border that's changed while it's closed, or is closed by Undo or Redo, waits for **Stamp the cloth**. Until then the order shows its stars, but the shelf doesn't.
 5. Every cloth has a known border that works.
 6. A border only has blocks that its cloth offers. A saved side that has any other, or whose blocks don't fit or can't be read, opens bare, and a saved print that has such a side earns nothing. If the saved text isn't JSON at all, every cloth starts afresh. The browser keeps a copy of text that couldn't all be read.
-7. A print never replaces one that has more stars.
+7. A print never replaces one that has more stars. It does replace one that has as many, however it was made.
 8. A bare stretch of two units or more has its length chalked on it, unless its middle is less than three units from a corner.
 9. Tabs share each cloth. A move in a tab that has missed another's work on that cloth isn't made, and the tab shows the newer border. A reload opens the cloth that was last chosen in any tab.
+10. Saves needn't outlast a browser that's killed, which may lose the last minute's.
+11. A finger that goes down on the cloth, and stays within ten pixels of that point, is a tap. It chooses what it went down on, and changes no border. Once it has gone further it's a drag, even if it comes back. A mouse or a pen drags from five pixels.
+12. Hint is disabled whenever the border on the table earns three stars, stamped or not.
+13. **Back to my best print** is offered just when the cloth has a best print, the table holds a different border, and no stamping is under way. It shows that print finished, and changes no best print or stars. It's one move, which is saved as the draft, and which Undo takes back after **Rework the border**.
+14. In a window that's 320 pixels wide or more, no tag or tick on a cloth overlaps another, or the advice.
 
 ## What's proved
 
