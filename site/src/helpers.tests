@@ -40,6 +40,16 @@ pub fn point_at(tab: BrowserTab, x: F64, y: F64) {
   tab.point_at(css("#cloth"), (x + 1.0) * pixels, (y + 1.0) * pixels)
 }
 
+// Puts a finger down at the pixel nearest to a point, and lifts it at the end of a path. That's in
+// pixels from where it went down.
+pub fn touch_at(tab: BrowserTab, x: F64, y: F64, path: [(F64, F64)]) {
+  pixels = unit(tab)
+  (left, top) = (((x + 1.0) * pixels).round(), ((y + 1.0) * pixels).round())
+  tab.finger_down(css("#cloth"), left, top)
+  for (across, down) in path { tab.finger_move(css("#cloth"), left + across, top + down) }
+  tab.finger_up()
+}
+
 pub fn click_at(tab: BrowserTab, x: F64, y: F64) {
   point_at(tab, x, y)
   tab.pointer_down()

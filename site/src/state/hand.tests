@@ -1,5 +1,8 @@
 import test_tabs { BrowserTab, css, open_tab }
-import ../helpers { color_at, joins, point_at, print_the_first_cloth, tallies, wood_vine }
+import ../helpers {
+  color_at, joins, open_with, point_at, print_the_first_cloth, tallies, touch_at, wishes, wood_vine,
+}
+import ../rules/borders { known_border }
 
 with test_tabs
 
@@ -116,4 +119,36 @@ test "a click anywhere on a tray's block lays it once, unless the pointer has le
   if has_left { tab.point_at("Elephant, 5 long", 80.0, 20.0) }
   tab.pointer_up()
   expect tallies(tab)[0] == if has_left { "21 of 30" } else { "26 of 30" }
+}
+
+// A unit of this cloth is just over eight pixels, and its bottom side's last mother and calf covers
+// (37, 28).
+fn palace_on_a_phone() -> BrowserTab {
+  tab = open_with(known_border(:palace))
+  tab.resize(390, 700)
+  tab
+}
+
+test "a tap on the cloth chooses a block and doesn't slide it, though the finger rolls" {
+  tab = palace_on_a_phone()
+  touch_at(tab, 37.0, 28.0, [(7.0, 0.0)])
+  expect wishes(tab)[1] == "4 of 4" and tab.is_disabled("Undo")
+  tab.click("Forward")
+  expect joins(tab)[1] == "Cut elephant"
+}
+
+test "a finger that has gone further is dragging, even once it has come back" {
+  tab = palace_on_a_phone()
+  touch_at(tab, 37.0, 28.0, [(20.0, 0.0), (8.0, 0.0)])
+  expect joins(tab)[1] == "Cut elephant"
+  tab.click("Back")
+  expect wishes(tab) == ["closed", "4 of 4", "30 of 30"]
+}
+
+// A test can't see the browser's highlight, or ask for an element's style.
+const style_sheet: Str = embed "../../style.css"
+
+test "the browser is told not to dim the cloth when it's tapped" {
+  rule = (style_sheet.cut_text("#cloth \{").1 else "").cut('}').0
+  expect rule.contains("-webkit-tap-highlight-color: transparent")
 }
