@@ -21,6 +21,10 @@ pub fn open_with(border: Border) -> BrowserTab {
   tab
 }
 
+pub fn saved_ledger(tab: BrowserTab) -> Ledger {
+  json.decode<Ledger>(tab.stored(:local, "ledger") else "")
+}
+
 pub fn on_cloth(cloth: Cloth, side: Side, along: F64, depth: F64) -> (F64, F64) {
   match side {
     :bottom => (along, F64(cloth.height) - depth)

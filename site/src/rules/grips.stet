@@ -22,6 +22,8 @@ pub fn from_cloth(bench: Bench, spot: Spot) -> Grip? {
 // The bench once someone has pressed on this spot. A press in the middle of the cloth chooses
 // nothing.
 pub fn pressed(bench: Bench, spot: Spot) -> Bench {
+  claim result.border == bench.border
+
   if spot.depth > F64(band_depth) { return bench.turned_to(bench.side) }
   bench.choose_at(spot.side, whole(spot.along.floor()))
 }

@@ -1,8 +1,12 @@
+import random
 import test_tabs { BrowserTab, css, open_tab }
 import ../helpers {
-  color_at, joins, open_with, point_at, print_the_first_cloth, tallies, touch_at, wishes, wood_vine,
+  color_at, joins, on_cloth, open_with, point_at, print_the_first_cloth, saved_ledger, tallies,
+  touch_at, wishes, wood_vine,
 }
-import ../rules/borders { known_border }
+import ../rules/borders { Border, known_border }
+import ../rules/cloths { Side }
+import ../rules/rows { Laid }
 
 with test_tabs
 
@@ -143,6 +147,65 @@ test "a finger that has gone further is dragging, even once it has come back" {
   expect joins(tab)[1] == "Cut elephant"
   tab.click("Back")
   expect wishes(tab) == ["closed", "4 of 4", "30 of 30"]
+}
+
+test "wherever a tap lands and however it rolls, it chooses that block and changes no border" {
+  set_time_limit(3m)
+
+  // This cloth has the smallest units, and room for a block to slide on every side.
+  known = known_border(:palace)
+  tab = open_with(known)
+  tab.resize(320, 640)
+  var rng = random.new(1)
+  for side in Side.all {
+    for _ in 0..5 {
+      // This keeps clear of the block's ends, and of the masks.
+      row = known.row(side)
+      laid = row.laid[1 + rng.below(row.laid.size - 2)]
+      along = F64(laid.at) + 0.2 + rng.float() * (F64(laid.block.length) - 0.4)
+      depth = rng.float() * (min(4.0, min(along, F64(row.length) - along)) - 0.3)
+      (x, y) = on_cloth(:palace, side, along, depth)
+      touch_at(tab, x, y, List.filled_by(2, _ => {
+        angle = rng.float() * 6.3
+        (9.9 * angle.cos(), 9.9 * angle.sin())
+      }))
+
+      expect saved_ledger(tab).draft(:palace) == known
+
+      // Flipping shows which block was chosen.
+      tab.press("f")
+      expect saved_ledger(tab).draft(:palace).row(side).laid
+        == row.laid.map(it => Laid { ..it, is_flipped: it.is_flipped != (it == laid) })
+      tab.press("ctrl+z")
+    }
+  }
+
+  expect tab.is_disabled("Undo")
+}
+
+test "a finger drags once it's more than ten pixels away, in any direction" {
+  set_time_limit(2m)
+  tab = palace_on_a_phone()
+  for (across, down, is_drag) in [
+    (10.0, 0.0, false),
+    (6.0, -8.0, false),
+    (10.5, 0.0, true),
+    (8.0, 8.0, true),
+    (0.0, -10.5, true),
+  ] {
+    touch_at(tab, 37.0, 28.0, [(across, down), (8.0, 0.0)])
+    expect (joins(tab)[1] == "Cut elephant") == is_drag
+    tab.press("ctrl+z")
+  }
+}
+
+test "a mouse drags a block by a single unit, though that's under ten pixels" {
+  tab = palace_on_a_phone()
+  point_at(tab, 37.0, 28.0)
+  tab.pointer_down()
+  point_at(tab, 37.8, 28.0)
+  tab.pointer_up()
+  expect joins(tab)[1] == "Cut elephant"
 }
 
 // A test can't see the browser's highlight, or ask for an element's style.

@@ -1,7 +1,7 @@
 import json
 import test_tabs { BrowserTab, TestColor, css, open_tab }
 import ../helpers {
-  click_at, color_at, joins, open_with, point_at, print_the_first_cloth, printed_vine, tallies,
+  click_at, color_at, joins, open_with, point_at, print_the_first_cloth, printed_vine, saved_ledger, tallies,
 }
 import ../rules/borders { known_border }
 import ../rules/rows { Laid }
@@ -141,7 +141,7 @@ test "whatever a tab does after missing another's work, it keeps that work and s
     tab.click(act)
   }
 
-  expect json.decode<Ledger>(tab.stored(:local, "ledger") else "").draft(:palace) == newer
+  expect saved_ledger(tab).draft(:palace) == newer
   expect tallies(tab) == ["3 of 44", "3 of 30", "3 of 44", "3 of 30"]
 }
 
