@@ -61,6 +61,7 @@ h2 small { font: 400 0.85rem var(--font-sans); color: var(--faded) }
   box-shadow: 0 2px 3px #0008, 0 12px 36px #0007;
   cursor: pointer;
   touch-action: none;
+  -webkit-tap-highlight-color: transparent;
 }
 
 /* The report, which lies in the middle of the cloth, just inside the border. */

@@ -11,6 +11,9 @@ import ./workshop
 // A press that moves by fewer pixels than this is a click.
 const wobble = 5.0
 
+// A finger on the cloth may roll by this many pixels, and still be tapping.
+const finger_roll = 10.0
+
 // `origin` is the bench that the drag began on, and x and y are in the window's pixels.
 pub data Drag { grip: Grip, origin: Bench, pointer: Int, x: F64, y: F64, spot: Spot? = none }
 
@@ -75,9 +78,13 @@ fn grab(take grip: Grip, event: PointerEvent) {
   }
 }
 
-pub fn move(event: PointerEvent) {
+fn Drag.distance_to(self, event: PointerEvent) -> F64 {
+  (event.client_x - @x).hypot(event.client_y - @y)
+}
+
+fn move(event: PointerEvent) {
   held = @drag else return
-  is_still = held.spot is none and (event.client_x - held.x).hypot(event.client_y - held.y) < wobble
+  is_still = held.spot is none and held.distance_to(event) < wobble
   if event.id != held.pointer or is_still { return }
   @has_dragged = true
   @drag = Drag { ..held, x: event.client_x, y: event.client_y, spot: spot_under(event) }
@@ -87,6 +94,13 @@ pub fn move(event: PointerEvent) {
 pub fn move_from_tray(event: PointerEvent) {
   is_on_button = 0.0 <= event.x <= event.width and 0.0 <= event.y <= event.height
   if @has_dragged or not is_on_button { move(event) }
+}
+
+// A finger on the cloth is tapping until it has gone further than it could roll.
+pub fn move_from_cloth(event: PointerEvent) {
+  held = @drag else return
+  is_rolling = event.touch and held.distance_to(event) <= finger_roll
+  if @has_dragged or not is_rolling { move(event) }
 }
 
 pub fn release(event: PointerEvent) {

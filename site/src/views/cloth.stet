@@ -40,7 +40,7 @@ pub view Spread() {
       aria-label="{cloth.label}, {cloth.width} by {cloth.height}"
       on.mount={watch_width(element)}
       on.pointerdown={hand.press_cloth(event)}
-      on.pointermove={hand.move(event)}
+      on.pointermove={hand.move_from_cloth(event)}
       on.pointerup={hand.release(event)}
       on.pointercancel={hand.cancel()}
     ></canvas>
