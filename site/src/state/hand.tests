@@ -149,6 +149,17 @@ test "a finger that has gone further is dragging, even once it has come back" {
   expect wishes(tab) == ["closed", "4 of 4", "30 of 30"]
 }
 
+test "a tap on a block chooses it though a tag is near, and a tap on the tag turns to its side" {
+  tab = palace_on_a_phone()
+  for side in Side.all {
+    (x, y) = on_cloth(:palace, side, 20.0, 3.7)
+    touch_at(tab, x, y, [])
+    expect tab.is_enabled("Lift") and tab.is_visible("for the {side.name} side")
+    tab.tap(css(".on-{side.opposite().name}"))
+    expect tab.is_disabled("Lift") and tab.is_visible("for the {side.opposite().name} side")
+  }
+}
+
 test "wherever a tap lands and however it rolls, it chooses that block and changes no border" {
   set_time_limit(3m)
 
