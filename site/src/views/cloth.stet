@@ -39,6 +39,8 @@ pub view Spread() {
       role="img"
       aria-label="{cloth.label}, {cloth.width} by {cloth.height}"
       on.mount={watch_width(element)}
+      // Unless it hears the mouse too, a browser gives its taps to any button near the finger.
+      on.mousedown={}
       on.pointerdown={hand.press_cloth(event)}
       on.pointermove={hand.move_from_cloth(event)}
       on.pointerup={hand.release(event)}
