@@ -4,6 +4,7 @@ import ./helpers {
   wishes, wood_vine,
 }
 import ./rules/borders { Border }
+import ./rules/helpers as samples { lesser_border, own_border }
 import ./rules/rows { Laid }
 
 with test_tabs
@@ -104,6 +105,25 @@ test "hints mend the first cloth, a block at a time" {
   expect tallies(tab)[0] == "26 of 30"
   for _ in 0..5 { tab.click("Hint") }
   expect wishes(tab) == ["closed", "4 of 4", "10 of 10"] and tab.is_disabled("Hint")
+}
+
+test "Hint leaves a player's own three-star border alone" {
+  tab = open_with(own_border())
+  tab.press("h")
+  expect wishes(tab) == ["closed", "4 of 4", "10 of 10"]
+  expect tab.is_disabled("Hint") and tab.is_disabled("Undo")
+  click_at(tab, 5.5, 20.0)
+  tab.click("Lift")
+  expect tallies(tab)[0] == "27 of 30" and tab.is_enabled("Hint")
+  tab.click("Undo")
+  expect tab.is_disabled("Hint")
+}
+
+test "Hint still works on a closed border that earns fewer" {
+  tab = open_with(lesser_border())
+  expect wishes(tab) == ["closed", "4 of 4", "7 of 10"]
+  tab.click("Hint")
+  expect tallies(tab)[0] == "29 + 1 gap = 30"
 }
 
 test "the keys choose a block, slide it the way that they point, and lift it" {

@@ -2,7 +2,7 @@
 import ./benches { Bench }
 import ./blocks { Block }
 import ./borders { Border }
-import ./cloths { Cloth, Side, blocks_for }
+import ./cloths { Cloth, Side, blocks_for, known_side }
 import ./rows { Laid }
 
 // Turns any generated number into one of a cloth's own blocks.
@@ -22,4 +22,28 @@ pub fn muddled(cloth: Cloth, muddle: Muddle) -> Bench {
   }
 
   bench
+}
+
+// The tray cloth's known border, with the sprig at the other end of each long side. It earns three
+// stars.
+pub fn own_border() -> Border {
+  long_side = [
+    Laid { block: :marigold, at: 0 },
+    Laid { block: :sprig, at: 4 },
+    Laid { block: :tendril, at: 7 },
+    Laid { block: :elephant, at: 9 },
+    Laid { block: :elephant, at: 14 },
+    Laid { block: :elephant, at: 19 },
+    Laid { block: :tendril, at: 24, is_flipped: true },
+    Laid { block: :marigold, at: 26 },
+  ]
+
+  Border.of(:tray, side => if side.is_long() { long_side } else { known_side(:tray, side) })
+}
+
+// The same with no elephants along the bottom, which earns two.
+pub fn lesser_border() -> Border {
+  var bench = Bench(own_border()).clear_side().add(:marigold)
+  for _ in 0..6 { bench = bench.add(:sprig) }
+  bench.add(:marigold).add(:marigold).border
 }
