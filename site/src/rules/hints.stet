@@ -2,11 +2,15 @@
 import ./benches { Bench }
 import ./borders { Border, known_border }
 import ./cloths { Side }
+import ./prints { Print }
 import ./rows { Laid }
 
 // Lays the next block of the known border, in place of any that are in its way. This is none once
 // they've all been laid.
 pub fn hinted(bench: Bench) -> Bench? {
+  // No hint changes a border that earns three stars.
+  claim if Print.of(bench.border) is some(print) and print.stars() == 3 { result is none }
+
   goal = nearer_goal(bench.border)
   for side in bench.side.and_the_rest() {
     if missing(bench.border, goal, side).first() is some(laid) {

@@ -1,7 +1,8 @@
 import json
 import test_tabs { BrowserTab, TestColor, css, open_tab }
 import ../helpers {
-  click_at, color_at, joins, open_with, point_at, print_the_first_cloth, printed_vine, saved_ledger, tallies,
+  click_at, color_at, joins, open_with, point_at, print_the_first_cloth, printed_vine, saved_ledger,
+  tallies,
 }
 import ../rules/borders { known_border }
 import ../rules/rows { Laid }
