@@ -6,11 +6,12 @@ import ./prints { Print }
 import ./rows { Laid }
 
 // Lays the next block of the known border, in place of any that are in its way. This is none once
-// they've all been laid.
+// the border earns three stars, as it does when they've all been laid.
 pub fn hinted(bench: Bench) -> Bench? {
   // No hint changes a border that earns three stars.
   claim if Print.of(bench.border) is some(print) and print.stars() == 3 { result is none }
 
+  if Print.of(bench.border)?.stars() == 3 { return none }
   goal = nearer_goal(bench.border)
   for side in bench.side.and_the_rest() {
     if missing(bench.border, goal, side).first() is some(laid) {
