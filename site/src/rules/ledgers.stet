@@ -70,6 +70,30 @@ pub fn Ledger.keep_draft(edit self, border: Border, before: Border) -> Bool {
   true
 }
 
+// The print that a player can go back to from this border.
+pub fn Ledger.best_other_than(self, border: Border) -> Print? {
+  spec best = @best(border.cloth)
+  claim (result is not none) == (best is some(print) and print.border != border)
+  claim if result is not none { result == best }
+
+  print = try @best(border.cloth)
+  if print.border == border { none } else { print }
+}
+
+// Makes a best print's border the draft, in place of `before`. Returns false if that's no longer
+// the draft, or the print is no longer the best.
+pub fn Ledger.go_back_to(edit self, print: Print, before: Border) -> Bool {
+  spec cloth = print.border.cloth
+  claim result == (old @best(cloth) == print and old @draft(cloth) == before)
+  claim if result { @draft(cloth) == print.border } else { identical(self, old self) }
+  claim every other: Cloth { other == cloth or @draft(other) == old @draft(other) }
+
+  // Going back changes no cloth's best print or stars.
+  claim every it: Cloth { @best(it) == old @best(it) and @stars(it) == old @stars(it) }
+
+  @best(print.border.cloth) == print and @keep_draft(print.border, before)
+}
+
 // A print never replaces a better one.
 pub fn Ledger.keep_print(edit self, print: Print) {
   spec printed = print.border.cloth

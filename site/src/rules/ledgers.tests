@@ -1,5 +1,6 @@
 import ./benches { Bench }
 import ./borders { known_border }
+import ./helpers { lesser_border, own_border }
 
 fn print_of(border: Border) -> Print { Print.of(border) else panic("it doesn't close") }
 
@@ -18,6 +19,18 @@ test "a cloth keeps the stars of its best print" {
     ledger.keep_print(print_of(border))
     expect ledger.stars(:tray) == stars and ledger.stars(:tea) == 0
   }
+}
+
+test "a draft goes back to the best print, but not to one that has since been replaced" {
+  (first, second) = (print_of(known_border(:tray)), print_of(own_border()))
+  draft = lesser_border()
+  var ledger = Ledger {}
+  expect ledger.keep_draft(draft, ledger.draft(:tray)) and ledger.best_other_than(draft) is none
+  for print in [first, second] { ledger.keep_print(print) }
+  expect ledger.best_other_than(draft) == second
+  expect not ledger.go_back_to(first, draft) and ledger.draft(:tray) == draft
+  expect ledger.go_back_to(second, draft) and ledger.draft(:tray) == own_border()
+  expect ledger.best(:tray) == second and ledger.best_other_than(own_border()) is none
 }
 
 test "a damaged plan earns nothing, and can still be opened" (cloth: Cloth, plan: Plan) {
