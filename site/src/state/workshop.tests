@@ -146,6 +146,15 @@ test "whatever a tab does after missing another's work, it keeps that work and s
   expect tallies(tab) == ["3 of 44", "3 of 30", "3 of 44", "3 of 30"]
 }
 
+test "a move shows in a tab that only missed work on another cloth" {
+  tab = open_with(Border(:tray))
+  var theirs = saved_ledger(tab)
+  expect theirs.keep_draft(known_border(:tea), Border(:tea))
+  tab.store(:local, "ledger", json.encode(theirs), is_heard: false)
+  tab.click("Sprig, 3 long")
+  expect tallies(tab)[0] == "3 of 30" and tab.is_enabled("Undo")
+}
+
 test "moves that couldn't be saved stay on the table, and are saved with the next that can be" {
   tab = open_tab("/")
   tab.set_storage_full(true)
