@@ -155,6 +155,32 @@ test "a move shows in a tab that only missed work on another cloth" {
   expect tallies(tab)[0] == "3 of 30" and tab.is_enabled("Undo")
 }
 
+// That the table shows what's saved is checked after each of these steps.
+test "whatever a tab does after missing work on another cloth is done, and can be undone" {
+  set_time_limit(3m)
+  tab = open_with(known_border(:palace))
+  click_at(tab, 37.0, 28.0)
+  acts = [
+    "Forward", "Back", "Flip", "Lift", "Undo", "Redo", "Poppy, 2 long", "Repeat", "Clear", "Hint",
+  ]
+  for i, act in acts {
+    var theirs = saved_ledger(tab)
+    tea = Border.of(:tea, _ => [Laid { block: :tendril, at: i }])
+    expect theirs.keep_draft(tea, theirs.draft(:tea))
+    tab.store(:local, "ledger", json.encode(theirs), is_heard: false)
+    tab.click(act)
+    if act == "Back" {
+      for control in ["Skip to the end", "Rework the border"] { tab.click(control) }
+    }
+
+    ours = saved_ledger(tab)
+    expect ours.draft(:palace) != theirs.draft(:palace) and ours.draft(:tea) == tea
+  }
+
+  for _ in 0..8 { tab.click("Undo") }
+  expect saved_ledger(tab).draft(:palace) == known_border(:palace) and tab.is_disabled("Undo")
+}
+
 test "moves that couldn't be saved stay on the table, and are saved with the next that can be" {
   tab = open_tab("/")
   tab.set_storage_full(true)
