@@ -48,21 +48,21 @@ fn spread(next: Cloth) {
 
 // Every move comes through here. Choosing a side or a block isn't a step to undo.
 pub fn move_to(take next: Bench) {
+  is_step = next.border != @bench.border
+  if is_step and not save_draft(next.border) { return }
   before = replace(edit @bench, next)
-  if before.border == @bench.border { return }
+  if not is_step { return }
   @history.record(before)
-  if not save_draft(before.border) { return }
 
   // Only the move that closes a border stamps it, so that a closed one can be adjusted in peace.
   if not before.border.closes() { stamp() }
 }
 
 // A tab that has been asleep only hears of other tabs' work when it saves, and is then given their
-// border in place of its own.
-fn save_draft(before: Border) -> ignorable Bool {
-  border = @bench.border
+// border if it differs from its own. So a move has to be saved before it's put on the table.
+fn save_draft(border: Border) -> Bool {
+  before = @bench.border
   if @saved.change(it => it.keep_draft(border, before)) { return true }
-  follow_another_tab()
   toasts.show("Another tab had changed this cloth, so that move wasn't made.")
   false
 }
@@ -89,11 +89,11 @@ pub fn refuse(no_room: NoRoom) {
 }
 
 pub fn step_back() {
-  before = @bench.border
-  if @history.undo(edit @bench) { save_draft(before) }
+  var next = @bench
+  if @history.undo(edit next) and save_draft(next.border) { @bench = next }
 }
 
 pub fn step_forward() {
-  before = @bench.border
-  if @history.redo(edit @bench) { save_draft(before) }
+  var next = @bench
+  if @history.redo(edit next) and save_draft(next.border) { @bench = next }
 }
