@@ -28,6 +28,7 @@ main {
   background: var(--panel);
 }
 
+main:where(:has(.back-to-best)) { grid-template-areas: "table header" "table order" "table tray" "tools best" }
 main > header { grid-area: header; padding: 1.25rem 1.25rem 1rem }
 main > header > .row { --gap: 0.4rem; margin-top: 0.9rem }
 
@@ -37,6 +38,7 @@ h2 { font: 600 1.35rem var(--font-heading) }
 h2 small { font: 400 0.85rem var(--font-sans); color: var(--faded) }
 
 .toasts { --toasts-inset: auto 1rem 1rem auto }
+main:has(.back-to-best) .toasts { --toasts-inset: auto 1rem 4rem auto }
 
 /* The table, and the cloth on it, which is as large as will fit. */
 
@@ -152,9 +154,10 @@ h2 small { font: 400 0.85rem var(--font-sans); color: var(--faded) }
 
 /* The outcome. */
 
-.outcome { grid-area: tray; padding: 1.25rem; border-top: 1px solid var(--rule) }
+.outcome { grid-area: tray; padding: 1.25rem; border-top: 1px solid var(--rule); overflow-y: auto }
 .outcome p { margin: 0.5rem 0 1rem; font: 1.15rem / 1.4 var(--font-heading) }
 .outcome .stars { font-size: 2rem }
+.back-to-best { grid-area: best; place-self: center start; margin: 0.75rem 1.25rem }
 .stars { display: inline-flex; gap: 0.1em; color: var(--faded) }
 .stars svg { display: block; stroke-width: 1.25 }
 .stars .earned svg { color: var(--saffron); fill: currentColor }
@@ -205,7 +208,7 @@ dialog.help { width: 49rem; max-width: calc(100vw - 1.5rem) }
 /* A narrow window has one column, with the tools and the tray just under the cloth. */
 
 @media (width < 56rem) {
-  main { grid-template: "header" "table" "tools" "tray" "order" 1fr / minmax(0, 1fr); height: auto; min-height: 100dvh }
+  main { grid-template: "header" "table" "tools" "tray" "best" "order" 1fr / minmax(0, 1fr); height: auto; min-height: 100dvh }
   main > header { display: flex; flex-wrap: wrap; align-items: center; justify-content: space-between; gap: 0.5rem; padding: 0.7rem 1rem }
   main > header > .row { margin: 0 }
   h1 { font-size: 1.6rem }
@@ -216,5 +219,6 @@ dialog.help { width: 49rem; max-width: calc(100vw - 1.5rem) }
   .toolbar > div { padding-inline: 0.1rem }
   .toolbar button { min-width: 2.2rem; padding: 0 1.1vw; font-size: 0.68rem }
   .tray, .order, .outcome { padding: 0.8rem 1rem }
+  .back-to-best { margin: 0 1rem 0.8rem }
   .face { height: 3.5rem; touch-action: none }
 }

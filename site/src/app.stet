@@ -10,7 +10,7 @@ import ./state/sound
 import ./views/cloth { Spread }
 import ./views/help { Help }
 import ./views/order { Order }
-import ./views/outcome { Outcome }
+import ./views/outcome { BackToBest, Outcome }
 import ./views/shelf { Shelf }
 import ./views/toolbar { Toolbar }
 import ./views/tray { Carried, Tray }
@@ -31,6 +31,7 @@ view Page() {
     <div class="table"><Spread/></div>
     <Order border={hand.preview.border}/>
     if press.print is some(print) { <Outcome print={print}/> } else { <Tray/> }
+    <BackToBest/>
     <Toolbar/>
     <Carried/>
     <toasts.ToastList/>

@@ -15,6 +15,12 @@ pub fn start(take next: Print) {
   if Window.matches_media("(prefers-reduced-motion: reduce)") { finish() }
 }
 
+// Lays out a print that has already been stamped.
+pub fn show(take finished: Print) {
+  start(finished)
+  finish()
+}
+
 pub fn finish() { @beat = @print?.beats() else 0.0 }
 
 pub fn put_away() { @print = none }

@@ -20,6 +20,13 @@ pub var history = undo.History<Bench>.new()
 
 pub live cloth = @bench.border.cloth
 
+// The print that "Back to my best print" brings back, whenever that's on offer.
+pub live best_on_offer = if press.is_stamping {
+  none
+} else {
+  @ledger.best_other_than(@bench.border)
+}
+
 // The table shows just what's saved, and a print on it is of that border.
 tested claim @bench.border == @ledger.draft(@cloth)
 tested claim if press.print is some(print) { print.border == @bench.border }
@@ -40,13 +47,10 @@ fn spread(next: Cloth) {
   @bench = Bench(@ledger.draft(next))
   @history.clear()
   press.put_away()
-  if @ledger.best(next) is some(print) and print.border == @bench.border {
-    press.start(print)
-    press.finish()
-  }
+  if @ledger.best(next) is some(print) and print.border == @bench.border { press.show(print) }
 }
 
-// Every move comes through here. Choosing a side or a block isn't a step to undo.
+// Every move of the blocks comes through here. Choosing a side or a block isn't a step to undo.
 pub fn move_to(take next: Bench) {
   is_step = next.border != @bench.border
   if is_step and not save_draft(next.border) { return }
@@ -58,13 +62,26 @@ pub fn move_to(take next: Bench) {
   if not before.border.closes() { stamp() }
 }
 
+// This move closes the border, but its print has already been stamped and kept.
+pub fn go_back_to_best() {
+  print = @best_on_offer else return
+  before = @bench.border
+  if not @saved.change(it => it.go_back_to(print, before)) { return report_missed_work() }
+  @history.record(replace(edit @bench, Bench(print.border)))
+  press.show(print)
+}
+
 // A tab that has been asleep only hears of other tabs' work when it saves, and is then given their
 // border if it differs from its own. So a move has to be saved before it's put on the table.
 fn save_draft(border: Border) -> Bool {
   before = @bench.border
   if @saved.change(it => it.keep_draft(border, before)) { return true }
-  toasts.show("Another tab had changed this cloth, so that move wasn't made.")
+  report_missed_work()
   false
+}
+
+fn report_missed_work() {
+  toasts.show("Another tab had changed this cloth, so that move wasn't made.")
 }
 
 // Does nothing unless the border closes.

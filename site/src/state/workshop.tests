@@ -1,10 +1,11 @@
 import json
-import test_tabs { BrowserTab, TestColor, css, open_tab }
+import test_tabs { BrowserTab, TestColor, becomes_true, css, open_tab }
 import ../helpers {
   click_at, color_at, joins, open_with, point_at, print_the_first_cloth, printed_vine, saved_ledger,
-  tallies,
+  tallies, wishes,
 }
 import ../rules/borders { known_border }
+import ../rules/helpers as samples { lesser_border, own_border }
 import ../rules/rows { Laid }
 
 with test_tabs
@@ -218,4 +219,134 @@ test "saved text that can't all be read is set aside before a move saves over it
   expect tab.stored(:local, copy_key) == text
   tab.reload()
   expect tallies(tab)[0] == "24 of 30"
+}
+
+const go_back = "Back to my best print"
+
+fn stamp_and_skip(tab: BrowserTab) {
+  for control in ["Stamp the cloth", "Skip to the end"] { tab.click(control) }
+}
+
+fn stars_on_shelf(tab: BrowserTab) -> Text {
+  tab.click("Cloths")
+  stars = tab.name_of(css(".swatch-tray .stars"))
+  tab.click("Close")
+  stars
+}
+
+fn saved_picture(tab: BrowserTab) -> List<u8> {
+  count = tab.downloads().size
+  tab.click("Save a picture")
+  expect becomes_true(10s, () => tab.downloads().size > count)
+  tab.downloads()[count].body
+}
+
+// The tray cloth's best print is of `own_border`, and its bottom side has since been cleared.
+fn spoil_a_print() -> BrowserTab {
+  tab = open_with(own_border())
+  stamp_and_skip(tab)
+  for control in ["Rework the border", "Clear"] { tab.click(control) }
+  tab
+}
+
+test "going back is offered just when this cloth's best print is of another border" {
+  set_time_limit(2m)
+  expect not open_tab("/").is_visible(go_back)
+  tab = open_with(own_border())
+  stamp_and_skip(tab)
+  expect not tab.is_visible(go_back)
+  tab.click("Rework the border")
+  expect not tab.is_visible(go_back)
+  tab.click("Clear")
+  expect tab.is_visible(go_back)
+  tab.click("Undo")
+  expect not tab.is_visible(go_back)
+  for control in ["Redo", "Cloths", css(".swatch-tea")] { tab.click(control) }
+  expect not tab.is_visible(go_back)
+}
+
+test "a best print comes back finished after a reload, can be saved, and is one move to undo" {
+  set_time_limit(2m)
+  tab = open_with(own_border())
+  stamp_and_skip(tab)
+  picture = saved_picture(tab)
+  for control in ["Rework the border", "Clear"] { tab.click(control) }
+  tab.reload()
+  expect stars_on_shelf(tab) == "3 of 3 stars"
+
+  tab.click(go_back)
+  expect tab.name_of(css(".outcome .stars")) == "3 of 3 stars" and not tab.is_visible(go_back)
+  expect color_at(tab, 1.0, 8.0) == printed_vine and saved_picture(tab) == picture
+  expect saved_ledger(tab).draft(:tray) == own_border() and stars_on_shelf(tab) == "3 of 3 stars"
+
+  for control in ["Rework the border", "Undo"] { tab.click(control) }
+  expect tallies(tab) == ["0 of 30", "22 of 22", "30 of 30", "22 of 22"] and tab.is_disabled("Undo")
+  expect saved_ledger(tab).draft(:tray) == Bench(own_border()).clear_side().border
+  expect stars_on_shelf(tab) == "3 of 3 stars"
+}
+
+test "going back waits for a worse print's stamping, and then takes its place" {
+  set_time_limit(2m)
+  tab = spoil_a_print()
+  for laid in lesser_border().row(:bottom).laid {
+    tab.click("{laid.block.label}, {laid.block.length} long")
+  }
+
+  expect tab.is_visible("Skip to the end") and not tab.is_visible(go_back)
+  tab.click("Skip to the end")
+  expect tab.name_of(css(".outcome .stars")) == "2 of 3 stars"
+  tab.click(go_back)
+  expect tab.name_of(css(".outcome .stars")) == "3 of 3 stars"
+  tab.reload()
+  expect wishes(tab) == ["closed", "4 of 4", "10 of 10"]
+  expect saved_ledger(tab).draft(:tray) == own_border() and tab.is_visible("Rework the border")
+}
+
+test "going back isn't done in a tab that missed another's move" {
+  set_time_limit(2m)
+  tab = spoil_a_print()
+  var theirs = saved_ledger(tab)
+  cleared = theirs.draft(:tray)
+  expect theirs.keep_draft(Bench(cleared).add(:sprig).border, cleared)
+  tab.store(:local, "ledger", json.encode(theirs), is_heard: false)
+
+  tab.click(go_back)
+  expect tab.is_visible("Another tab had changed this cloth, so that move wasn't made.")
+  expect tallies(tab)[0] == "3 of 30" and tab.count(css(".outcome")) == 0
+  expect saved_ledger(tab) == theirs and tab.is_disabled("Undo")
+}
+
+test "a tab that missed a newer best print never brings back the old one" {
+  set_time_limit(2m)
+  tab = spoil_a_print()
+  var theirs = saved_ledger(tab)
+  theirs.keep_print(Print.of(known_border(:tray)) else panic("it doesn't close"))
+  tab.store(:local, "ledger", json.encode(theirs), is_heard: false)
+
+  tab.click(go_back)
+  expect tab.is_visible("Another tab had changed this cloth, so that move wasn't made.")
+  expect tallies(tab)[0] == "0 of 30" and saved_ledger(tab) == theirs
+  tab.click(go_back)
+  expect saved_ledger(tab).draft(:tray) == known_border(:tray)
+}
+
+test "going back keeps the moves before it, though the tab missed work on another cloth" {
+  set_time_limit(2m)
+  tab = spoil_a_print()
+  var theirs = saved_ledger(tab)
+  expect theirs.keep_draft(known_border(:tea), Border(:tea))
+  tab.store(:local, "ledger", json.encode(theirs), is_heard: false)
+
+  for control in [go_back, "Rework the border", "Undo"] { tab.click(control) }
+  expect tallies(tab)[0] == "0 of 30"
+  tab.click("Undo")
+  expect tallies(tab)[0] == "30 of 30" and saved_ledger(tab).draft(:tea) == known_border(:tea)
+}
+
+test "another tab follows one that goes back" {
+  set_time_limit(2m)
+  one = spoil_a_print()
+  other = open_tab("/")
+  one.click(go_back)
+  expect other.name_of(css(".outcome .stars")) == "3 of 3 stars" and not other.is_visible(go_back)
 }

@@ -39,6 +39,14 @@ pub view Outcome(print: Print) {
   </section>
 }
 
+pub view BackToBest() {
+  if workshop.best_on_offer is not none {
+    <button class="back-to-best" on.click={workshop.go_back_to_best()}>
+      <Icon name={icons.rotate_ccw}/>"Back to my best print"
+    </button>
+  }
+}
+
 fn download(print: Print) {
   canvas = document.create_element("canvas")
   scenes.paint_print(canvas, picture_pixels, print, print.beats())
