@@ -1,7 +1,8 @@
 import test_tabs { BrowserTab, css, open_tab }
-import ../helpers { open_with }
+import ../helpers { joins, open_with, tallies }
 import ../rules/borders { known_border }
-import ../rules/cloths { Cloth }
+import ../rules/cloths { Cloth, blocks_for }
+import ../rules/rows { Laid }
 
 with test_tabs
 
@@ -22,4 +23,52 @@ test "on the narrowest phone, no labels overlap on a known border" {
   tab = open_with(known_border(each(Cloth.all)))
   tab.resize(320, 640)
   expect_labels_apart(tab)
+}
+
+// Blocks that cover just the cloth between these two marks.
+fn filling(cloth: Cloth, from: Int, to: Int) -> List<Laid>? {
+  if from == to { return [] }
+  for block in blocks_for(cloth).filter(it => from + it.length <= to) {
+    rest = filling(cloth, from + block.length, to) else continue
+    return [Laid { block, at: from }] + rest
+  }
+
+  none
+}
+
+// It has a two-headed elephant in each corner and every gap that's allowed, which make for the
+// longest tags and the longest advice.
+fn wordiest_border(cloth: Cloth) -> Border {
+  elephant = blocks_for(cloth)[0]
+  Border.of(cloth, side => {
+    first = Laid { block: elephant, at: min(cloth.gaps, 1) }
+    last = Laid { block: elephant, at: cloth.gaps / 2 }.mirrored(cloth.length(side))
+    [first] + (filling(cloth, first.end(), last.at) else panic("nothing fits")) + [last]
+  })
+}
+
+// Some of these are just either side of a width at which the styles change.
+const windows: List<(Int, Int)> = [
+  (320, 640), (360, 640), (390, 700), (568, 320), (559, 1200), (560, 1200), (640, 1200),
+  (719, 1200), (720, 1200), (896, 576), (1280, 800),
+]
+
+test "in any window, the longest labels keep clear of each other and of the blocks" {
+  set_time_limit(3m)
+  cloth = each(Cloth.all)
+  tab = open_with(wordiest_border(cloth))
+  expect joins(tab).all(join => join == "Two-headed elephant")
+  expect tallies(tab).all(tally => tally.contains("gap") == (cloth.gaps > 0))
+  for (width, height) in windows {
+    tab.resize(width, height)
+    expect_labels_apart(tab)
+
+    // The canvas has a unit of margin, and then the blocks, which are four deep.
+    canvas = tab.bounding_box(css("#cloth"))
+    edge = 5.0 * canvas.width / F64(cloth.width + 2)
+    for label in tab.bounding_boxes(css(".report > *")) {
+      expect canvas.x + edge <= label.x <= canvas.x + canvas.width - edge - label.width
+      expect canvas.y + edge <= label.y <= canvas.y + canvas.height - edge - label.height
+    }
+  }
 }
