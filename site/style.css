@@ -66,13 +66,17 @@ main:has(.back-to-best) .toasts { --toasts-inset: auto 1rem 4rem auto }
   -webkit-tap-highlight-color: transparent;
 }
 
-/* The report, which lies in the middle of the cloth, just inside the border. */
+/* The report, which lies in the middle of the cloth, just inside the border. No row or column is
+   ever smaller than its labels, so they can't overlap, even in a font that's too wide to fit. */
 
 .report {
   position: absolute;
   inset: 0;
   display: grid;
-  grid-template: auto 1fr auto / 1fr auto 1fr;
+  grid-template:
+    max-content minmax(min-content, 1fr) max-content /
+    minmax(min-content, 1fr) max-content minmax(min-content, 1fr);
+  place-content: center;
   gap: 0.3rem;
   padding: calc(100% * 5.35 / var(--units));
   pointer-events: none;
@@ -101,6 +105,7 @@ main:has(.back-to-best) .toasts { --toasts-inset: auto 1rem 4rem auto }
 .tag.bad { color: white; background: #b5281f }
 .tag[aria-pressed="true"] { box-shadow: 0 0 0 2px #38200f, 0 0 0 4px var(--saffron) }
 
+.corner { margin: 0; white-space: normal }
 .before-left { grid-area: 1 / 1; place-self: start }
 .on-top { grid-area: 1 / 2; place-self: start center }
 .before-top { grid-area: 1 / 3; place-self: start end }
@@ -199,10 +204,15 @@ dialog.help { width: 49rem; max-width: calc(100vw - 1.5rem) }
 }
 
 @container (width < 34rem) {
+  .report { gap: 0.2rem }
+  .report .edge { padding-inline: 0.4em; word-spacing: -0.12em }
+  .report .corner { padding: 0.1em; white-space: nowrap }
+  .tag[aria-pressed="true"] { box-shadow: 0 0 0 1px #38200f, 0 0 0 3px var(--saffron) }
   .edge svg { display: none }
   .corner:not(.good, .bad) { opacity: 0 }
   .corner .verdict { position: absolute; width: 1px; overflow: hidden; clip-path: inset(50%) }
   .advice { max-width: calc(100% - 3.6rem); padding: 0.3rem 0.5rem; font-size: max(0.75rem, 3cqw); line-height: 1.2 }
+  .advice p { margin: 0 }
 }
 
 /* A narrow window has one column, with the tools and the tray just under the cloth. */
