@@ -12,7 +12,7 @@ It's written in Stet, whose pages are experimental. It has only been tried in Ch
 
 Click a block to lay it on the highlighted side, or drag it to any side. Drag it along to slide it, or off the border to lift it. **Flip** swaps a block for its mirror twin, **Repeat** copies a side to the opposite one, and **Hint** lays one block of a known border, in place of any that are in its way. **How to play** lists the keys. Delete lifts a block too, and Escape abandons a drag.
 
-There are eight cloths. Each gives a star for closing the border, one for four rosettes, and one for enough elephants marching the same way. The browser keeps each cloth's draft and best print, and a print can be saved as a picture.
+There are eight cloths. Each gives a star for closing the border, one for four rosettes, and one for enough elephants marching the same way. The browser keeps each cloth's draft and best print, and a print can be saved as a picture. **Back to my best print** brings that print back after its border has been reworked.
 
 ## Rules and limits
 
@@ -24,7 +24,7 @@ There are eight cloths. Each gives a star for closing the border, one for four r
 6. A border only has blocks that its cloth offers. A saved side that has any other, or whose blocks don't fit or can't be read, opens bare, and a saved print that has such a side earns nothing. If the saved text isn't JSON at all, every cloth starts afresh. The browser keeps a copy of text that couldn't all be read.
 7. A print never replaces one that has more stars. It does replace one that has as many, however it was made.
 8. A bare stretch of two units or more has its length chalked on it, unless its middle is less than three units from a corner.
-9. Tabs share each cloth. A move in a tab that has missed another's work on that cloth isn't made, and the tab shows the newer border. A reload opens the cloth that was last chosen in any tab.
+9. Tabs share each cloth. A move in a tab that has missed another's work on that cloth isn't made, and the tab shows the newer border. Nor does it go back to a best print that another tab has replaced. A reload opens the cloth that was last chosen in any tab.
 10. Saves needn't outlast a browser that's killed, which may lose the last minute's.
 11. A finger that goes down on the cloth, and stays within ten pixels of that point, is a tap. It chooses what it went down on, and changes no border. Once it has gone further it's a drag, even if it comes back. A mouse or a pen drags from five pixels.
 12. Hint is disabled whenever the border on the table earns three stars, stamped or not.
@@ -48,6 +48,9 @@ These claims are about calls that return. The page isn't proved free of panics, 
 | **Laying a block** is refused just when the side has too little bare cloth. Otherwise the others keep their order and facing. Laid in a bare place in a row, it lands exactly there and pushes nothing. | Where a click or a drag wants it, and where pushed blocks end up, are only tested. |
 | **A move leaves the other sides alone.** Lift and Flip change just the chosen block. A slide keeps every block and its facing, and the others' order. Clear empties its side, and Repeat changes only the opposite side, into a copy. A hint's block lands exactly where it's wanted, and the key that chooses the next block skips none. | That a slide moves a block at all, and to where, and what a hint picks and lifts, are only tested. |
 | **Printing never loses a star.** A print is kept unless the one before has more. Drafts and prints come back from the ledger as they went in, and leave other cloths alone. | JSON, reading damaged text and the browser's storage are only tested. |
+| **No hint changes a border that earns three stars.** | That every other border gets one, and that the button and its key follow suit, are only tested. |
+| **Going back to a best print makes exactly its border the draft,** and changes no cloth's best print or stars, and no other draft. It's refused just when the saved draft or best print isn't the one that the tab knew. There's a print to go back to just when the cloth's best is of a different border. | The button, its waiting for the stamping, showing the print, and Undo are only tested. |
+| **A press on the cloth changes no border by itself,** and only chooses. | That a tap stays a press, and never becomes a drag, is only tested. |
 | **A draft only replaces the one that it was made from,** and is always kept if that's the saved one. | That each move passes the border that it began with is only tested. |
 | **Each chalked numeral is the length of the whole bare stretch that it's centered on,** and just the stretches of rule 8 get one. | Turning a numeral and its place into pixels is only tested. |
 | **Each cloth's known border closes, and earns three stars.** The build works that out by running the rules on it. | |
@@ -65,6 +68,8 @@ A move panics, and so changes nothing, if it's given a block that the cloth does
 - The names of the joins other than rosettes, the tallies and the advice.
 - That damage to one part of the saved text costs no other part, with any JSON written over it.
 - That the table shows just what's saved, and that a print on it is of that border. Both are checked after every event of every page test.
+- Taps, on random blocks all round the palace cloth, and at the limit of ten pixels. That a tap doesn't dim the cloth is only checked in the style sheet's text, since a test can't see the browser's highlight.
+- That labels keep apart, with the longest ones on every cloth, in eleven windows from 320 pixels wide.
 - The page: clicks, drags, touch, keys, Undo, when stamping starts, two tabs, a tab that has missed saves, and a phone's layout. These tests read back its words and figures, and sample the canvas's pixels.
 
 The ornament has only been checked by eye. Nobody has listened to the stamping's thud.
