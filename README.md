@@ -10,9 +10,9 @@ It's written in Stet, whose pages are experimental. It has only been tried in Ch
 
 ## Playing
 
-Click a block to lay it on the highlighted side, or drag it to any side. Drag it along to slide it, or off the border to lift it. **Flip** swaps a block for its mirror twin, **Repeat** copies a side to the opposite one, and **Hint** lays one block of a known border, in place of any that are in its way. **How to play** lists the keys. Delete lifts a block too, and Escape abandons a drag.
+Click a block to lay it on the highlighted side, or drag it to any side. Drag it along to slide it, or off the border to lift it. **Flip** swaps a block for its mirror twin, **Repeat** copies a side to the opposite one, and **Hint** lays one block of the three-star border that's nearest to yours, in place of any that are in its way. **How to play** lists the keys. Delete lifts a block too, and Escape abandons a drag.
 
-There are eight cloths. Each gives a star for closing the border, one for four rosettes, and one for enough elephants marching the same way. The browser keeps each cloth's draft and best print, and a print can be saved as a picture. **Back to my best print** brings that print back after its border has been reworked.
+There are eight cloths, and **Made to measure** on the shelf orders up to twelve of your own. Each gives a star for closing the border, one for four rosettes, and one for enough elephants marching the same way. The browser keeps each cloth's draft and best print, and a print can be saved as a picture. **Back to my best print** brings that print back after its border has been reworked.
 
 ## Rules and limits
 
@@ -20,16 +20,21 @@ There are eight cloths. Each gives a star for closing the border, one for four r
 2. The vine has to enter each block in the lane where it left the last. It's painted across a gap. A break counts even where a mask would hide it, and the page marks it.
 3. A corner passes only if the two vines reach its diagonal at the same point, and no elephant is cut. Elephants are the only protected figures, so a badly cut flower passes, but isn't a rosette.
 4. Only a closed border is stamped. The move that closes it starts the stamping. A border that's changed while it's closed, or is closed by Undo or Redo, waits for **Stamp the cloth**. Until then the order shows its stars, but the shelf doesn't.
-5. Every cloth has a known border that works.
+5. Every cloth on the shelf can earn three stars. Its customer asks for the most elephants that march one way in any closed border with four rosettes.
 6. A border only has blocks that its cloth offers. A saved side that has any other, or whose blocks don't fit or can't be read, opens bare, and a saved print that has such a side earns nothing. If the saved text isn't JSON at all, every cloth starts afresh. The browser keeps a copy of text that couldn't all be read.
 7. A print never replaces one that has more stars. It does replace one that has as many, however it was made.
 8. A bare stretch of two units or more has its length chalked on it, unless its middle is less than three units from a corner.
 9. Tabs share each cloth. A move in a tab that has missed another's work on that cloth isn't made, and the tab shows the newer border. Nor does it go back to a best print that another tab has replaced. A reload opens the cloth that was last chosen in any tab.
 10. Saves needn't outlast a browser that's killed, which may lose the last minute's.
 11. A finger that goes down on the cloth, and stays within ten pixels of that point, is a tap. It chooses what it went down on, and changes no border. Once it has gone further it's a drag, even if it comes back. A mouse or a pen drags from five pixels.
-12. Hint is disabled whenever the border on the table earns three stars, stamped or not.
+12. Hint aims at a three-star border that keeps as many of your blocks, just as they lie, as any does. Its elephants may march either way. So if laying blocks on bare cloth can bring a border to three stars, a hint takes none away. A block that would have to slide isn't kept. Hint is disabled whenever the border on the table earns three stars, stamped or not.
 13. **Back to my best print** is offered just when the cloth has a best print, the table holds a different border, and no stamping is under way. It shows that print finished, and changes no best print or stars. It's one move, which is saved as the draft, and which Undo takes back after **Rework the border**.
 14. In a window that's 320 pixels wide or more, no tag or tick on a cloth overlaps another, or the advice.
+15. An order has four choices: a size, up to two gaps on each side, any of the blocks, and the colors of one of the eight cloths. Width and height are whole numbers from 22 to 48. The width is at least the height, and at most one and a half times it.
+16. An order is taken just when its blocks and gaps can close a border of its size, with four rosettes and at least one elephant. The new cloth opens bare. Otherwise nothing changes, and the form names the nearest size that works, or says that none does. Nearest means the fewest units changed, and ties go to the smaller width, and then the smaller height.
+17. Your cloths follow the eight on the shelf, oldest first, and **Next cloth** goes in that order, and then to the form. An order with the same four choices as one of yours opens that one, even on a full shelf. With the same choices as one of the eight, it makes a cloth of your own. Any other order of an allowed size is refused once you have twelve, whether or not it would work.
+18. Throwing away a cloth of yours takes its draft and best print with it, and any tab that has it on the table goes to the tray cloth. A move or a stamping in a tab that missed this isn't made, even if the same cloth has been ordered again since. Ordering or throwing away a cloth changes no other cloth's draft, best print or stars.
+19. A saved cloth that can't be read, or whose size, gaps and blocks would be refused, is left off the shelf. It doesn't count toward the twelve, and costs no other work.
 
 ## What's proved
 
