@@ -4,7 +4,7 @@ import ./helpers {
   wishes, wood_vine,
 }
 import ./rules/borders { Border }
-import ./rules/helpers as samples { lesser_border, own_border }
+import ./rules/helpers as samples { lesser_border, own_border, tray }
 import ./rules/rows { Laid }
 
 with test_tabs
@@ -57,7 +57,7 @@ test "a flipped block is drawn as its mirror image" {
 }
 
 test "only as many gaps are bridged as the cloth allows" {
-  tab = open_with(Border.of(:tray, _ => [4, 8, 12].map(at => Laid { block: :sprig, at })))
+  tab = open_with(Border.of(tray, _ => [4, 8, 12].map(at => Laid { block: :sprig, at })))
   expect [7.5, 11.5].map(x => color_at(tab, x, 20.0) == printed_vine) == [true, false]
 }
 

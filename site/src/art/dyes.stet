@@ -1,5 +1,5 @@
 // The colors that each cloth is printed in.
-import ../rules/cloths { Cloth }
+import ../rules/cloths { Cloth, Stock }
 import ./shapes { Ink }
 
 // `wood` isn't a dye, but the colors of a block's own stained face.
@@ -16,7 +16,9 @@ pub table Dyes | ground: Str | outline: Str | hide: Str | shade: Str | bold: Str
   wood     | "#74482a" | "#38200f" | "#ecd3a5" | "#c9a26c" | "#b9573a" | "#dfae5c" | "#f8ebce" | "#b39a5a" | "#b5e07a"
 }
 
-pub table dyes_for(cloth: Cloth) -> Dyes {
+pub fn dyes_for(cloth: Cloth) -> Dyes { dyes_of(cloth.colors) }
+
+pub table dyes_of(stock: Stock) -> Dyes {
   :tray     => :madder
   :tea      => :indigo
   :nursery  => :rose

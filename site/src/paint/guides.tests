@@ -3,6 +3,7 @@ import test_tabs { BrowserTab, TestColor }
 import ../helpers { colors_at, on_cloth, open_with }
 import ../rules/borders { Border }
 import ../rules/cloths { Side }
+import ../rules/helpers as samples { tray }
 import ../rules/rows { Laid }
 
 with test_tabs
@@ -69,7 +70,7 @@ fn thickened(is_chalked: [Bool]) -> List<Bool> {
 }
 
 fn read_numeral(tab: BrowserTab, side: Side, along: F64) -> Text {
-  (x, y) = on_cloth(:tray, side, along, 2.0)
+  (x, y) = on_cloth(tray, side, along, 2.0)
   grid = List.filled_by(
     grid_width * grid_height,
     i => (
@@ -83,7 +84,7 @@ fn read_numeral(tab: BrowserTab, side: Side, along: F64) -> Text {
 
 test "a bare stretch has its length chalked in its middle, upright on every side" {
   set_time_limit(5m)
-  tab = open_with(Border.of(:tray, side => match side {
+  tab = open_with(Border.of(tray, side => match side {
     :bottom => [Laid { block: :sprig, at: 10 }, Laid { block: :sprig, at: 21 }]
     :right => [Laid { block: :marigold, at: 9 }]
     :top => [Laid { block: :sprig, at: 9 }, Laid { block: :elephant, at: 18 }]

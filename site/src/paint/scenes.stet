@@ -4,7 +4,7 @@ import ../art/dyes { dyes_for }
 import ../art/shapes { points_per_unit }
 import ../rules/benches { Bench }
 import ../rules/blocks { Block }
-import ../rules/cloths { Cloth, Side }
+import ../rules/cloths { Cloth, Side, Stock }
 import ../rules/layout { full_height, full_width, margin }
 import ../rules/prints { Print }
 import ../rules/rows { Laid }
@@ -60,7 +60,7 @@ pub fn paint_block(canvas: HTMLCanvasElement, block: Block) {
 
 // One printed corner by itself. Both sides' blocks are placed by their distance from it.
 pub fn paint_corner(canvas: HTMLCanvasElement, one: [Laid], other: [Laid]) {
-  (cloth, size) = (Cloth.tray, points(7))
+  (cloth, size) = (Stock.tray.cloth(), points(7))
   pen = fresh_pen(canvas, 2.0 * size, size, size) else return
   pen.fill_style = dyes_for(cloth).ground
   pen.fill_rect(0, 0, size, size)

@@ -2,7 +2,8 @@
 import test_tabs { BrowserTab, TestColor }
 import ../helpers { colors_at, on_cloth, open_with }
 import ../rules/borders { Border, known_border }
-import ../rules/cloths { Side }
+import ../rules/cloths { Side, Stock }
+import ../rules/helpers as samples { tray }
 import ../rules/rows { Laid, Row }
 
 with test_tabs
@@ -52,7 +53,7 @@ fn printed(border: Border) -> BrowserTab {
 
 test "the vine is printed all the way around every cloth, and across every gap" {
   set_time_limit(3m)
-  border = known_border(each(Cloth.all))
+  border = known_border(each(Stock.all))
   tab = printed(border)
   for side in Side.all {
     for (along, depth) in missing_points(tab, border, side) {
@@ -65,7 +66,7 @@ test "a plain vine turns each corner, and none of it is printed under a mask" {
   set_time_limit(2m)
 
   // Each side is sprigs from end to end, and the short ones have a gap.
-  border = Border.of(:tray, side => if side.is_long() {
+  border = Border.of(tray, side => if side.is_long() {
     List.filled_by(10, i => Laid { block: :sprig, at: 3 * i })
   } else {
     [0, 3, 6, 10, 13, 16, 19].map(at => Laid { block: :sprig, at })
@@ -73,7 +74,7 @@ test "a plain vine turns each corner, and none of it is printed under a mask" {
 
   tab = printed(border)
   for side in Side.all {
-    end = F64(Cloth.tray.length(side))
+    end = F64(tray.length(side))
     expect missing_points(tab, border, side).map(point => point.0) == [0.0, 1.0, end - 1.0, end]
   }
 }

@@ -1,9 +1,10 @@
 import ./benches { Bench }
 import ./borders { known_border }
-import ./helpers { offered }
+import ./cloths { Stock }
+import ./helpers { offered, tea }
 
 expect tally(known_border(:palace), :left) == "28 + 2 gaps = 30"
-expect tally(Border(:tea), :top) == "0 of 29"
+expect tally(Border(tea), :top) == "0 of 29"
 
 test "two gaps that run together are too wide" {
   border = Bench(known_border(:palace)).choose_at(:left, 19).slide(false).border
@@ -13,13 +14,14 @@ test "two gaps that run together are too wide" {
 }
 
 test "there's advice just when a border doesn't close" (
-  cloth: Cloth,
+  stock: Stock,
   side: Side,
   unit: u8,
   picks: List<u8>,
   is_flipped: Bool,
 ) {
-  var bench = Bench(known_border(cloth)).choose_at(side, Int(unit) % cloth.length(side)).lift()
+  cloth = stock.cloth()
+  var bench = Bench(known_border(stock)).choose_at(side, Int(unit) % cloth.length(side)).lift()
   for pick in picks {
     block = offered(cloth, pick)
     if block.length <= bench.row().bare() { bench = bench.add(block) }

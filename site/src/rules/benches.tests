@@ -1,9 +1,9 @@
 import ./borders { known_border }
-import ./cloths { Cloth }
-import ./helpers { Muddle, muddled, offered }
+import ./cloths { Stock }
+import ./helpers { Muddle, muddled, offered, tray }
 
 fn with_blocks(blocks: [Block]) -> Bench {
-  var bench = Bench(Border(:tray))
+  var bench = Bench(Border(tray))
   for block in blocks { bench = bench.add(block) }
   bench
 }
@@ -62,8 +62,8 @@ fn plainly_slid(row: Row, index: Int, step: Int) -> List<Laid> {
   laid
 }
 
-test "a slide leaves each block where a plain model does" (cloth: Cloth, muddle: Muddle) {
-  for border in [muddled(cloth, muddle).border, known_border(cloth)] {
+test "a slide leaves each block where a plain model does" (stock: Stock, muddle: Muddle) {
+  for border in [muddled(stock.cloth(), muddle).border, known_border(stock)] {
     for side in Side.all {
       row = border.row(side)
       for index, laid in row.laid {
@@ -76,12 +76,13 @@ test "a slide leaves each block where a plain model does" (cloth: Cloth, muddle:
 }
 
 test "a block that's laid over others lifts just those that it overlaps" (
-  cloth: Cloth,
+  stock: Stock,
   side: Side,
   pick: u8,
   place: u8,
 ) {
-  bench = Bench(known_border(cloth)).turned_to(side)
+  bench = Bench(known_border(stock)).turned_to(side)
+  cloth = stock.cloth()
   block = offered(cloth, pick)
   wanted = Laid { block, at: Int(place) % (cloth.length(side) - block.length + 1) }
   expect bench.lay_over(wanted).row().laid

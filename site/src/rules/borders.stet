@@ -1,5 +1,5 @@
 // A whole border: four sides, and the four corners between them.
-import ./cloths { Cloth, Side, known_side }
+import ./cloths { Cloth, Side, Stock, known_side }
 import ./corners { Join }
 import ./rows { Laid, Row }
 import ./sides { Fit }
@@ -42,10 +42,12 @@ pub spec fn can_hold(cloth: Cloth, side: Side, laid: [Laid]) -> Bool {
   rows.fit_in_order(laid, cloth.length(side)) and every it in laid { cloth.offers(it.block) }
 }
 
-pub fn known_border(cloth: Cloth) -> Border { Border.of(cloth, side => known_side(cloth, side)) }
+pub fn known_border(stock: Stock) -> Border {
+  Border.of(stock.cloth(), side => known_side(stock, side))
+}
 
-// Every cloth on offer has a border that works. The build tries each one against the rules.
-const known_borders_close: Bool = Cloth.all.all(cloth => known_border(cloth).closes())
+// Every cloth in stock has a border that works. The build tries each one against the rules.
+const known_borders_close: Bool = Stock.all.all(stock => known_border(stock).closes())
 
 claim known_borders_close
 

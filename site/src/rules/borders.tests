@@ -1,16 +1,16 @@
-import ./cloths { blocks_for }
+import ./helpers { tray }
 
 test "each known border closes, using only the blocks that are set out" {
-  cloth = each(Cloth.all)
-  border = known_border(cloth)
+  border = known_border(each(Stock.all))
+  cloth = border.cloth
   expect border.closes() and not Border(cloth).closes()
   for side in Side.all {
-    expect border.row(side).laid.all(it => blocks_for(cloth).has(it.block))
+    expect border.row(side).laid.all(it => cloth.offered().has(it.block))
   }
 }
 
 test "lifting any one block opens a border" {
-  known = known_border(each(Cloth.all))
+  known = known_border(each(Stock.all))
   side = each(Side.all)
   for index in 0..known.row(side).laid.size {
     var border = copy known, row = copy known.row(side)
@@ -35,8 +35,8 @@ test "sides that add up don't close while the vines miss at a corner" {
 test "a rosette is a rosette at either end of a side, even beside a break in the vine" {
   laid = [Laid { block: :poppy, at: 0 }, Laid { block: :curl, at: 2 }]
   border = Border.of(
-    :festival,
-    side => laid + laid.reversed().map(it => it.mirrored(Cloth.festival.length(side))),
+    Stock.festival.cloth(),
+    side => laid + laid.reversed().map(it => it.mirrored(Stock.festival.cloth().length(side))),
   )
   expect Side.all.all(side => border.join(side) == :rosette)
 }
@@ -48,7 +48,7 @@ test "an elephant at one end of a side is judged by that corner alone" {
     (Side.top, "top right", "top left"),
     (Side.left, "top left", "bottom left"),
   )
-  (at, corner) = each((0, start), (Cloth.tray.length(side) - 5, end))
-  border = Border.of(:tray, it => if it == side { [Laid { block: :elephant, at }] } else { [] })
+  (at, corner) = each((0, start), (tray.length(side) - 5, end))
+  border = Border.of(tray, it => if it == side { [Laid { block: :elephant, at }] } else { [] })
   expect Side.all.filter(it => border.join(it) == :half).map(it => it.corner) == [corner]
 }

@@ -1,20 +1,51 @@
-// The cloths on offer, and a border that's known to work for each.
+// What a cloth is, the eight that are always in stock, and a border that's known to work for each.
 import ./blocks { Block }
 import ./rows { Laid }
 
 pub type Count = Int where 0 <= it <= 99
 
-// `gaps` is how many gaps of one unit each side may have, and `herd` is how many elephants the
-// customer hopes for.
-pub table Cloth | label: Str       | width: Count | height: Count | gaps: Count | herd: Count {
-  tray          | "Tray cloth"     | 30           | 22            | 1           | 10
-  tea           | "Tea cloth"      | 29           | 24            | 0           | 14
-  nursery       | "Nursery cloth"  | 31           | 24            | 1           | 14
-  picnic        | "Picnic cloth"   | 33           | 26            | 0           | 18
-  supper        | "Supper cloth"   | 34           | 27            | 1           | 14
-  festival      | "Festival cloth" | 37           | 25            | 0           | 18
-  wedding       | "Wedding cloth"  | 40           | 30            | 0           | 20
-  palace        | "Palace cloth"   | 44           | 30            | 2           | 30
+pub const shortest_side = 22
+pub const longest_side = 48
+
+pub type Length = Int where shortest_side <= it <= longest_side
+
+// How many gaps of one unit each side may have.
+pub type Gaps = Int where 0 <= it <= 2
+
+// Its work is saved under its `name`, and `herd` is how many elephants the customer hopes for.
+pub data Cloth {
+  name: Text,
+  label: Text,
+  width: Length,
+  height: Length,
+  gaps: Gaps,
+  blocks: Set<Block>,
+  colors: Stock,
+  herd: Count,
+}
+
+pub table Stock | label: Str       | width: Length | height: Length | gaps: Gaps | herd: Count {
+  tray          | "Tray cloth"     | 30            | 22             | 1          | 10
+  tea           | "Tea cloth"      | 29            | 24             | 0          | 14
+  nursery       | "Nursery cloth"  | 31            | 24             | 1          | 14
+  picnic        | "Picnic cloth"   | 33            | 26             | 0          | 18
+  supper        | "Supper cloth"   | 34            | 27             | 1          | 14
+  festival      | "Festival cloth" | 37            | 25             | 0          | 18
+  wedding       | "Wedding cloth"  | 40            | 30             | 0          | 20
+  palace        | "Palace cloth"   | 44            | 30             | 2          | 30
+}
+
+pub fn Stock.cloth(self) -> Cloth {
+  Cloth {
+    name: @name,
+    label: @label,
+    width: @width,
+    height: @height,
+    gaps: @gaps,
+    blocks: Set.of(blocks_for(self)),
+    colors: self,
+    herd: @herd,
+  }
 }
 
 // The sides run counterclockwise, and each one starts at its `corner`.
@@ -35,7 +66,7 @@ pub fn Side.and_the_rest(self) -> [Side; 4] { [self, @next(), @opposite(), @prev
 
 pub fn Side.is_long(self) -> Bool { self is :bottom | :top }
 
-pub fn Cloth.length(self, side: Side) -> Count {
+pub fn Cloth.length(self, side: Side) -> Length {
   if side.is_long() { @width } else { @height }
 }
 
@@ -72,7 +103,7 @@ claim every cloth: Cloth {
 }
 
 // The blocks that are set out for a cloth.
-pub table blocks_for(cloth: Cloth) -> List<Block> {
+table blocks_for(stock: Stock) -> List<Block> {
   :tray     => [:elephant, :marigold, :tendril, :sprig]
   :tea      => [:elephant, :trumpeter, :marigold, :jasmine, :tendril]
   :nursery  => [:calf, :marigold, :lotus, :curl, :sprig]
@@ -83,17 +114,20 @@ pub table blocks_for(cloth: Cloth) -> List<Block> {
   :palace   => Block.all.map(block => block)
 }
 
-pub fn Cloth.offers(self, block: Block) -> Bool { blocks_for(self).has(block) }
+pub fn Cloth.offers(self, block: Block) -> Bool { @blocks.has(block) }
 
-expect Cloth.tray.offers(:sprig) and not Cloth.tray.offers(:mother)
+// In the order that the tray shows them.
+pub fn Cloth.offered(self) -> List<Block> { Block.all.filter(block => @offers(block)) }
+
+expect Stock.tray.cloth().offered() == [:elephant, :marigold, :tendril, :sprig]
 
 // In each known border, opposite sides are the same.
-pub fn known_side(cloth: Cloth, side: Side) -> List<Laid> {
-  if side.is_long() { known_long_side(cloth) } else { known_short_side(cloth) }
+pub fn known_side(stock: Stock, side: Side) -> List<Laid> {
+  if side.is_long() { known_long_side(stock) } else { known_short_side(stock) }
 }
 
-fn known_long_side(cloth: Cloth) -> List<Laid> {
-  match cloth {
+fn known_long_side(stock: Stock) -> List<Laid> {
+  match stock {
     :tray => [
       put(:marigold, 0), put(:tendril, 4), put(:elephant, 6), put(:elephant, 11),
       put(:elephant, 16), flip(:tendril, 21), put(:sprig, 23), put(:marigold, 26),
@@ -130,8 +164,8 @@ fn known_long_side(cloth: Cloth) -> List<Laid> {
   }
 }
 
-fn known_short_side(cloth: Cloth) -> List<Laid> {
-  match cloth {
+fn known_short_side(stock: Stock) -> List<Laid> {
+  match stock {
     :tray => [
       put(:marigold, 0), put(:tendril, 4), put(:elephant, 6), put(:elephant, 11),
       flip(:tendril, 16), put(:marigold, 18),
@@ -169,8 +203,8 @@ fn known_short_side(cloth: Cloth) -> List<Laid> {
 
 // The first cloth comes as an apprentice left it, with a blunder to mend. The others start bare.
 pub fn opening_side(cloth: Cloth, side: Side) -> List<Laid> {
-  if cloth != :tray { return [] }
-  known = known_side(cloth, side)
+  if cloth.name != Stock.tray.name { return [] }
+  known = known_side(:tray, side)
   match side {
     :bottom => known[..4] + [flip(:elephant, 24)]
     :right => [put(:elephant, 1)] + known[2..]

@@ -1,7 +1,7 @@
 import ./benches { NoRoom }
 import ./borders { Border }
-import ./cloths { Cloth, Side }
-import ./helpers { Muddle, muddled, offered }
+import ./cloths { Side, Stock }
+import ./helpers { Muddle, muddled, offered, tray }
 
 // Each side, with the point of the tray cloth's canvas that's 9.5 units along it and 2 deep.
 test "a block from the tray lands on whichever side it's dropped on, with its middle there" {
@@ -11,19 +11,20 @@ test "a block from the tray lands on whichever side it's dropped on, with its mi
     (Side.top, 21.5, 3.0),
     (Side.left, 3.0, 10.5),
   )
-  dropped = from_tray(Bench(Border(:tray)), :sprig).dropped(layout.locate(:tray, x, y))
+  dropped = from_tray(Bench(Border(tray)), :sprig).dropped(layout.locate(tray, x, y))
   expect dropped.side == side and dropped.row().laid == [Laid { block: :sprig, at: 8 }]
 }
 
 fn block_count(bench: Bench) -> Int { Side.all.sum(side => bench.border.row(side).laid.size) }
 
 test "a drop adds one block if it's within two units of the band, and otherwise changes nothing" (
-  cloth: Cloth,
+  stock: Stock,
   muddle: Muddle,
   pick: u8,
   quarters_across: u8,
   quarters_down: u8,
 ) {
+  cloth = stock.cloth()
   bench = muddled(cloth, muddle)
   block = offered(cloth, pick)
   spot = layout.locate(cloth, F64(quarters_across) / 4.0 - 4.0, F64(quarters_down) / 4.0 - 4.0)

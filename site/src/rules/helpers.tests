@@ -2,12 +2,16 @@
 import ./benches { Bench }
 import ./blocks { Block }
 import ./borders { Border }
-import ./cloths { Cloth, Side, blocks_for, known_side }
+import ./cloths { Cloth, Side, Stock, known_side }
 import ./rows { Laid }
+
+pub const tray = Stock.tray.cloth()
+pub const tea = Stock.tea.cloth()
+pub const palace = Stock.palace.cloth()
 
 // Turns any generated number into one of a cloth's own blocks.
 pub fn offered(cloth: Cloth, pick: u8) -> Block {
-  blocks = blocks_for(cloth)
+  blocks = cloth.offered()
   blocks[Int(pick) % blocks.size]
 }
 
@@ -38,7 +42,7 @@ pub fn own_border() -> Border {
     Laid { block: :marigold, at: 26 },
   ]
 
-  Border.of(:tray, side => if side.is_long() { long_side } else { known_side(:tray, side) })
+  Border.of(tray, side => if side.is_long() { long_side } else { known_side(:tray, side) })
 }
 
 // The same with no elephants along the bottom, which earns two.

@@ -1,7 +1,7 @@
 // Hints, which lead a block at a time to the cloth's known border.
 import ./benches { Bench }
 import ./borders { Border, known_border }
-import ./cloths { Side }
+import ./cloths { Side, Stock }
 import ./prints { Print }
 import ./rows { Laid }
 
@@ -25,7 +25,7 @@ pub fn hinted(bench: Bench) -> Bench? {
 // The known border works just as well in a mirror, which suits a player whose elephants go
 // clockwise.
 fn nearer_goal(border: Border) -> Border {
-  known = known_border(border.cloth)
+  known = known_border(Stock.from_name(border.cloth.name) else panic("every cloth is in stock"))
   mirrored = Border.of(border.cloth, side => known.row(side).mirrored())
   if distance(border, mirrored) < distance(border, known) { mirrored } else { known }
 }

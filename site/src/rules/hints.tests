@@ -1,4 +1,3 @@
-import ./cloths { Cloth }
 import ./helpers { Muddle, muddled }
 import ./prints { Print }
 
@@ -7,20 +6,21 @@ fn follow_hints(take bench: Bench) -> Border {
   panic("the hints never end")
 }
 
-test "hints lead from any muddle to three stars" (cloth: Cloth, muddle: Muddle) {
-  expect Print.of(follow_hints(muddled(cloth, muddle)))?.stars() == 3
+test "hints lead from any muddle to three stars" (stock: Stock, muddle: Muddle) {
+  expect Print.of(follow_hints(muddled(stock.cloth(), muddle)))?.stars() == 3
 }
 
 test "hints don't turn a clockwise procession around" {
-  cloth = each(Cloth.all)
-  top = known_border(cloth).row(:top).mirrored()
+  known = known_border(each(Stock.all))
+  cloth = known.cloth
+  top = known.row(:top).mirrored()
   finished = follow_hints(Bench(Border.of(cloth, side => if side == :top { top } else { [] })))
   expect finished.row(:top).laid == top and Print.of(finished)?.stars() == 3
 }
 
 // Many of these borders still close, and some still earn three stars.
 test "a move away from a known border, there's a hint unless it earns three stars" {
-  known = known_border(each(Cloth.all))
+  known = known_border(each(Stock.all))
   for side in Side.all {
     for laid in known.row(side).laid {
       chosen = Bench(known).choose_at(side, laid.at)

@@ -1,5 +1,5 @@
 // Where things are on the canvas, which shows the cloth with a margin all around its border.
-import ./cloths { Cloth, Side }
+import ./cloths { Cloth, Side, Stock }
 
 // The cloth goes on for this many units outside the blocks.
 pub const margin = 1.0
@@ -26,7 +26,7 @@ pub fn locate(cloth: Cloth, x: F64, y: F64) -> Spot {
   spots.min_by(spot => spot.depth) else panic("a cloth has sides")
 }
 
-expect locate(:tray, 4.0, 21.0) == Spot { side: :bottom, along: 3.0, depth: 2.0 }
-expect locate(:tray, 3.0, 20.0) == Spot { side: :left, along: 19.0, depth: 2.0 }
-expect locate(:tray, 30.0, 18.0) == Spot { side: :right, along: 5.0, depth: 1.0 }
-expect locate(:tray, 25.0, 0.5) == Spot { side: :top, along: 6.0, depth: -0.5 }
+expect locate(Stock.tray.cloth(), 4.0, 21.0) == Spot { side: :bottom, along: 3.0, depth: 2.0 }
+expect locate(Stock.tray.cloth(), 3.0, 20.0) == Spot { side: :left, along: 19.0, depth: 2.0 }
+expect locate(Stock.tray.cloth(), 30.0, 18.0) == Spot { side: :right, along: 5.0, depth: 1.0 }
+expect locate(Stock.tray.cloth(), 25.0, 0.5) == Spot { side: :top, along: 6.0, depth: -0.5 }

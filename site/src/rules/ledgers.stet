@@ -2,7 +2,7 @@
 // read.
 import json { Json }
 import ./borders { Border }
-import ./cloths { Cloth, Side, opening_side }
+import ./cloths { Cloth, Side, Stock, opening_side }
 import ./prints { Print, Stars }
 import ./rows { Laid }
 
@@ -11,7 +11,7 @@ pub type Plan = List<List<Laid>>
 
 // Both maps are by the cloth's name. They're private, so that only this file edits them.
 pub type Ledger {
-  pub current: Cloth = :tray,
+  current: Stock = :tray,
   drafts: Map<Text, Plan> = Map(),
   best_prints: Map<Text, Plan> = Map(),
 }
@@ -26,7 +26,7 @@ pub fn read_ledger(text: Str) -> Ledger? {
   if json.try_decode<Ledger>(text) is some(whole) { return whole }
   saved = json.parse(text) catch _ { return none }
   Ledger {
-    current: Cloth.from_name(saved.at("current").as_text() else "") else Ledger().current,
+    current: Stock.from_name(saved.at("current").as_text() else "") else Ledger().current,
     drafts: read_plans(saved.at("drafts")),
     best_prints: read_plans(saved.at("best_prints")),
   }
@@ -46,6 +46,11 @@ fn read_side(saved: json.Node) -> List<Laid> {
   saved.decode<List<Laid>>() catch _ { [] }
 }
 
+// The cloth that a visit opens with.
+pub fn Ledger.last_chosen(self) -> Cloth { @current.cloth() }
+
+pub fn Ledger.choose(edit self, cloth: Cloth) { @current = Stock.from_name(cloth.name) else :tray }
+
 pub fn Ledger.draft(self, cloth: Cloth) -> Border {
   plan = @drafts.get(cloth.name) else return Border.of(cloth, side => opening_side(cloth, side))
   from_plan(cloth, plan)
@@ -62,7 +67,10 @@ pub fn Ledger.keep_draft(edit self, border: Border, before: Border) -> Bool {
   // It only replaces the draft that it was made from, so nobody erases work that they haven't seen.
   claim result == (old @draft(border.cloth) == before)
   claim if result { @draft(border.cloth) == border } else { identical(self, old self) }
-  claim every other: Cloth { other == border.cloth or @draft(other) == old @draft(other) }
+  claim every other: Cloth {
+    other.name == border.cloth.name or @draft(other) == old @draft(other)
+  }
+
   claim identical(self, Ledger { ..old self, drafts: @drafts })
 
   if @draft(border.cloth) != before { return false }
@@ -86,7 +94,9 @@ pub fn Ledger.go_back_to(edit self, print: Print, before: Border) -> Bool {
   spec cloth = print.border.cloth
   claim result == (old @best(cloth) == print and old @draft(cloth) == before)
   claim if result { @draft(cloth) == print.border } else { identical(self, old self) }
-  claim every other: Cloth { other == cloth or @draft(other) == old @draft(other) }
+  claim every other: Cloth {
+    other.name == cloth.name or @draft(other) == old @draft(other)
+  }
 
   // Going back changes no cloth's best print or stars.
   claim every it: Cloth { @best(it) == old @best(it) and @stars(it) == old @stars(it) }
@@ -99,11 +109,17 @@ pub fn Ledger.keep_print(edit self, print: Print) {
   spec printed = print.border.cloth
   claim @best(printed)
     == if print.stars() < old @stars(printed) { old @best(printed) } else { some(print) }
-  claim every other: Cloth { other == printed or @best(other) == old @best(other) }
+  claim every other: Cloth {
+    other.name == printed.name or @best(other) == old @best(other)
+  }
+
   claim identical(self, Ledger { ..old self, best_prints: @best_prints })
 
   // Nobody loses a star by printing.
-  claim every it: Cloth { @stars(it) >= old @stars(it) }
+  claim @stars(printed) >= old @stars(printed)
+  claim every other: Cloth {
+    other.name == printed.name or @stars(other) == old @stars(other)
+  }
 
   cloth = print.border.cloth
   if print.stars() >= @stars(cloth) { @best_prints[cloth.name] = to_plan(print.border) }

@@ -1,11 +1,11 @@
 import ./benches { Bench }
 import ./borders { known_border }
-import ./helpers { lesser_border, own_border }
+import ./helpers { lesser_border, own_border, tea, tray }
 
 fn print_of(border: Border) -> Print { Print.of(border) else panic("it doesn't close") }
 
 test "a draft comes back from JSON as it was" {
-  border = known_border(each(Cloth.all))
+  border = known_border(each(Stock.all))
   var ledger = Ledger {}
   expect ledger.keep_draft(border, ledger.draft(border.cloth))
   expect read_ledger(json.encode(ledger))?.draft(border.cloth) == border
@@ -17,7 +17,7 @@ test "a cloth keeps the stars of its best print" {
   var ledger = Ledger {}
   for (border, stars) in [(flawed, 2), (perfect, 3), (flawed, 3)] {
     ledger.keep_print(print_of(border))
-    expect ledger.stars(:tray) == stars and ledger.stars(:tea) == 0
+    expect ledger.stars(tray) == stars and ledger.stars(tea) == 0
   }
 }
 
@@ -25,15 +25,16 @@ test "a draft goes back to the best print, but not to one that has since been re
   (first, second) = (print_of(known_border(:tray)), print_of(own_border()))
   draft = lesser_border()
   var ledger = Ledger {}
-  expect ledger.keep_draft(draft, ledger.draft(:tray)) and ledger.best_other_than(draft) is none
+  expect ledger.keep_draft(draft, ledger.draft(tray)) and ledger.best_other_than(draft) is none
   for print in [first, second] { ledger.keep_print(print) }
   expect ledger.best_other_than(draft) == second
-  expect not ledger.go_back_to(first, draft) and ledger.draft(:tray) == draft
-  expect ledger.go_back_to(second, draft) and ledger.draft(:tray) == own_border()
-  expect ledger.best(:tray) == second and ledger.best_other_than(own_border()) is none
+  expect not ledger.go_back_to(first, draft) and ledger.draft(tray) == draft
+  expect ledger.go_back_to(second, draft) and ledger.draft(tray) == own_border()
+  expect ledger.best(tray) == second and ledger.best_other_than(own_border()) is none
 }
 
-test "a damaged plan earns nothing, and can still be opened" (cloth: Cloth, plan: Plan) {
+test "a damaged plan earns nothing, and can still be opened" (stock: Stock, plan: Plan) {
+  cloth = stock.cloth()
   var ledger = Ledger {}
   ledger.drafts[cloth.name] = plan
   ledger.best_prints[cloth.name] = plan
@@ -50,16 +51,16 @@ test "a saved side is left bare if it has a block that its cloth doesn't offer" 
   var ledger = Ledger {}
   ledger.drafts["tray"] = plan
   ledger.best_prints["tray"] = plan
-  expect ledger.stars(:tray) == 0
-  expect ledger.draft(:tray) == Bench(known_border(:tray)).turned_to(side).clear_side().border
+  expect ledger.stars(tray) == 0
+  expect ledger.draft(tray) == Bench(known_border(:tray)).turned_to(side).clear_side().border
 }
 
 // Every cloth has its known border as its draft and as its best print.
 fn full_ledger() -> Ledger {
   var ledger = Ledger { current: :wedding }
-  for cloth in Cloth.all {
-    expect ledger.keep_draft(known_border(cloth), ledger.draft(cloth))
-    ledger.keep_print(print_of(known_border(cloth)))
+  for stock in Stock.all {
+    expect ledger.keep_draft(known_border(stock), ledger.draft(stock.cloth()))
+    ledger.keep_print(print_of(known_border(stock)))
   }
 
   ledger
@@ -76,7 +77,7 @@ type Field = block | at | is_flipped
 
 test "whatever is written over one part of the saved text, the other parts are still read" (
   book: Book,
-  damaged: Cloth,
+  damaged: Stock,
   damaged_side: Side,
   field: Field,
   junk: json.Sample,
@@ -88,9 +89,9 @@ test "whatever is written over one part of the saved text, the other parts are s
     var tree = json.parse(json.encode(full_ledger())).tree()
     expect tree.put_at(path, junk.tree())
     found = read_ledger(tree.json()) else Ledger()
-    expect overlap(path, ["current"]) or found.current == :wedding
-    for cloth in Cloth.all {
-      known = known_border(cloth)
+    expect overlap(path, ["current"]) or found.last_chosen() == Stock.wedding.cloth()
+    for stock in Stock.all {
+      (cloth, known) = (stock.cloth(), known_border(stock))
       expect overlap(path, ["best_prints", cloth.name]) or found.best(cloth)?.border == known
       for side in Side.all {
         expect overlap(path, ["drafts", cloth.name, indexes[Int(side)]])

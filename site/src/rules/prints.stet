@@ -1,6 +1,6 @@
 // A cloth that's ready to be stamped, and how well it pleases the customer.
 import ./borders { Border, known_border }
-import ./cloths { Cloth, Side }
+import ./cloths { Side, Stock }
 import ./corners { is_elephant_cut }
 import ./rows { Laid, Row }
 import ./sides { Bridge, bridge_after }
@@ -111,7 +111,7 @@ spec fn elephants_along(row: Row, is_flipped: Bool) -> Int {
 
 // The help promises that every cloth can earn all three. The build tries each known border.
 const known_borders_earn_all: Bool =
-  Cloth.all.all(cloth => Print.of(known_border(cloth))?.stars() == 3)
+  Stock.all.all(stock => Print.of(known_border(stock))?.stars() == 3)
 
 claim known_borders_earn_all
 

@@ -1,11 +1,11 @@
 import ./borders { known_border }
-import ./cloths { Cloth }
+import ./helpers { tray }
 
 test "each known border earns all three stars, and a bare cloth can't be printed" {
-  cloth = each(Cloth.all)
-  expect Print.of(known_border(cloth))?.stars() == 3
-  expect procession(known_border(cloth)) == cloth.herd
-  expect Print.of(Border(cloth)) is none
+  stock = each(Stock.all)
+  expect Print.of(known_border(stock))?.stars() == 3
+  expect procession(known_border(stock)) == stock.herd
+  expect Print.of(Border(stock.cloth())) is none
 }
 
 test "an elephant that faces the other way leaves the procession" {
@@ -16,7 +16,7 @@ test "an elephant that faces the other way leaves the procession" {
 }
 
 test "an elephant that's cut at either end of a side isn't in the procession" {
-  border = Border.of(:tray, side => if side == :top {
+  border = Border.of(tray, side => if side == :top {
     List.filled_by(6, i => Laid { block: :elephant, at: 5 * i })
   } else {
     []
@@ -41,7 +41,7 @@ test "the blocks are stamped in order, a side at a time" {
 }
 
 test "on every cloth, a block leaves its mark just as it touches down" {
-  print = Print.of(known_border(each(Cloth.all))) else panic("it doesn't close")
+  print = Print.of(known_border(each(Stock.all))) else panic("it doesn't close")
   all = print.impressions()
   for i in 0..all.size {
     expect print.stamped_by(4.39 + F64(i)) == all[..i]

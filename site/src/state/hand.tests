@@ -6,6 +6,7 @@ import ../helpers {
 }
 import ../rules/borders { Border, known_border }
 import ../rules/cloths { Side }
+import ../rules/helpers as samples { palace }
 import ../rules/rows { Laid }
 
 with test_tabs
@@ -152,7 +153,7 @@ test "a finger that has gone further is dragging, even once it has come back" {
 test "a tap on a block chooses it though a tag is near, and a tap on the tag turns to its side" {
   tab = palace_on_a_phone()
   for side in Side.all {
-    (x, y) = on_cloth(:palace, side, 20.0, 3.7)
+    (x, y) = on_cloth(palace, side, 20.0, 3.7)
     touch_at(tab, x, y, [])
     expect tab.is_enabled("Lift") and tab.is_visible("for the {side.name} side")
     tab.tap(css(".on-{side.opposite().name}"))
@@ -175,17 +176,17 @@ test "wherever a tap lands and however it rolls, it chooses that block and chang
       laid = row.laid[1 + rng.below(row.laid.size - 2)]
       along = F64(laid.at) + 0.2 + rng.float() * (F64(laid.block.length) - 0.4)
       depth = rng.float() * (min(4.0, min(along, F64(row.length) - along)) - 0.3)
-      (x, y) = on_cloth(:palace, side, along, depth)
+      (x, y) = on_cloth(palace, side, along, depth)
       touch_at(tab, x, y, List.filled_by(2, _ => {
         angle = rng.float() * 6.3
         (9.9 * angle.cos(), 9.9 * angle.sin())
       }))
 
-      expect saved_ledger(tab).draft(:palace) == known
+      expect saved_ledger(tab).draft(palace) == known
 
       // Flipping shows which block was chosen.
       tab.press("f")
-      expect saved_ledger(tab).draft(:palace).row(side).laid
+      expect saved_ledger(tab).draft(palace).row(side).laid
         == row.laid.map(it => Laid { ..it, is_flipped: it.is_flipped != (it == laid) })
       tab.press("ctrl+z")
     }

@@ -15,7 +15,7 @@ live saved =
 
 pub live ledger = @saved.value
 
-pub var bench = Bench(@ledger.draft(@ledger.current))
+pub var bench = Bench(@ledger.draft(@ledger.last_chosen()))
 pub var history = undo.History<Bench>.new()
 
 pub live cloth = @bench.border.cloth
@@ -39,7 +39,7 @@ fn follow_another_tab() {
 
 pub fn choose(next: Cloth) {
   if next == @cloth { return }
-  @saved.change(it => it.current = next)
+  @saved.change(it => it.choose(next))
   spread(next)
 }
 

@@ -5,7 +5,7 @@ import ../helpers {
   tallies, wishes,
 }
 import ../rules/borders { known_border }
-import ../rules/helpers as samples { lesser_border, own_border }
+import ../rules/helpers as samples { lesser_border, own_border, palace, tea, tray }
 import ../rules/rows { Laid }
 
 with test_tabs
@@ -128,10 +128,10 @@ test "whatever a tab does after missing another's work, it keeps that work and s
   for control in ["Flip", "Lift"] { tab.click(control) }
   if act != "Poppy, 2 long" { tab.click("Undo") }
 
-  newer = Border.of(:palace, _ => [Laid { block: :sprig, at: 9 }])
+  newer = Border.of(palace, _ => [Laid { block: :sprig, at: 9 }])
   var theirs = Ledger()
-  theirs.current = :palace
-  expect theirs.keep_draft(newer, Border(:palace))
+  theirs.choose(palace)
+  expect theirs.keep_draft(newer, Border(palace))
   tab.store(:local, "ledger", json.encode(theirs), is_heard: false)
 
   if act == "a drag" {
@@ -143,14 +143,14 @@ test "whatever a tab does after missing another's work, it keeps that work and s
     tab.click(act)
   }
 
-  expect saved_ledger(tab).draft(:palace) == newer
+  expect saved_ledger(tab).draft(palace) == newer
   expect tallies(tab) == ["3 of 44", "3 of 30", "3 of 44", "3 of 30"]
 }
 
 test "a move shows in a tab that only missed work on another cloth" {
-  tab = open_with(Border(:tray))
+  tab = open_with(Border(tray))
   var theirs = saved_ledger(tab)
-  expect theirs.keep_draft(known_border(:tea), Border(:tea))
+  expect theirs.keep_draft(known_border(:tea), Border(tea))
   tab.store(:local, "ledger", json.encode(theirs), is_heard: false)
   tab.click("Sprig, 3 long")
   expect tallies(tab)[0] == "3 of 30" and tab.is_enabled("Undo")
@@ -166,8 +166,8 @@ test "whatever a tab does after missing work on another cloth is done, and can b
   ]
   for i, act in acts {
     var theirs = saved_ledger(tab)
-    tea = Border.of(:tea, _ => [Laid { block: :tendril, at: i }])
-    expect theirs.keep_draft(tea, theirs.draft(:tea))
+    on_tea = Border.of(tea, _ => [Laid { block: :tendril, at: i }])
+    expect theirs.keep_draft(on_tea, theirs.draft(tea))
     tab.store(:local, "ledger", json.encode(theirs), is_heard: false)
     tab.click(act)
     if act == "Back" {
@@ -175,11 +175,11 @@ test "whatever a tab does after missing work on another cloth is done, and can b
     }
 
     ours = saved_ledger(tab)
-    expect ours.draft(:palace) != theirs.draft(:palace) and ours.draft(:tea) == tea
+    expect ours.draft(palace) != theirs.draft(palace) and ours.draft(tea) == on_tea
   }
 
   for _ in 0..8 { tab.click("Undo") }
-  expect saved_ledger(tab).draft(:palace) == known_border(:palace) and tab.is_disabled("Undo")
+  expect saved_ledger(tab).draft(palace) == known_border(:palace) and tab.is_disabled("Undo")
 }
 
 test "moves that couldn't be saved stay on the table, and are saved with the next that can be" {
@@ -277,11 +277,11 @@ test "a best print comes back finished after a reload, can be saved, and is one 
   tab.click(go_back)
   expect tab.name_of(css(".outcome .stars")) == "3 of 3 stars" and not tab.is_visible(go_back)
   expect color_at(tab, 1.0, 8.0) == printed_vine and saved_picture(tab) == picture
-  expect saved_ledger(tab).draft(:tray) == own_border() and stars_on_shelf(tab) == "3 of 3 stars"
+  expect saved_ledger(tab).draft(tray) == own_border() and stars_on_shelf(tab) == "3 of 3 stars"
 
   for control in ["Rework the border", "Undo"] { tab.click(control) }
   expect tallies(tab) == ["0 of 30", "22 of 22", "30 of 30", "22 of 22"] and tab.is_disabled("Undo")
-  expect saved_ledger(tab).draft(:tray) == Bench(own_border()).clear_side().border
+  expect saved_ledger(tab).draft(tray) == Bench(own_border()).clear_side().border
   expect stars_on_shelf(tab) == "3 of 3 stars"
 }
 
@@ -299,14 +299,14 @@ test "going back waits for a worse print's stamping, and then takes its place" {
   expect tab.name_of(css(".outcome .stars")) == "3 of 3 stars"
   tab.reload()
   expect wishes(tab) == ["closed", "4 of 4", "10 of 10"]
-  expect saved_ledger(tab).draft(:tray) == own_border() and tab.is_visible("Rework the border")
+  expect saved_ledger(tab).draft(tray) == own_border() and tab.is_visible("Rework the border")
 }
 
 test "going back isn't done in a tab that missed another's move" {
   set_time_limit(2m)
   tab = spoil_a_print()
   var theirs = saved_ledger(tab)
-  cleared = theirs.draft(:tray)
+  cleared = theirs.draft(tray)
   expect theirs.keep_draft(Bench(cleared).add(:sprig).border, cleared)
   tab.store(:local, "ledger", json.encode(theirs), is_heard: false)
 
@@ -327,20 +327,20 @@ test "a tab that missed a newer best print never brings back the old one" {
   expect tab.is_visible("Another tab had changed this cloth, so that move wasn't made.")
   expect tallies(tab)[0] == "0 of 30" and saved_ledger(tab) == theirs
   tab.click(go_back)
-  expect saved_ledger(tab).draft(:tray) == known_border(:tray)
+  expect saved_ledger(tab).draft(tray) == known_border(:tray)
 }
 
 test "going back keeps the moves before it, though the tab missed work on another cloth" {
   set_time_limit(2m)
   tab = spoil_a_print()
   var theirs = saved_ledger(tab)
-  expect theirs.keep_draft(known_border(:tea), Border(:tea))
+  expect theirs.keep_draft(known_border(:tea), Border(tea))
   tab.store(:local, "ledger", json.encode(theirs), is_heard: false)
 
   for control in [go_back, "Rework the border", "Undo"] { tab.click(control) }
   expect tallies(tab)[0] == "0 of 30"
   tab.click("Undo")
-  expect tallies(tab)[0] == "30 of 30" and saved_ledger(tab).draft(:tea) == known_border(:tea)
+  expect tallies(tab)[0] == "30 of 30" and saved_ledger(tab).draft(tea) == known_border(:tea)
 }
 
 test "another tab follows one that goes back" {

@@ -5,7 +5,7 @@ import icons { Icon }
 import widgets/toasts
 import ../paint/scenes
 import ../rules/advice
-import ../rules/cloths { Cloth }
+import ../rules/cloths { Stock }
 import ../rules/prints { Print }
 import ../state/press
 import ../state/workshop
@@ -27,8 +27,9 @@ pub view Outcome(print: Print) {
       if press.is_stamping {
         <button on.click={press.finish()}>"Skip to the end"</button>
       } else {
-        if Cloth.all.get(Int(print.border.cloth) + 1) is some(next) {
-          <button class="primary" on.click={workshop.choose(next)}>"Next cloth"</button>
+        if Stock.from_name(print.border.cloth.name) is some(stock)
+            and Stock.all.get(Int(stock) + 1) is some(next) {
+          <button class="primary" on.click={workshop.choose(next.cloth())}>"Next cloth"</button>
         }
         <button on.click={press.put_away()}>"Rework the border"</button>
         <button on.click={download(print)}>

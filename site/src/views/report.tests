@@ -1,7 +1,7 @@
 import test_tabs { BrowserTab, css, open_tab }
 import ../helpers { joins, open_with, tallies }
 import ../rules/borders { known_border }
-import ../rules/cloths { Cloth, blocks_for }
+import ../rules/cloths { Cloth, Stock }
 import ../rules/rows { Laid }
 
 with test_tabs
@@ -20,7 +20,7 @@ test "on the narrowest phone, no labels overlap on the first cloth as it opens" 
 
 test "on the narrowest phone, no labels overlap on a known border" {
   set_time_limit(2m)
-  tab = open_with(known_border(each(Cloth.all)))
+  tab = open_with(known_border(each(Stock.all)))
   tab.resize(320, 640)
   expect_labels_apart(tab)
 }
@@ -28,7 +28,7 @@ test "on the narrowest phone, no labels overlap on a known border" {
 // Blocks that cover just the cloth between these two marks.
 fn filling(cloth: Cloth, from: Int, to: Int) -> List<Laid>? {
   if from == to { return [] }
-  for block in blocks_for(cloth).filter(it => from + it.length <= to) {
+  for block in cloth.offered().filter(it => from + it.length <= to) {
     rest = filling(cloth, from + block.length, to) else continue
     return [Laid { block, at: from }] + rest
   }
@@ -39,7 +39,7 @@ fn filling(cloth: Cloth, from: Int, to: Int) -> List<Laid>? {
 // It has a two-headed elephant in each corner and every gap that's allowed, which make for the
 // longest tags and the longest advice.
 fn wordiest_border(cloth: Cloth) -> Border {
-  elephant = blocks_for(cloth)[0]
+  elephant = cloth.offered()[0]
   Border.of(cloth, side => {
     first = Laid { block: elephant, at: min(cloth.gaps, 1) }
     last = Laid { block: elephant, at: cloth.gaps / 2 }.mirrored(cloth.length(side))
@@ -55,7 +55,7 @@ const windows: List<(Int, Int)> = [
 
 test "in any window, the longest labels keep clear of each other and of the blocks" {
   set_time_limit(3m)
-  cloth = each(Cloth.all)
+  cloth = each(Stock.all).cloth()
   tab = open_with(wordiest_border(cloth))
   expect joins(tab).all(join => join == "Two-headed elephant")
   expect tallies(tab).all(tally => tally.contains("gap") == (cloth.gaps > 0))

@@ -4,7 +4,7 @@ import icons { Icon }
 import widgets/dialog
 import ../paint/scenes
 import ../rules/benches { Bench }
-import ../rules/cloths { Cloth }
+import ../rules/cloths { Cloth, Stock }
 import ../state/workshop
 import ./outcome { Stars }
 
@@ -21,7 +21,7 @@ pub view Shelf() {
         <button class="ghost end" on.click={@is_open = false}>"Close"</button>
       </header>
       <div class="swatches">
-        for cloth in Cloth.all {
+        for cloth in Stock.all.map(it => it.cloth()) key cloth.name {
           <Swatch
             cloth={cloth}
             on.choose={
@@ -37,7 +37,7 @@ pub view Shelf() {
 
 view Swatch(cloth: Cloth, on.choose) {
   <button
-    class="plain swatch-{cloth.name}"
+    class="plain swatch-{cloth.colors.name}"
     aria-current={cloth == workshop.cloth}
     on.click={on.choose()}
   >

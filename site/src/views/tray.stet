@@ -2,7 +2,6 @@
 import browser
 import ../paint/scenes
 import ../rules/blocks { Block }
-import ../rules/cloths { blocks_for }
 import ../state/hand
 import ../state/workshop
 
@@ -10,7 +9,7 @@ pub view Tray() {
   <section class="tray" aria-label="Blocks">
     <h2>"Blocks " <small>"for the {workshop.bench.side.name} side"</small></h2>
     <div class="blocks">
-      for block in blocks_for(workshop.cloth) {
+      for block in workshop.cloth.offered() {
         <button
           class="plain"
           aria-label="{block.label}, {block.length} long"
