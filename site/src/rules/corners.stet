@@ -62,9 +62,9 @@ fn heart_offset(laid: Laid) -> Int? {
   (if laid.is_flipped { laid.end() - along } else { laid.at + along }) - depth
 }
 
-fn halved_flower(side: [Laid]) -> Block? {
-  side.first_where(laid => heart_offset(laid) == 0)?.block
-}
+pub fn is_cut_through_heart(laid: Laid) -> Bool { heart_offset(laid) == 0 }
+
+fn halved_flower(side: [Laid]) -> Block? { side.first_where(is_cut_through_heart)?.block }
 
 pub fn is_flower_cut(laid: Laid) -> Bool {
   :flower(_, _, reach) = laid.block.figure else return false

@@ -51,3 +51,8 @@ pub fn lesser_border() -> Border {
   for _ in 0..6 { bench = bench.add(:sprig) }
   bench.add(:marigold).add(:marigold).border
 }
+
+// How many of one border's blocks lie just the same in another.
+pub fn kept(mine: Border, other: Border) -> Int {
+  Side.all.sum(side => mine.row(side).laid.count(laid => other.row(side).laid.has(laid)))
+}

@@ -166,6 +166,6 @@ fn marching_along(row: Row, is_clockwise: Bool) -> Int {
   marchers.sum(laid => laid.block.elephant_count())
 }
 
-fn is_whole(laid: Laid, side_length: Int) -> Bool {
+pub fn is_whole(laid: Laid, side_length: Int) -> Bool {
   not is_elephant_cut(laid) and not is_elephant_cut(laid.mirrored(side_length))
 }
