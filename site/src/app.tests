@@ -4,7 +4,7 @@ import ./helpers {
   wishes, wood_vine,
 }
 import ./rules/borders { Border }
-import ./rules/helpers as samples { lesser_border, own_border, tray }
+import ./rules/helpers as samples { lesser_border, own_border, palace_but_one, tray }
 import ./rules/rows { Laid }
 
 with test_tabs
@@ -124,6 +124,14 @@ test "Hint still works on a closed border that earns fewer" {
   expect wishes(tab) == ["closed", "4 of 4", "7 of 10"]
   tab.click("Hint")
   expect tallies(tab)[0] == "29 + 1 gap = 30"
+}
+
+test "one hint closes a player's own border that lacks one block" {
+  tab = open_with(palace_but_one())
+  expect tallies(tab) == ["41 of 44", "30 of 30", "43 + 1 gap = 44", "30 of 30"]
+  tab.click("Hint")
+  expect tab.is_visible("Stamping 28 blocks…")
+  expect wishes(tab) == ["closed", "4 of 4", "30 of 30"]
 }
 
 test "the keys choose a block, slide it the way that they point, and lift it" {

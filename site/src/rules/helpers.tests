@@ -56,3 +56,24 @@ pub fn lesser_border() -> Border {
 pub fn kept(mine: Border, other: Border) -> Int {
   Side.all.sum(side => mine.row(side).laid.count(laid => other.row(side).laid.has(laid)))
 }
+
+// Lays blocks one after another. A none is a gap.
+fn in_a_row(blocks: [Block?]) -> List<Laid> {
+  var laid = List<Laid>(), at = 0
+  for block in blocks {
+    if block is some(it) { laid.push(Laid { block: it, at }) }
+    at += block?.length else 1
+  }
+
+  laid
+}
+
+// It isn't much like the known border, and only lacks a poppy at the end of its bottom side.
+pub fn palace_but_one() -> Border {
+  top = in_a_row([:poppy, :poppy, :mother, :mother, :mother, :mother, :elephant, none, :poppy])
+  Border.of(palace, side => match side {
+    :bottom => top[..top.size - 1]
+    :top => top
+    :right | :left => in_a_row([:poppy, :mother, :mother, :mother, :poppy, :poppy])
+  })
+}

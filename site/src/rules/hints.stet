@@ -1,46 +1,30 @@
-// Hints, which lead a block at a time to the cloth's known border.
+// Hints, which lead a block at a time to the nearest border that earns three stars.
 import ./benches { Bench }
-import ./borders { Border, known_border }
-import ./cloths { Side, Stock }
-import ./prints { Print }
-import ./rows { Laid }
+import ./borders { Border }
+import ./prints { earns_three_stars }
+import ./searches
 
-// Lays the next block of the known border, in place of any that are in its way. This is none once
-// the border earns three stars, as it does when they've all been laid.
+// Lays the next block of that border, in place of any that are in its way. This is none once the
+// border earns three stars, as it does when they've all been laid.
 pub fn hinted(bench: Bench) -> Bench? {
   // No hint changes a border that earns three stars.
-  claim if Print.of(bench.border) is some(print) and print.stars() == 3 { result is none }
+  claim if earns_three_stars(bench.border) { result is none }
 
-  if Print.of(bench.border)?.stars() == 3 { return none }
-  goal = nearer_goal(bench.border)
+  if earns_three_stars(bench.border) { return none }
+  aimed_at = goal(bench.border)
   for side in bench.side.and_the_rest() {
-    if missing(bench.border, goal, side).first() is some(laid) {
-      return bench.turned_to(side).lay_over(laid)
+    lying = bench.border.row(side).laid
+    if aimed_at.row(side).laid.first_where(it => not lying.has(it)) is some(missing) {
+      return bench.turned_to(side).lay_over(missing)
     }
   }
 
-  none
+  panic("a border that has all of those blocks earns three stars")
 }
 
-// The known border works just as well in a mirror, which suits a player whose elephants go
-// clockwise.
-fn nearer_goal(border: Border) -> Border {
-  known = known_border(Stock.from_name(border.cloth.name) else panic("every cloth is in stock"))
-  mirrored = Border.of(border.cloth, side => known.row(side).mirrored())
-  if distance(border, mirrored) < distance(border, known) { mirrored } else { known }
-}
-
-fn distance(border: Border, goal: Border) -> Int {
-  Side.all.sum(side => missing(border, goal, side).size)
-}
-
-fn missing(border: Border, goal: Border, side: Side) -> List<Laid> {
-  goal.row(side).laid
-    .filter(wanted => not border.row(side).laid.any(laid => serves_as(laid, wanted)))
-}
-
-// Flipping a block makes no difference unless it has an elephant or its vine bends.
-fn serves_as(laid: Laid, wanted: Laid) -> Bool {
-  is_symmetric = laid.block.elephant_count() == 0 and laid.block.entry == laid.block.exit
-  laid == wanted or (is_symmetric and laid.block == wanted.block and laid.at == wanted.at)
+// A three-star border that keeps as many of this one's blocks as any does.
+fn goal(border: Border) -> Border {
+  finest = searches.finest(border) else panic("every cloth can earn three stars")
+  if prints.procession(finest) != border.cloth.herd { panic("a cloth asks for all that fit") }
+  finest
 }

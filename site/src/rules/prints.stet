@@ -87,6 +87,8 @@ pub fn Print.stars(self) -> Stars {
   Wish.all.count(wish => grants(@border, wish))
 }
 
+pub fn earns_three_stars(border: Border) -> Bool { Print.of(border)?.stars() == 3 }
+
 spec fn has_rosettes(border: Border) -> Bool {
   opaque
 
@@ -111,7 +113,7 @@ spec fn elephants_along(row: Row, is_flipped: Bool) -> Int {
 
 // The help promises that every cloth can earn all three. The build tries each known border.
 const known_borders_earn_all: Bool =
-  Stock.all.all(stock => Print.of(known_border(stock))?.stars() == 3)
+  Stock.all.all(stock => earns_three_stars(known_border(stock)))
 
 claim known_borders_earn_all
 

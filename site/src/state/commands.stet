@@ -2,6 +2,7 @@
 import widgets/shortcuts
 import ../rules/cloths { Side }
 import ../rules/hints
+import ../rules/prints { earns_three_stars }
 import ./press
 import ./workshop
 
@@ -50,7 +51,7 @@ pub fn is_possible(command: Command) -> Bool {
     :repeat | :clear | :next => not workshop.bench.row().laid.is_empty()
     :undo => workshop.history.can_undo()
     :redo => workshop.history.can_redo()
-    :hint => hints.hinted(workshop.bench) is not none
+    :hint => not earns_three_stars(workshop.bench.border)
     :next_side => true
   }
 }
