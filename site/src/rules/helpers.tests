@@ -2,12 +2,19 @@
 import ./benches { Bench }
 import ./blocks { Block }
 import ./borders { Border }
-import ./cloths { Cloth, Side, Stock, known_side }
+import ./cloths { Cloth, Gaps, Side, Stock, known_side }
+import ./orders { Choices, Dimensions }
 import ./rows { Laid }
 
 pub const tray = Stock.tray.cloth()
 pub const tea = Stock.tea.cloth()
 pub const palace = Stock.palace.cloth()
+
+// An order in the wedding cloth's colors.
+pub fn choices(width: Int, height: Int, gaps: Gaps, blocks: [Block]) -> Choices {
+  size = Dimensions.of(width, height) else panic("that size isn't allowed")
+  Choices { size, gaps, blocks: Set.of(blocks), colors: :wedding }
+}
 
 // Turns any generated number into one of a cloth's own blocks.
 pub fn offered(cloth: Cloth, pick: u8) -> Block {

@@ -1,7 +1,8 @@
 import ./blocks { Block }
 import ./borders { known_border }
-import ./cloths { Side, Stock }
+import ./cloths { Gaps, Side, Stock }
 import ./helpers { Muddle, kept, lesser_border, muddled, own_border, palace_but_one }
+import ./orders { Choices, Dimensions }
 import ./prints { Print }
 
 fn follow_hints(take bench: Bench) -> Border {
@@ -73,4 +74,16 @@ test "each hint brings a border a block nearer to three stars" (stock: Stock, mu
   if hinted(before) is some(after) {
     expect kept(after.border, goal(after.border)) == kept(before.border, goal(before.border)) + 1
   }
+}
+
+test "hints lead to three stars on any cloth that's made to measure" (
+  size: Dimensions,
+  gaps: Gaps,
+  left_out: List<Block>,
+  muddle: Muddle,
+) {
+  set_time_limit(3m)
+  blocks = Set.of(Block.all.filter(it => not left_out.has(it)))
+  cloth = orders.tailored("mine", Choices { size, gaps, blocks, colors: :tray }) else return
+  expect Print.of(follow_hints(muddled(cloth, muddle)))?.stars() == 3
 }

@@ -1,7 +1,7 @@
 // The search for a cloth's finest border, among those that close with four rosettes.
 import ./blocks { Block }
 import ./borders { Border }
-import ./cloths { Cloth, Length, Side }
+import ./cloths { Gaps, Length, Side, longest_side, shortest_side }
 import ./prints
 import ./rows { Laid }
 import ./surveys { Aim, Survey, elephant_worth }
@@ -15,6 +15,29 @@ pub fn finest(border: Border) -> Border? {
   found = Border.of(border.cloth, side => ring.sides[Int(side)])
   if not found.closes() or prints.rosettes(found) != 4 { panic("each run carries the vine") }
   found
+}
+
+// A bare side of every length, surveyed once so that any size of cloth can be tried quickly. The
+// surveys go by which way the elephants march, and then by length.
+pub type Atlas { pub readonly gaps: Gaps, pub readonly blocks: Set<Block>, surveys: List<List<Survey>> }
+
+pub fn Atlas.new(gaps: Gaps, blocks: Set<Block>) -> Atlas {
+  surveys = [false, true].map(is_clockwise => {
+    List.filled_by(longest_side - shortest_side + 1, i => {
+      Survey(Aim { length: shortest_side + i, gaps, blocks, is_clockwise, laid: [] })
+    })
+  })
+
+  Atlas { gaps, blocks, surveys }
+}
+
+// Whether a border of this size can close with four rosettes and an elephant.
+pub fn Atlas.has_room_for_an_elephant(self, width: Length, height: Length) -> Bool {
+  @surveys.any(by_length => {
+    long = by_length[width - shortest_side]
+    short = by_length[height - shortest_side]
+    best_ring(long, short, long, short) is some(ring) and ring.worth >= elephant_worth
+  })
 }
 
 // Four runs whose flowers match at the corners, in the order of `Side`.

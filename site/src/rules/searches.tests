@@ -1,6 +1,6 @@
 import random
 import ./borders { known_border }
-import ./cloths { Stock }
+import ./cloths { Cloth, Stock }
 import ./corners
 import ./helpers { kept, muddled }
 import ./rows { Row }
