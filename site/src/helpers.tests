@@ -13,7 +13,7 @@ pub const loose_end = "ff3b30"
 // Opens the page as it would be if this border had been left on the table.
 pub fn open_with(border: Border) -> BrowserTab {
   var ledger = Ledger()
-  ledger.choose(border.cloth)
+  expect ledger.choose(border.cloth)
   expect ledger.keep_draft(border, ledger.draft(border.cloth))
   tab = open_blank_tab()
   tab.store(:local, "ledger", json.encode(ledger))

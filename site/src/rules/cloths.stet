@@ -48,6 +48,8 @@ pub fn Stock.cloth(self) -> Cloth {
   }
 }
 
+pub fn is_in_stock(name: Str) -> Bool { Stock.from_name(name) is not none }
+
 // The sides run counterclockwise, and each one starts at its `corner`.
 pub table Side | label: Str | corner: Str {
   bottom       | "Bottom"   | "bottom left"

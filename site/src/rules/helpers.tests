@@ -4,7 +4,9 @@ import ./blocks { Block }
 import ./borders { Border }
 import ./cloths { Cloth, Gaps, Side, Stock, known_side }
 import ./orders { Choices, Dimensions }
+import ./prints { Print }
 import ./rows { Laid }
+import ./searches
 
 pub const tray = Stock.tray.cloth()
 pub const tea = Stock.tea.cloth()
@@ -83,4 +85,12 @@ pub fn palace_but_one() -> Border {
     :top => top
     :right | :left => in_a_row([:poppy, :mother, :mother, :mother, :poppy, :poppy])
   })
+}
+
+// Orders that all work, and differ in their width.
+pub fn nth_choices(n: Int) -> Choices { choices(30 + n, 30, 1, [:elephant, :marigold, :tendril, :sprig]) }
+
+pub fn finest_print(cloth: Cloth) -> Print {
+  finest = searches.finest(Border(cloth)) else panic("no border fits")
+  Print.of(finest) else panic("it doesn't close")
 }

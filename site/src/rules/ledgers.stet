@@ -1,17 +1,24 @@
-// What's kept between visits. Only blocks are saved, and the rules judge them afresh when they're
-// read.
+// What's kept between visits. Only orders and blocks are saved, and the rules judge them afresh
+// when they're read.
 import json { Json }
 import ./borders { Border }
-import ./cloths { Cloth, Side, Stock, opening_side }
+import ./cloths { Cloth, Side, Stock, is_in_stock, opening_side }
+import ./orders { Choices, Dimensions, nearest_size, tailored }
 import ./prints { Print, Stars }
 import ./rows { Laid }
 
 // The blocks along each side, in the order of `Side`.
 pub type Plan = List<List<Laid>>
 
-// Both maps are by the cloth's name. They're private, so that only this file edits them.
+// The maps are by the cloth's name. They're private, so that only this file edits them.
 pub type Ledger {
   current: Stock = :tray,
+  // It takes the place of `current` for as long as it's on the shelf.
+  current_made: Text? = none,
+  // The cloths that were made to measure, oldest first.
+  made: Map<Text, Choices> = Map(),
+  // It numbers their names, so that a cloth is never taken for one that was thrown away.
+  last_number: u32 = 0,
   drafts: Map<Text, Plan> = Map(),
   best_prints: Map<Text, Plan> = Map(),
 }
@@ -27,9 +34,21 @@ pub fn read_ledger(text: Str) -> Ledger? {
   saved = json.parse(text) catch _ { return none }
   Ledger {
     current: Stock.from_name(saved.at("current").as_text() else "") else Ledger().current,
+    current_made: saved.at("current_made").decode<Text?>() catch _ { none },
+    made: read_orders(saved.at("made")),
+    last_number: saved.at("last_number").decode<u32>() catch _ { 0 },
     drafts: read_plans(saved.at("drafts")),
     best_prints: read_plans(saved.at("best_prints")),
   }
+}
+
+fn read_orders(saved: json.Node) -> Map<Text, Choices> {
+  var made = Map<Text, Choices>()
+  for entry in saved.entries() catch _ { return made } {
+    made[entry.name] = entry.value.decode<Choices>() catch _ { continue }
+  }
+
+  made
 }
 
 // A plan for a cloth that isn't on offer is read too, so that saving doesn't drop it.
@@ -46,10 +65,72 @@ fn read_side(saved: json.Node) -> List<Laid> {
   saved.decode<List<Laid>>() catch _ { [] }
 }
 
-// The cloth that a visit opens with.
-pub fn Ledger.last_chosen(self) -> Cloth { @current.cloth() }
+// The eight in stock, and then those that were made to measure.
+pub fn Ledger.shelf(self) -> List<Cloth> { Stock.all.map(stock => stock.cloth()) + @mine() }
 
-pub fn Ledger.choose(edit self, cloth: Cloth) { @current = Stock.from_name(cloth.name) else :tray }
+fn Ledger.mine(self) -> List<Cloth> { @made.keys().filter_map(name => @made_cloth(name)) }
+
+// This is none unless the order that's saved under this name would be taken.
+fn Ledger.made_cloth(self, name: Str) -> Cloth? {
+  if is_in_stock(name) { none } else { tailored(name, try @made.get(name)) }
+}
+
+// Whether a cloth that came from the shelf is still there. It takes no search.
+pub fn Ledger.holds(self, cloth: Cloth) -> Bool {
+  is_in_stock(cloth.name) or (@made.get(cloth.name) is some(choices) and choices.describe(cloth))
+}
+
+// This is none for the last cloth on the shelf.
+pub fn Ledger.after(self, cloth: Cloth) -> Cloth? {
+  shelf = @shelf()
+  shelf.get((try shelf.find(cloth)) + 1)
+}
+
+// The cloth that a visit opens with.
+pub fn Ledger.last_chosen(self) -> Cloth {
+  if @current_made is some(name) and @made_cloth(name) is some(cloth) { return cloth }
+  @current.cloth()
+}
+
+// Returns false if the cloth has been thrown away.
+pub fn Ledger.choose(edit self, cloth: Cloth) -> Bool {
+  if not @holds(cloth) { return false }
+  @current = Stock.from_name(cloth.name) else :tray
+  @current_made = if is_in_stock(cloth.name) { none } else { some(cloth.name) }
+  true
+}
+
+pub const most_made = 12
+
+pub type Refusal = shelf_full | no_border(nearest: Dimensions?)
+
+// Puts a new cloth at the end of the shelf, unless one has already been made with these choices.
+pub fn Ledger.order(edit self, choices: Choices) -> Cloth {
+  mine = @mine()
+  if mine.first_where(cloth => choices.describe(cloth)) is some(same) { return same }
+  if mine.size >= most_made { fail Refusal.shelf_full }
+
+  // The count may have been damaged, and a new cloth mustn't come by another's work.
+  var number = @last_number +% 1
+  while @is_taken("made-{number}") { number = number +% 1 }
+
+  cloth = tailored("made-{number}", choices) else fail Refusal.no_border(nearest_size(choices))
+  @made[cloth.name] = choices
+  @last_number = number
+  cloth
+}
+
+fn Ledger.is_taken(self, name: Str) -> Bool {
+  is_in_stock(name) or @made.has(name) or @drafts.has(name) or @best_prints.has(name)
+}
+
+// Its draft and best print go with it. A cloth that's in stock stays.
+pub fn Ledger.throw_away(edit self, cloth: Cloth) {
+  if is_in_stock(cloth.name) or not @holds(cloth) { return }
+  @made.retain((name, _) => name != cloth.name)
+  @drafts.retain((name, _) => name != cloth.name)
+  @best_prints.retain((name, _) => name != cloth.name)
+}
 
 pub fn Ledger.draft(self, cloth: Cloth) -> Border {
   plan = @drafts.get(cloth.name) else return Border.of(cloth, side => opening_side(cloth, side))
@@ -62,10 +143,11 @@ pub fn Ledger.best(self, cloth: Cloth) -> Print? {
 
 pub fn Ledger.stars(self, cloth: Cloth) -> Stars { @best(cloth)?.stars() else 0 }
 
-// Keeps a border that was made by changing `before`. Returns false if that's no longer the draft.
+// Keeps a border that was made by changing `before`. Returns false if that's no longer the draft,
+// or the cloth has been thrown away.
 pub fn Ledger.keep_draft(edit self, border: Border, before: Border) -> Bool {
   // It only replaces the draft that it was made from, so nobody erases work that they haven't seen.
-  claim result == (old @draft(border.cloth) == before)
+  claim result == (old @holds(border.cloth) and old @draft(border.cloth) == before)
   claim if result { @draft(border.cloth) == border } else { identical(self, old self) }
   claim every other: Cloth {
     other.name == border.cloth.name or @draft(other) == old @draft(other)
@@ -73,7 +155,7 @@ pub fn Ledger.keep_draft(edit self, border: Border, before: Border) -> Bool {
 
   claim identical(self, Ledger { ..old self, drafts: @drafts })
 
-  if @draft(border.cloth) != before { return false }
+  if not @holds(border.cloth) or @draft(border.cloth) != before { return false }
   @drafts[border.cloth.name] = to_plan(border)
   true
 }
@@ -92,7 +174,7 @@ pub fn Ledger.best_other_than(self, border: Border) -> Print? {
 // the draft, or the print is no longer the best.
 pub fn Ledger.go_back_to(edit self, print: Print, before: Border) -> Bool {
   spec cloth = print.border.cloth
-  claim result == (old @best(cloth) == print and old @draft(cloth) == before)
+  claim result == (old @holds(cloth) and old @best(cloth) == print and old @draft(cloth) == before)
   claim if result { @draft(cloth) == print.border } else { identical(self, old self) }
   claim every other: Cloth {
     other.name == cloth.name or @draft(other) == old @draft(other)
@@ -104,11 +186,11 @@ pub fn Ledger.go_back_to(edit self, print: Print, before: Border) -> Bool {
   @best(print.border.cloth) == print and @keep_draft(print.border, before)
 }
 
-// A print never replaces a better one.
+// A print never replaces a better one, and isn't kept if its cloth has been thrown away.
 pub fn Ledger.keep_print(edit self, print: Print) {
   spec printed = print.border.cloth
-  claim @best(printed)
-    == if print.stars() < old @stars(printed) { old @best(printed) } else { some(print) }
+  spec is_kept = old @holds(printed) and print.stars() >= old @stars(printed)
+  claim if is_kept { @best(printed) == print } else { identical(self, old self) }
   claim every other: Cloth {
     other.name == printed.name or @best(other) == old @best(other)
   }
@@ -122,7 +204,9 @@ pub fn Ledger.keep_print(edit self, print: Print) {
   }
 
   cloth = print.border.cloth
-  if print.stars() >= @stars(cloth) { @best_prints[cloth.name] = to_plan(print.border) }
+  if @holds(cloth) and print.stars() >= @stars(cloth) {
+    @best_prints[cloth.name] = to_plan(print.border)
+  }
 }
 
 fn to_plan(border: Border) -> Plan {

@@ -1,6 +1,6 @@
 import ./benches { Bench }
 import ./borders { known_border }
-import ./helpers { lesser_border, own_border, tea, tray }
+import ./helpers { choices, finest_print, lesser_border, nth_choices, own_border, tea, tray }
 
 fn print_of(border: Border) -> Print { Print.of(border) else panic("it doesn't close") }
 
@@ -98,5 +98,145 @@ test "whatever is written over one part of the saved text, the other parts are s
           or found.draft(cloth).row(side) == known.row(side)
       }
     }
+  }
+}
+
+test "a save from before cloths were made to measure opens as it was" {
+  ledger = read_ledger(
+    `{"current":"tea","drafts":{"tea":[[{"block":"tendril","at":3,"is_flipped":true}],[],[],[]]},"best_prints":{}}`
+  ) else panic("it's JSON")
+  expect ledger.last_chosen() == tea and ledger.shelf().size == 8
+  expect ledger.draft(tea).row(:bottom).laid == [Laid { block: :tendril, at: 3, is_flipped: true }]
+}
+
+fn with_sprig(cloth: Cloth) -> Border { Bench(Border(cloth)).add(:sprig).border }
+
+// Each of these cloths has a sprig laid on it and a three-star print, and the last is chosen.
+fn ledger_of(count: Int) -> Ledger {
+  var ledger = Ledger()
+  for n in 0..count {
+    cloth = ledger.order(nth_choices(n))
+    expect ledger.keep_draft(with_sprig(cloth), Border(cloth)) and ledger.choose(cloth)
+    ledger.keep_print(finest_print(cloth))
+  }
+
+  ledger
+}
+
+fn has_its_work(ledger: Ledger, cloth: Cloth) -> Bool {
+  ledger.draft(cloth) == with_sprig(cloth) and ledger.stars(cloth) == 3
+}
+
+test "a thirteenth cloth is refused, but an order for one of the twelve opens it" {
+  var ledger = ledger_of(12)
+  before = ledger
+  expect ledger.order(nth_choices(12)) fails Refusal.shelf_full
+  expect ledger.order(Choices { ..nth_choices(2), colors: :tea }) fails Refusal.shelf_full
+  third = ledger.order(choices(32, 30, 1, [:sprig, :tendril, :marigold, :elephant]))
+  expect third == before.shelf()[10] and has_its_work(ledger, third) and ledger == before
+}
+
+test "a cloth that's thrown away and ordered again is a new one, at the end of the shelf" {
+  var ledger = ledger_of(12)
+  thrown = ledger.shelf()[each(10, 19)]
+  others = ledger.shelf().filter(it => it != thrown)
+  ledger.throw_away(thrown)
+  expect ledger.shelf() == others and others[8..].all(it => has_its_work(ledger, it))
+  again = ledger.order(nth_choices(thrown.width - 30))
+  expect ledger.shelf() == others + [again] and ledger.after(others[18]) == again
+  expect ledger.draft(again) == Border(again) and ledger.stars(again) == 0
+
+  // A tab that still has the old one can do nothing with it.
+  before = ledger
+  expect not ledger.choose(thrown) and not ledger.keep_draft(with_sprig(thrown), Border(thrown))
+  ledger.keep_print(finest_print(thrown))
+  ledger.throw_away(thrown)
+  expect ledger == before
+}
+
+type Deed = order(u8) | throw_away(u8) | lay(u8) | print(u8) | choose(u8) | reload
+
+// What the plain model knows of one cloth.
+data Shelved { cloth: Cloth, draft: Border, stars: Int = 0 }
+
+test "the shelf agrees with a plain list" (deeds: List<Deed>) {
+  set_time_limit(3m)
+  var ledger = Ledger(), chosen = tray
+  var model = ledger.shelf().map(cloth => Shelved { cloth, draft: ledger.draft(cloth) })
+  for deed in deeds {
+    match deed {
+      :order(n) => {
+        wanted = nth_choices(Int(n) % 4)
+        cloth = ledger.order(wanted)
+        if not model[8..].any(it => it.cloth.width == wanted.size.width) {
+          model.push(Shelved { cloth, draft: Border(cloth) })
+        }
+      }
+      :throw_away(n) => {
+        at = model.size - 1 - Int(n) % model.size
+        ledger.throw_away(model[at].cloth)
+        if at >= 8 and model.remove(at).cloth == chosen { chosen = tray }
+      }
+      :lay(n) => {
+        edit it = model[model.size - 1 - Int(n) % model.size]
+        expect ledger.keep_draft(finest_print(it.cloth).border, it.draft)
+        it.draft = finest_print(it.cloth).border
+      }
+      :print(n) => {
+        edit it = model[model.size - 1 - Int(n) % model.size]
+        ledger.keep_print(finest_print(it.cloth))
+        it.stars = 3
+      }
+      :choose(n) => {
+        chosen = model[model.size - 1 - Int(n) % model.size].cloth
+        expect ledger.choose(chosen)
+      }
+      :reload => ledger = read_ledger(json.encode(ledger)) else panic("it's JSON")
+    }
+  }
+
+  expect ledger.last_chosen() == chosen
+  expect model == ledger.shelf()
+    .map(cloth => Shelved { cloth, draft: ledger.draft(cloth), stars: ledger.stars(cloth) })
+}
+
+test "a saved cloth that would be refused is left off the shelf, and takes up no room" {
+  (sound, damaged) = each(
+    (`"width":41`, `"width":49`),
+    (`"width":41`, `"width":46`),
+    (`"width":41`, `"width":40.5`),
+    (`41,"height":30},"gaps":1`, `41,"height":30},"gaps":3`),
+    (`41,"height":30},"gaps":1,"blocks":["elephant"`, `41,"height":30},"gaps":1,"blocks":["calf"`),
+    (`41,"height":30},"gaps":1,"blocks":["elephant"`, `41,"height":30},"gaps":1,"blocks":["yak"`),
+    (`"made-12":{"size"`, `"tea":{"size"`),
+  )
+
+  whole = ledger_of(12)
+  var ledger = read_ledger(json.encode(whole).replace(sound, damaged)) else panic("it's JSON")
+  expect ledger.shelf() == whole.shelf()[..19] and ledger.last_chosen() == tray
+  fresh = ledger.order(nth_choices(11))
+  expect ledger.draft(fresh) == Border(fresh) and ledger.stars(fresh) == 0
+  expect whole.shelf()[8..19].all(it => has_its_work(ledger, it))
+}
+
+test "whatever is written over a saved cloth or the count, the other cloths keep their work" (
+  junk: json.Sample,
+) {
+  set_time_limit(3m)
+  whole = ledger_of(3)
+  paths: List<List<Str>> = [
+    ["last_number"], ["current_made"], ["made", "made-2"], ["made", "made-2", "size", "width"],
+    ["made", "made-2", "gaps"], ["made", "made-2", "blocks"], ["made", "made-2", "colors"],
+  ]
+
+  for path in paths {
+    var tree = json.parse(json.encode(whole)).tree()
+    expect tree.put_at(path, junk.tree())
+    var found = read_ledger(tree.json()) else Ledger()
+    fresh = found.order(nth_choices(5))
+    expect found.draft(fresh) == Border(fresh) and found.stars(fresh) == 0
+    shelf = found.shelf()
+    expect whole.mine()
+      .all(it => overlap(path, ["made", it.name]) or (shelf.has(it) and has_its_work(found, it)))
   }
 }

@@ -42,6 +42,8 @@ pub fn Choices.cloth(self, name: Str, herd: Count) -> Cloth {
   }
 }
 
+pub fn Choices.describe(self, cloth: Cloth) -> Bool { @cloth(cloth.name, cloth.herd) == cloth }
+
 // The cloth that fills an order. This is none unless a border closes with four rosettes and an
 // elephant.
 pub fn tailored(name: Str, choices: Choices) -> Cloth? {

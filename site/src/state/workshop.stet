@@ -39,7 +39,7 @@ fn follow_another_tab() {
 
 pub fn choose(next: Cloth) {
   if next == @cloth { return }
-  @saved.change(it => it.choose(next))
+  _ = @saved.change(it => it.choose(next))
   spread(next)
 }
 

@@ -130,7 +130,7 @@ test "whatever a tab does after missing another's work, it keeps that work and s
 
   newer = Border.of(palace, _ => [Laid { block: :sprig, at: 9 }])
   var theirs = Ledger()
-  theirs.choose(palace)
+  expect theirs.choose(palace)
   expect theirs.keep_draft(newer, Border(palace))
   tab.store(:local, "ledger", json.encode(theirs), is_heard: false)
 
