@@ -181,11 +181,41 @@ main:has(.back-to-best) .toasts { --toasts-inset: auto 1rem 4rem auto }
 /* The shelf of cloths. */
 
 dialog.shelf { width: 58rem; max-width: calc(100vw - 1.5rem) }
-.swatches { display: grid; grid-template-columns: repeat(auto-fill, minmax(min(11rem, 45%), 1fr)); gap: 0.5rem }
+.swatches { display: grid; grid-template-columns: repeat(auto-fill, minmax(min(11rem, 45%), 1fr)); gap: 0.5rem; margin-bottom: 0.75rem }
 .swatches button { display: grid; justify-items: center; gap: 0.2rem; padding: 0.6rem; border-radius: 6px }
 .swatches button:is(:hover, [aria-current="true"]) { background: var(--rule) }
 .swatches canvas { width: 100%; aspect-ratio: 4 / 3; object-fit: contain }
 .swatches small { display: flex; align-items: center; gap: 0.6em; font-size: 0.9rem }
+
+/* The foot of the shelf or the form stays in sight while the rest scrolls. */
+
+dialog:is(.shelf, .made-to-measure) { --edge: clamp(0.75rem, 4vw, 1.5rem); padding: var(--edge) var(--edge) 0; scroll-padding-bottom: 5rem }
+:is(.shelf, .made-to-measure) footer { position: sticky; bottom: 0; margin: 0 calc(-1 * var(--edge)); padding: 0.75rem var(--edge); border-top: 1px solid var(--rule); background: inherit }
+
+/* The order form. */
+
+dialog.made-to-measure { width: 52rem; max-width: calc(100vw - 1.5rem) }
+.made-to-measure form { gap: 1rem; max-width: none; background: inherit }
+.made-to-measure fieldset { display: flex; flex-flow: row wrap; gap: 0.4rem; min-width: 0 }
+.measures { display: flex; flex-wrap: wrap; align-items: start; gap: 1rem 0.75rem }
+.measures > label { flex: 1 1 5rem }
+.measures .gaps { flex: 3 1 17rem }
+.gaps .pick { flex: 1 1 auto; min-height: 2rem; padding: 0.3rem 0.25rem }
+
+.pick { margin: 0; padding: 0.45rem; border: 1px solid var(--rule); border-radius: 6px; font-size: 0.8rem; font-weight: 400; white-space: nowrap; cursor: pointer }
+.pick:hover { background: #ffffff0d }
+.pick:has(:checked) { border-color: var(--saffron); background: #f2bb4b1f }
+.pick:has(canvas) { display: grid; flex: 1 1 auto; justify-items: center; gap: 0.5rem }
+.pick > span, .gaps .pick { display: flex; align-items: center; justify-content: center; gap: 0.4em }
+.pick input { margin: 0 }
+.pick b { color: var(--saffron) }
+.pick .face { height: 3.25rem }
+.pick:not(:has(:checked)) .face { opacity: 0.55 }
+.made-to-measure .colors { display: grid; grid-template-columns: repeat(auto-fill, minmax(clamp(7.2rem, 23%, 12rem), 1fr)) }
+.colors canvas { width: 100%; max-width: 9rem; border-radius: 3px }
+
+.refusal { display: flex; flex: 1 1 20rem; flex-wrap: wrap; align-items: center; gap: 0.5rem 0.75rem; padding-left: 0.75rem; border-left: 3px solid #e0604f }
+.refusal p { flex: 1 1 14rem; margin: 0; font-size: 0.875rem }
 
 /* How to play. */
 

@@ -15,6 +15,10 @@ pub fn open_with(border: Border) -> BrowserTab {
   var ledger = Ledger()
   expect ledger.choose(border.cloth)
   expect ledger.keep_draft(border, ledger.draft(border.cloth))
+  open_ledger(ledger)
+}
+
+pub fn open_ledger(ledger: Ledger) -> BrowserTab {
   tab = open_blank_tab()
   tab.store(:local, "ledger", json.encode(ledger))
   tab.visit("/")
@@ -76,6 +80,21 @@ pub fn tallies(tab: BrowserTab) -> List<Text> { tab.texts(css(".edge .verdict"))
 pub fn joins(tab: BrowserTab) -> List<Text> { tab.texts(css(".corner .verdict")) }
 
 pub fn advice(tab: BrowserTab) -> Text { tab.texts(css(".advice p")).join("") }
+
+// The size of each cloth that follows the eight on the open shelf.
+pub fn my_sizes(tab: BrowserTab) -> List<Text> { tab.texts(css(".swatches small"))[8..] }
+
+pub fn on_table(tab: BrowserTab) -> Text { tab.name_of(css("#cloth")) }
+
+pub fn open_form(tab: BrowserTab) {
+  for control in ["Cloths", "Made to measure"] { tab.click(control) }
+}
+
+pub fn order_size(tab: BrowserTab, width: Str, height: Str) {
+  tab.type("Width", width)
+  tab.type("Height", height)
+  tab.click("Take the order")
+}
 
 pub fn wishes(tab: BrowserTab) -> List<Text> { tab.texts(css(".order b")) }
 

@@ -1,13 +1,13 @@
 // The whole picture of the cloth.
 import browser
-import ../art/dyes { dyes_for }
+import ../art/dyes { dyes_for, dyes_of }
 import ../art/shapes { points_per_unit }
 import ../rules/benches { Bench }
 import ../rules/blocks { Block }
 import ../rules/cloths { Cloth, Side, Stock }
 import ../rules/layout { full_height, full_width, margin }
 import ../rules/prints { Print }
-import ../rules/rows { Laid }
+import ../rules/rows { Laid, total_length }
 import ../rules/sides
 import ./faults
 import ./guides
@@ -56,6 +56,16 @@ pub fn paint_block(canvas: HTMLCanvasElement, block: Block) {
   width = points(block.length)
   pen = fresh_pen(canvas, 1.6 * width, width, band) else return
   wood.draw_block(pen, Laid { block, at: 0 })
+}
+
+// A scrap of border, printed in one cloth's colors.
+pub fn paint_colors(canvas: HTMLCanvasElement, stock: Stock) {
+  scrap = [Laid { block: :sunflower, at: 0 }, Laid { block: :elephant, at: 5 }]
+  width = points(total_length(scrap))
+  pen = fresh_pen(canvas, 1.6 * width, width, band) else return
+  pen.fill_style = dyes_of(stock).ground
+  pen.fill_rect(0, 0, width, band)
+  for laid in scrap { draw_carving(pen, laid, dyes_of(stock)) }
 }
 
 // One printed corner by itself. Both sides' blocks are placed by their distance from it.

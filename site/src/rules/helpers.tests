@@ -88,7 +88,9 @@ pub fn palace_but_one() -> Border {
 }
 
 // Orders that all work, and differ in their width.
-pub fn nth_choices(n: Int) -> Choices { choices(30 + n, 30, 1, [:elephant, :marigold, :tendril, :sprig]) }
+pub fn nth_choices(n: Int) -> Choices {
+  choices(30 + n, 30, 1, [:elephant, :marigold, :tendril, :sprig])
+}
 
 pub fn finest_print(cloth: Cloth) -> Print {
   finest = searches.finest(Border(cloth)) else panic("no border fits")

@@ -112,8 +112,7 @@ spec fn elephants_along(row: Row, is_flipped: Bool) -> Int {
 }
 
 // The help promises that every cloth can earn all three. The build tries each known border.
-const known_borders_earn_all: Bool =
-  Stock.all.all(stock => earns_three_stars(known_border(stock)))
+const known_borders_earn_all: Bool = Stock.all.all(stock => earns_three_stars(known_border(stock)))
 
 claim known_borders_earn_all
 

@@ -19,7 +19,11 @@ pub fn finest(border: Border) -> Border? {
 
 // A bare side of every length, surveyed once so that any size of cloth can be tried quickly. The
 // surveys go by which way the elephants march, and then by length.
-pub type Atlas { pub readonly gaps: Gaps, pub readonly blocks: Set<Block>, surveys: List<List<Survey>> }
+pub type Atlas {
+  pub readonly gaps: Gaps,
+  pub readonly blocks: Set<Block>,
+  surveys: List<List<Survey>>,
+}
 
 pub fn Atlas.new(gaps: Gaps, blocks: Set<Block>) -> Atlas {
   surveys = [false, true].map(is_clockwise => {

@@ -9,7 +9,13 @@ import ./rows { Laid }
 pub const elephant_worth = 1000
 
 // A side to fill, which way its elephants should march, and the blocks that lie on it now.
-pub data Aim { length: Length, gaps: Gaps, blocks: Set<Block>, is_clockwise: Bool, laid: List<Laid> }
+pub data Aim {
+  length: Length,
+  gaps: Gaps,
+  blocks: Set<Block>,
+  is_clockwise: Bool,
+  laid: List<Laid>,
+}
 
 pub fn Aim.worth(self, laid: Laid) -> Int {
   marchers = if laid.is_flipped == @is_clockwise { laid.block.elephant_count() } else { 0 }

@@ -7,6 +7,7 @@ import ../rules/blocks { Block }
 import ../rules/borders { Border }
 import ../rules/cloths { Cloth }
 import ../rules/ledgers { Ledger, read_ledger }
+import ../rules/orders { Choices }
 import ../rules/prints { Print }
 import ./press
 
@@ -41,6 +42,17 @@ pub fn choose(next: Cloth) {
   if next == @cloth { return }
   _ = @saved.change(it => it.choose(next))
   spread(next)
+}
+
+// Puts the cloth that was ordered on the table. It fails with the reason if the order is refused.
+pub fn order(choices: Choices) {
+  next = @saved.change(it => {
+    ordered = it.order(choices)
+    _ = it.choose(ordered)
+    ordered
+  })
+
+  if next != @cloth { spread(next) }
 }
 
 fn spread(next: Cloth) {

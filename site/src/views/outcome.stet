@@ -5,8 +5,8 @@ import icons { Icon }
 import widgets/toasts
 import ../paint/scenes
 import ../rules/advice
-import ../rules/cloths { Stock }
 import ../rules/prints { Print }
+import ../state/panels
 import ../state/press
 import ../state/workshop
 
@@ -27,10 +27,7 @@ pub view Outcome(print: Print) {
       if press.is_stamping {
         <button on.click={press.finish()}>"Skip to the end"</button>
       } else {
-        if Stock.from_name(print.border.cloth.name) is some(stock)
-            and Stock.all.get(Int(stock) + 1) is some(next) {
-          <button class="primary" on.click={workshop.choose(next.cloth())}>"Next cloth"</button>
-        }
+        <button class="primary" on.click={go_to_next()}>"Next cloth"</button>
         <button on.click={press.put_away()}>"Rework the border"</button>
         <button on.click={download(print)}>
           <Icon name={icons.download}/>"Save a picture"
@@ -38,6 +35,10 @@ pub view Outcome(print: Print) {
       }
     </div>
   </section>
+}
+
+fn go_to_next() {
+  workshop.choose(workshop.ledger.after(workshop.cloth) else return panels.open(:form))
 }
 
 pub view BackToBest() {

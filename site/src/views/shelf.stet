@@ -5,41 +5,43 @@ import widgets/dialog
 import ../paint/scenes
 import ../rules/benches { Bench }
 import ../rules/cloths { Cloth, Stock }
+import ../state/panels
 import ../state/workshop
+import ./form { OrderForm }
 import ./outcome { Stars }
 
 const swatch_pixels = 420.0
 
 pub view Shelf() {
-  var is_open = false
-
-  <button on.click={@is_open = true}><Icon name={icons.layout_grid}/>"Cloths"</button>
-  if @is_open {
-    <dialog.Dialog class="shelf" aria-label="Choose a cloth" on.close={@is_open = false}>
+  <button on.click={panels.open(:shelf)}><Icon name={icons.layout_grid}/>"Cloths"</button>
+  if panels.shown == :shelf {
+    <dialog.Dialog class="shelf" aria-label="Choose a cloth" on.close={panels.close()}>
       <header class="row">
         <h2>"Choose a cloth"</h2>
-        <button class="ghost end" on.click={@is_open = false}>"Close"</button>
+        <button class="ghost end" on.click={panels.close()}>"Close"</button>
       </header>
       <div class="swatches">
-        for cloth in Stock.all.map(it => it.cloth()) key cloth.name {
-          <Swatch
-            cloth={cloth}
-            on.choose={
-              workshop.choose(cloth)
-              @is_open = false
-            }
-          />
-        }
+        for cloth in workshop.ledger.shelf() key cloth.name { <Swatch cloth={cloth}/> }
       </div>
+      <footer>
+        <button class="primary" on.click={panels.open(:form)}>
+          <Icon name={icons.ruler}/>"Made to measure"
+        </button>
+      </footer>
     </dialog.Dialog>
   }
+
+  if panels.shown == :form { <OrderForm/> }
 }
 
-view Swatch(cloth: Cloth, on.choose) {
+view Swatch(cloth: Cloth) {
   <button
-    class="plain swatch-{cloth.colors.name}"
+    class="plain swatch-{Stock.from_name(cloth.name)?.name else "mine"}"
     aria-current={cloth == workshop.cloth}
-    on.click={on.choose()}
+    on.click={
+      workshop.choose(cloth)
+      panels.close()
+    }
   >
     <canvas aria-hidden="true" on.mount={paint_swatch(element, cloth)}></canvas>
     <b>{cloth.label}</b>

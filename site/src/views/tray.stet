@@ -45,6 +45,6 @@ pub view Carried() {
   </div>
 }
 
-view Face(block: Block) {
+pub view Face(block: Block) {
   <canvas class="face" aria-hidden="true" on.mount={scenes.paint_block(element, block)}></canvas>
 }
