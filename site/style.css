@@ -182,8 +182,10 @@ main:has(.back-to-best) .toasts { --toasts-inset: auto 1rem 4rem auto }
 
 dialog.shelf { width: 58rem; max-width: calc(100vw - 1.5rem) }
 .swatches { display: grid; grid-template-columns: repeat(auto-fill, minmax(min(11rem, 45%), 1fr)); gap: 0.5rem; margin-bottom: 0.75rem }
-.swatches button { display: grid; justify-items: center; gap: 0.2rem; padding: 0.6rem; border-radius: 6px }
-.swatches button:is(:hover, [aria-current="true"]) { background: var(--rule) }
+.swatches > div { display: grid; align-content: start; justify-items: center; gap: 0.15rem }
+.swatches .ghost { color: var(--faded) }
+.swatches .plain { display: grid; justify-items: center; gap: 0.2rem; width: 100%; padding: 0.6rem; border-radius: 6px }
+.swatches .plain:is(:hover, [aria-current="true"]) { background: var(--rule) }
 .swatches canvas { width: 100%; aspect-ratio: 4 / 3; object-fit: contain }
 .swatches small { display: flex; align-items: center; gap: 0.6em; font-size: 0.9rem }
 

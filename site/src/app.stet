@@ -1,5 +1,6 @@
 // A puzzle in which the player fits a block printer's border around a tablecloth.
 import icons { Icon }
+import widgets/dialog
 import widgets/shortcuts
 import widgets/toasts
 import widgets/tooltips
@@ -34,6 +35,7 @@ view Page() {
     <BackToBest/>
     <Toolbar/>
     <Carried/>
+    <dialog.ConfirmDialog/>
     <toasts.ToastList/>
     <tooltips.Tooltips/>
   </main>

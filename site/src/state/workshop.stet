@@ -5,7 +5,7 @@ import widgets/toasts
 import ../rules/benches { Bench, NoRoom }
 import ../rules/blocks { Block }
 import ../rules/borders { Border }
-import ../rules/cloths { Cloth }
+import ../rules/cloths { Cloth, Stock }
 import ../rules/ledgers { Ledger, read_ledger }
 import ../rules/orders { Choices }
 import ../rules/prints { Print }
@@ -29,18 +29,22 @@ pub live best_on_offer = if press.is_stamping {
 }
 
 // The table shows just what's saved, and a print on it is of that border.
-tested claim @bench.border == @ledger.draft(@cloth)
+tested claim @ledger.holds(@cloth) and @bench.border == @ledger.draft(@cloth)
 tested claim if press.print is some(print) { print.border == @bench.border }
 
 task resume { spread(@cloth) }
 
 fn follow_another_tab() {
+  if not @ledger.holds(@cloth) { return spread(Stock.tray.cloth()) }
   if @ledger.draft(@cloth) != @bench.border { spread(@cloth) }
 }
 
 pub fn choose(next: Cloth) {
   if next == @cloth { return }
-  _ = @saved.change(it => it.choose(next))
+  if not @saved.change(it => it.choose(next)) {
+    return toasts.show("Another tab had thrown that cloth away.")
+  }
+
   spread(next)
 }
 
@@ -53,6 +57,11 @@ pub fn order(choices: Choices) {
   })
 
   if next != @cloth { spread(next) }
+}
+
+pub fn throw_away(unwanted: Cloth) {
+  @saved.change(it => it.throw_away(unwanted))
+  if unwanted == @cloth { spread(Stock.tray.cloth()) }
 }
 
 fn spread(next: Cloth) {
@@ -78,7 +87,7 @@ pub fn move_to(take next: Bench) {
 pub fn go_back_to_best() {
   print = @best_on_offer else return
   before = @bench.border
-  if not @saved.change(it => it.go_back_to(print, before)) { return report_missed_work() }
+  if not @saved.change(it => it.go_back_to(print, before)) { return report_missed_work(before.cloth) }
   @history.record(replace(edit @bench, Bench(print.border)))
   press.show(print)
 }
@@ -88,18 +97,20 @@ pub fn go_back_to_best() {
 fn save_draft(border: Border) -> Bool {
   before = @bench.border
   if @saved.change(it => it.keep_draft(border, before)) { return true }
-  report_missed_work()
+  report_missed_work(before.cloth)
   false
 }
 
-fn report_missed_work() {
-  toasts.show("Another tab had changed this cloth, so that move wasn't made.")
+fn report_missed_work(on: Cloth) {
+  deed = if @ledger.holds(on) { "changed this cloth" } else { "thrown that cloth away" }
+  toasts.show("Another tab had {deed}, so that move wasn't made.")
 }
 
 // Does nothing unless the border closes.
 pub fn stamp() {
   print = Print.of(@bench.border) else return
   @saved.change(it => it.keep_print(print))
+  if not @ledger.holds(print.border.cloth) { return report_missed_work(print.border.cloth) }
 
   // Saving may have brought another tab's border to the table.
   if print.border == @bench.border { press.start(print) }

@@ -4,7 +4,7 @@ import icons { Icon }
 import widgets/dialog
 import ../paint/scenes
 import ../rules/benches { Bench }
-import ../rules/cloths { Cloth, Stock }
+import ../rules/cloths { Cloth, Stock, is_in_stock }
 import ../state/panels
 import ../state/workshop
 import ./form { OrderForm }
@@ -21,7 +21,12 @@ pub view Shelf() {
         <button class="ghost end" on.click={panels.close()}>"Close"</button>
       </header>
       <div class="swatches">
-        for cloth in workshop.ledger.shelf() key cloth.name { <Swatch cloth={cloth}/> }
+        for cloth in workshop.ledger.shelf() key cloth.name {
+          <div>
+            <Swatch cloth={cloth}/>
+            if not is_in_stock(cloth.name) { <ThrowAway cloth={cloth}/> }
+          </div>
+        }
       </div>
       <footer>
         <button class="primary" on.click={panels.open(:form)}>
@@ -46,6 +51,26 @@ view Swatch(cloth: Cloth) {
     <canvas aria-hidden="true" on.mount={paint_swatch(element, cloth)}></canvas>
     <b>{cloth.label}</b>
     <small>"{cloth.width} × {cloth.height}" <Stars count={workshop.ledger.stars(cloth)}/></small>
+  </button>
+}
+
+view ThrowAway(cloth: Cloth) {
+  <button
+    class="ghost small"
+    aria-label="Throw away my {cloth.width} by {cloth.height} cloth"
+    on.click={
+      is_sure = await dialog.confirm(
+        "Throw away your {cloth.width} by {cloth.height} cloth?",
+        detail: "Its border, its best print and its stars go with it, and can't be brought back.",
+        accept: "Throw it away",
+        decline: "Keep it",
+        is_destructive: true,
+      )
+
+      if is_sure { workshop.throw_away(cloth) }
+    }
+  >
+    <Icon name={icons.trash_2}/>"Throw away"
   </button>
 }
 

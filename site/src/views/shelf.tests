@@ -1,0 +1,151 @@
+import json
+import test_tabs { BrowserTab, css, open_tab }
+import ../helpers {
+  click_at, my_sizes, on_table, open_form, open_ledger, order_size, saved_ledger, tallies,
+}
+import ../rules/borders { Border }
+import ../rules/helpers as samples { choices, finest_print, nth_choices }
+import ../rules/ledgers { Ledger }
+
+with test_tabs
+
+const tray_cloth = "Tray cloth, 30 by 22"
+
+fn throw_away(tab: BrowserTab, size: Str) {
+  for control in ["Cloths", "Throw away my {size} cloth", "Throw it away", "Close"] {
+    tab.click(control)
+  }
+}
+
+fn shelved(tab: BrowserTab) -> List<Text> {
+  tab.click("Cloths")
+  sizes = my_sizes(tab)
+  tab.click("Close")
+  sizes
+}
+
+test "a full shelf refuses a new cloth, opens an old one, and has room once that's thrown away" {
+  set_time_limit(5m)
+  var ledger = Ledger()
+  mine = List.filled_by(12, n => ledger.order(nth_choices(n)))
+  expect ledger.keep_draft(Bench(Border(mine[2])).add(:sprig).border, Border(mine[2]))
+  for cloth in mine[1..=3] { ledger.keep_print(finest_print(cloth)) }
+  expect ledger.choose(mine[0])
+  sizes = mine.map(it => "{it.width} × 30")
+
+  tab = open_ledger(ledger)
+  open_form(tab)
+  order_size(tab, "42", "30")
+  expect tab.has_text(css(".refusal"), "The shelf is full.") and saved_ledger(tab) == ledger
+  order_size(tab, "32", "30")
+  expect tallies(tab)[0] == "3 of 32"
+
+  throw_away(tab, "32 by 30")
+  expect on_table(tab) == tray_cloth and shelved(tab) == sizes[..2] + sizes[3..]
+  after = saved_ledger(tab)
+  expect after.shelf()
+    .all(it => after.draft(it) == ledger.draft(it) and after.best(it) == ledger.best(it))
+
+  open_form(tab)
+  tab.click("Wedding cloth")
+  order_size(tab, "32", "30")
+  expect tallies(tab) == ["0 of 32", "0 of 30", "0 of 32", "0 of 30"]
+  expect shelved(tab) == sizes[..2] + sizes[3..] + [sizes[2]]
+  tab.click("Cloths")
+  expect tab.name_of(css(".swatches > :last-child .stars")) == "0 of 3 stars"
+}
+
+// It has one cloth of mine, whose best print is being reworked: an elephant has been flipped.
+fn reworking() -> Ledger {
+  var ledger = Ledger()
+  cloth = ledger.order(choices(36, 26, 0, [:elephant, :marigold, :tendril, :sprig]))
+  print = finest_print(cloth)
+  ledger.keep_print(print)
+  expect ledger.keep_draft(Bench(print.border).choose_at(:bottom, 18).flip().border, Border(cloth))
+  expect ledger.choose(cloth)
+  ledger
+}
+
+test "only my own cloths can be thrown away, and only once I've said that I'm sure" {
+  set_time_limit(2m)
+  tab = open_ledger(reworking())
+  tab.click("Cloths")
+  expect tab.texts(css(".swatches .ghost")) == ["Throw away"]
+  for control in ["Throw away my 36 by 26 cloth", "Keep it"] { tab.click(control) }
+  expect my_sizes(tab) == ["36 × 26"] and saved_ledger(tab) == reworking()
+}
+
+test "throwing away a cloth sends just the tabs that show it to the tray cloth" {
+  set_time_limit(2m)
+  one = open_ledger(reworking())
+  other = open_tab("/")
+  for control in ["Cloths", css(".swatch-tea"), "Jasmine, 3 long"] { one.click(control) }
+  expect on_table(other) == "My cloth, 36 by 26"
+  throw_away(one, "36 by 26")
+  expect on_table(other) == tray_cloth and shelved(other).is_empty()
+  expect tallies(one)[0] == "3 of 29" and one.is_enabled("Undo")
+}
+
+test "two tabs that each order a cloth both get theirs, though one missed the other's" {
+  set_time_limit(2m)
+  tab = open_tab("/")
+  open_form(tab)
+  tab.store(:local, "ledger", json.encode(reworking()), is_heard: false)
+  order_size(tab, "31", "22")
+  expect on_table(tab) == "My cloth, 31 by 22" and shelved(tab) == ["36 × 26", "31 × 22"]
+  expect saved_ledger(tab).stars(reworking().last_chosen()) == 3
+}
+
+test "nothing is done to a cloth by a tab that missed its being thrown away" {
+  set_time_limit(5m)
+  (act, is_ordered_again) = each(
+    ("Lift", false),
+    ("Hint", false),
+    ("Undo", false),
+    ("Back to my best print", false),
+    ("Stamp the cloth", false),
+    ("Stamp the cloth", true),
+  )
+
+  tab = open_ledger(reworking())
+  click_at(tab, 18.0, 24.0)
+  for _ in 0..2 { tab.click("Flip") }
+  var theirs = saved_ledger(tab)
+  theirs.throw_away(theirs.last_chosen())
+  if is_ordered_again {
+    _ = theirs.order(choices(36, 26, 0, [:elephant, :marigold, :tendril, :sprig]))
+  }
+
+  tab.store(:local, "ledger", json.encode(theirs), is_heard: false)
+
+  tab.click(act)
+  expect tab.is_visible("Another tab had thrown that cloth away, so that move wasn't made.")
+  expect on_table(tab) == tray_cloth and tallies(tab)[0] == "21 of 30" and tab.is_disabled("Undo")
+  tab.reload()
+  expect saved_ledger(tab) == theirs and on_table(tab) == tray_cloth
+  expect shelved(tab).size == if is_ordered_again { 1 } else { 0 }
+}
+
+test "a cloth can't be taken from the shelf of a tab that missed its being thrown away" {
+  set_time_limit(2m)
+  tab = open_ledger(reworking())
+  for control in ["Cloths", css(".swatch-tea"), "Cloths"] { tab.click(control) }
+  var theirs = saved_ledger(tab)
+  theirs.throw_away(reworking().last_chosen())
+  tab.store(:local, "ledger", json.encode(theirs), is_heard: false)
+  tab.click(css(".swatch-mine"))
+  expect tab.is_visible("Another tab had thrown that cloth away.")
+  expect on_table(tab) == "Tea cloth, 29 by 24" and saved_ledger(tab) == theirs
+}
+
+test "a visit opens the tray cloth if the one that was left on the table would be refused" {
+  tab = open_ledger(reworking())
+  tab.store(
+    :local,
+    "ledger",
+    json.encode(reworking()).replace(`"tendril","sprig"]`, `"sprig"]`),
+    is_heard: false,
+  )
+  tab.reload()
+  expect on_table(tab) == tray_cloth and shelved(tab).is_empty()
+}
