@@ -53,7 +53,7 @@ main:has(.back-to-best) .toasts { --toasts-inset: auto 1rem 4rem auto }
     radial-gradient(#65503f, #362923);
 }
 
-.spread { position: relative; container-type: inline-size; width: min(100cqw - 3rem, (100cqh - 3rem) * var(--ratio)) }
+.spread { position: relative; container: spread / inline-size; width: min(100cqw - 3rem, (100cqh - 3rem) * var(--ratio)) }
 
 #cloth {
   display: block;
@@ -72,6 +72,7 @@ main:has(.back-to-best) .toasts { --toasts-inset: auto 1rem 4rem auto }
 .report {
   position: absolute;
   inset: 0;
+  container: field / size;
   display: grid;
   grid-template:
     max-content minmax(min-content, 1fr) max-content /
@@ -231,11 +232,11 @@ dialog.help { width: 49rem; max-width: calc(100vw - 1.5rem) }
 
 /* The tags shrink with the cloth, until a corner's is only a tick or a cross. */
 
-@container (width < 44rem) {
+@container spread (width < 44rem) {
   .report .tag { min-width: 0; min-height: 0; font-size: 0.68rem; line-height: 1.2 }
 }
 
-@container (width < 34rem) {
+@container spread (width < 34rem) {
   .report { gap: 0.2rem }
   .report .edge { padding-inline: 0.4em; word-spacing: -0.12em }
   .report .corner { padding: 0.1em; white-space: nowrap }
@@ -243,8 +244,14 @@ dialog.help { width: 49rem; max-width: calc(100vw - 1.5rem) }
   .edge svg { display: none }
   .corner:not(.good, .bad) { opacity: 0 }
   .corner .verdict { position: absolute; width: 1px; overflow: hidden; clip-path: inset(50%) }
-  .advice { max-width: calc(100% - 3.6rem); padding: 0.3rem 0.5rem; font-size: max(0.75rem, 3cqw); line-height: 1.2 }
+  .advice { max-width: calc(100% - 3.6rem); padding: 0.3rem 0.5rem; font-size: max(0.75rem, 3cqw * var(--units) / (var(--units) - 10.7)); line-height: 1.2 }
   .advice p { margin: 0 }
+}
+
+/* A wide, low cloth on a phone has the least room inside its border. */
+
+@container field (height < 8.25rem) {
+  .report .edge { padding-block: 0.1em; padding-inline: 0.3em; font-size: 0.63rem }
 }
 
 /* A narrow window has one column, with the tools and the tray just under the cloth. */

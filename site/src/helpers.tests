@@ -3,7 +3,8 @@
 import json
 import test_tabs { BrowserTab, TestColor, css, open_blank_tab }
 import ./rules/borders { Border }
-import ./rules/cloths { Cloth, Side }
+import ./rules/cloths { Cloth, Side, is_in_stock }
+import ./rules/helpers as samples { choices }
 import ./rules/ledgers { Ledger }
 
 pub const wood_vine = "b5e07a"
@@ -13,6 +14,11 @@ pub const loose_end = "ff3b30"
 // Opens the page as it would be if this border had been left on the table.
 pub fn open_with(border: Border) -> BrowserTab {
   var ledger = Ledger()
+  cloth = border.cloth
+  if not is_in_stock(cloth.name) {
+    expect ledger.order(choices(cloth.width, cloth.height, cloth.gaps, cloth.offered())) == cloth
+  }
+
   expect ledger.choose(border.cloth)
   expect ledger.keep_draft(border, ledger.draft(border.cloth))
   open_ledger(ledger)

@@ -3,6 +3,7 @@ import ./benches { Bench }
 import ./blocks { Block }
 import ./borders { Border }
 import ./cloths { Cloth, Gaps, Side, Stock, known_side }
+import ./ledgers { Ledger }
 import ./orders { Choices, Dimensions }
 import ./prints { Print }
 import ./rows { Laid }
@@ -95,4 +96,10 @@ pub fn nth_choices(n: Int) -> Choices {
 pub fn finest_print(cloth: Cloth) -> Print {
   finest = searches.finest(Border(cloth)) else panic("no border fits")
   Print.of(finest) else panic("it doesn't close")
+}
+
+// The first cloth that anyone orders, with every block and two gaps.
+pub fn made_with_everything(width: Int, height: Int) -> Cloth {
+  var ledger = Ledger()
+  ledger.order(choices(width, height, 2, Block.all))
 }

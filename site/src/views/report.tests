@@ -2,6 +2,7 @@ import test_tabs { BrowserTab, css, open_tab }
 import ../helpers { joins, open_with, tallies }
 import ../rules/borders { known_border }
 import ../rules/cloths { Cloth, Stock }
+import ../rules/helpers as samples { finest_print, made_with_everything }
 import ../rules/rows { Laid }
 
 with test_tabs
@@ -55,10 +56,31 @@ const windows: List<(Int, Int)> = [
 
 test "in any window, the longest labels keep clear of each other and of the blocks" {
   set_time_limit(3m)
-  cloth = each(Stock.all).cloth()
+  expect_longest_labels_clear(each(Stock.all).cloth())
+}
+
+test "so they do on the smallest, the widest and the largest cloths that can be ordered" {
+  set_time_limit(3m)
+  (width, height) = each((22, 22), (30, 22), (33, 22), (48, 32), (48, 48))
+  expect_longest_labels_clear(made_with_everything(width, height))
+}
+
+test "so does the button that stamps a small cloth" {
+  set_time_limit(3m)
+  cloth = made_with_everything(each(22, 33), 22)
+  tab = open_with(finest_print(cloth).border)
+  expect tab.is_visible("Stamp the cloth")
+  expect_labels_clear(tab, cloth)
+}
+
+fn expect_longest_labels_clear(cloth: Cloth) {
   tab = open_with(wordiest_border(cloth))
   expect joins(tab).all(join => join == "Two-headed elephant")
   expect tallies(tab).all(tally => tally.contains("gap") == (cloth.gaps > 0))
+  expect_labels_clear(tab, cloth)
+}
+
+fn expect_labels_clear(tab: BrowserTab, cloth: Cloth) {
   for (width, height) in windows {
     tab.resize(width, height)
     expect_labels_apart(tab)
