@@ -155,6 +155,12 @@ main:has(.back-to-best) .toasts { --toasts-inset: auto 1rem 4rem auto }
 .blocks button:hover .face { translate: 0 -3px }
 .tray p { font-size: 0.8rem; color: var(--faded) }
 
+/* A long list of blocks shrinks to fit the panel. */
+@media (width >= 56rem) {
+  .blocks:has(> :nth-child(8)) { row-gap: 0.5rem }
+  .blocks:has(> :nth-child(8)) .face { height: clamp(3rem, 6dvh, 4.25rem) }
+}
+
 .carried { position: fixed; translate: -50% -50%; rotate: -4deg; pointer-events: none }
 .carried.flipped { scale: -1 1 }
 
