@@ -106,9 +106,12 @@ pub type Refusal = shelf_full | no_border(nearest: Dimensions?)
 
 // Puts a new cloth at the end of the shelf, unless one has already been made with these choices.
 pub fn Ledger.order(edit self, choices: Choices) -> Cloth {
-  mine = @mine()
-  if mine.first_where(cloth => choices.describe(cloth)) is some(same) { return same }
-  if mine.size >= most_made { fail Refusal.shelf_full }
+  for name, ordered in @made {
+    if ordered == choices and @made_cloth(name) is some(same) { return same }
+  }
+
+  // Counting the cloths takes a search for each, so the orders are counted first.
+  if @made.size >= most_made and @mine().size >= most_made { fail Refusal.shelf_full }
 
   // The count may have been damaged, and a new cloth mustn't come by another's work.
   var number = @last_number +% 1
