@@ -84,13 +84,14 @@ pub fn Border.closes(self) -> Bool {
 
 // Each elephant has room at both of its ends, whichever corner it's nearer to.
 pub spec fn has_whole_elephants(row: Row) -> Bool {
-  every laid in row.laid {
-    if laid.block.figure is :elephants(_, tail_room, head_room) {
-      beyond = row.length - laid.at - laid.block.length
-      (behind, ahead) = if laid.is_flipped { (beyond, laid.at) } else { (laid.at, beyond) }
-      behind >= tail_room and ahead >= head_room
-    }
-  }
+  every laid in row.laid { has_room(laid, row.length) }
+}
+
+pub spec fn has_room(laid: Laid, side_length: Int) -> Bool {
+  :elephants(_, tail_room, head_room) = laid.block.figure else return true
+  beyond = side_length - laid.at - laid.block.length
+  (behind, ahead) = if laid.is_flipped { (beyond, laid.at) } else { (laid.at, beyond) }
+  behind >= tail_room and ahead >= head_room
 }
 
 pub proof fn closed_borders_have_whole_elephants(border: Border, side: Side) {

@@ -1,5 +1,6 @@
 // The best ways to fill one side, from half a rosette at one corner to half a rosette at the other.
-import ./blocks { Block }
+import ./blocks { Block, Lane }
+import ./borders
 import ./cloths { Gaps, Length }
 import ./corners { is_cut_through_heart }
 import ./prints { is_whole }
@@ -22,26 +23,98 @@ pub fn Aim.worth(self, laid: Laid) -> Int {
   elephant_worth * marchers + (if @laid.has(laid) { 1 } else { 0 })
 }
 
+pub spec fn Aim.total(self, laid: [Laid]) -> Int { laid.sum(it => @worth(it)) }
+
+// These blocks fill the side from half of the `first` flower to half of the `last`.
+pub spec fn Aim.is_run(self, laid: [Laid], first: Block, last: Block) -> Bool {
+  laid.first() is some(head)
+    and head.block == first
+    and corners.is_halved(head)
+    and @is_ending(laid, last, @gaps - head.at)
+}
+
+// These blocks carry the vine to half of the `last` flower, with no more than this many gaps among
+// or after them, and no elephant cut.
+pub spec fn Aim.is_ending(self, laid: [Laid], last: Block, gaps: Int) -> Bool {
+  claim if result {
+    laid.last()?.block == last and @blocks.has(last) and last.figure is :flower(_, _, _)
+  }
+
+  head = laid.first() else return false
+  beyond = @length - head.at - head.block.length
+  if not (0 <= gaps <= @gaps and @blocks.has(head.block) and head.at >= 0 and beyond >= 0) {
+    return false
+  }
+
+  if not borders.has_room(head, @length) { return false }
+  next = laid.get(1) else return head.block == last and beyond <= gaps and ends_halved(head, beyond)
+  gap = next.at - head.at - head.block.length
+  0 <= gap <= 1 and head.exit() == next.entry() and @is_ending(laid[1..], last, gaps - gap)
+}
+
+// A corner that's this far beyond the block has its diagonal through the flower's heart.
+spec fn ends_halved(laid: Laid, beyond: Int) -> Bool {
+  laid.block.figure is :flower(along, depth, _)
+    and depth == beyond + if laid.is_flipped { along } else { laid.block.length - along }
+}
+
+// Every block that's on offer, facing each way.
+fn Aim.candidates(self, at: Int) -> List<Laid> {
+  claim every laid: Laid {
+    if laid.at == at and @blocks.has(laid.block) { result.has(laid) }
+  }
+
+  offered = @blocks.keys()
+  offered.map(block => Laid { block, at })
+    + offered.map(block => Laid { block, at, is_flipped: true })
+}
+
 // The blocks along a whole side, and what they're worth together.
 pub data Run { laid: List<Laid>, worth: Int }
 
 // The best run between each two flowers, by the last and then the first.
 pub type Survey { pub readonly aim: Aim, runs: List<List<Run?>> }
+  claim @runs.size == Block.all.size
+  claim every last: Block { are_best(@aim, last, @runs[Int(last)]) }
+
+// No run to that flower is overlooked, or is worth more than the one that's listed.
+spec fn are_best(aim: Aim, last: Block, runs: [Run?]) -> Bool {
+  runs.size == Block.all.size and every first: Block { is_best(aim, first, last, runs[Int(first)]) }
+}
+
+pub spec fn is_best(aim: Aim, first: Block, last: Block, run: Run?) -> Bool {
+  every rival: List<Laid> {
+    if aim.is_run(rival, first, last) { run is some(it) and it.worth >= aim.total(rival) }
+  }
+}
 
 pub fn Survey.new(take aim: Aim) -> Survey {
+  claim identical(result.aim, old aim)
+
   runs = Block.all.map(last => runs_to(aim, last))
   Survey { aim, runs }
 }
 
-pub fn Survey.run(self, first: Block, last: Block) -> read Run? { @runs[Int(last)][Int(first)] }
+pub fn Survey.run(self, first: Block, last: Block) -> read Run? {
+  claim is_best(@aim, first, last, result)
+
+  @runs[Int(last)][Int(first)]
+}
 
 fn runs_to(aim: Aim, last: Block) -> List<Run?> {
+  claim are_best(aim, last, result)
+
   if last.figure is not :flower(_, _, _) or not aim.blocks.has(last) {
     return List.filled(Block.all.size, none)
   }
 
   var chart = Chart { aim, last }
-  for _ in 0..aim.length { chart.steps.push(chart.best_steps()) }
+  for distance in 0..aim.length {
+    invariant chart.steps.size == distance and identical(chart.aim, aim) and chart.last == last
+
+    chart.steps.push(chart.best_steps())
+  }
+
   Block.all.map(first => chart.run_from(first))
 }
 
@@ -50,21 +123,52 @@ fn runs_to(aim: Aim, last: Block) -> List<Run?> {
 data Step { laid: Laid, gaps: Gaps, worth: Int }
 
 // The best step from one mark, by the lane that it starts in and then by its gaps.
-type Steps = [[Step?; 3]; 3]
+type Steps = List<List<Step?>>
 
 // It's worked out backward from the `last` flower, so `steps` goes by the distance to that corner.
 type Chart { aim: Aim, last: Block, steps: List<Steps> = [] }
+  claim every distance, best in @steps { are_best_steps(@aim, @last, distance, best) }
+
+spec fn are_best_steps(aim: Aim, last: Block, distance: Int, best: Steps) -> Bool {
+  best.size == 3 and (every by_gaps in best { by_gaps.size == 3 }) and every laid: Laid {
+    every gaps: Gaps {
+      if laid.at == aim.length - distance {
+        beats(aim, last, laid, gaps, best[laid.entry() - 1][gaps])
+      }
+    }
+  }
+}
+
+// The step is worth as much as any ending that starts with that block.
+spec fn beats(aim: Aim, last: Block, laid: Laid, gaps: Int, step: Step?) -> Bool {
+  every rival: List<Laid> {
+    if rival.first() == laid and aim.is_ending(rival, last, gaps) {
+      step is some(it) and it.worth >= aim.total(rival)
+    }
+  }
+}
 
 // The best steps from the next mark that hasn't been charted.
 fn Chart.best_steps(self) -> Steps {
-  var best: Steps = [[none; 3]; 3]
-  for block in @aim.blocks {
-    for is_flipped in [false, true] {
-      laid = Laid { block, at: @aim.length - @steps.size, is_flipped }
-      for gaps in 0..=@aim.gaps {
-        best[laid.entry() - 1][gaps] = better(best[laid.entry() - 1][gaps], @step(laid, gaps))
-      }
+  claim are_best_steps(@aim, @last, @steps.size, result)
+
+  candidates = @aim.candidates(@aim.length - @steps.size)
+  List.filled_by(3, row => List.filled_by(3, gaps => @best_step(candidates, row + 1, gaps)))
+}
+
+fn Chart.best_step(self, candidates: [Laid], lane: Lane, gaps: Gaps) -> Step? {
+  claim every laid in candidates {
+    if laid.entry() == lane { beats(@aim, @last, laid, gaps, result) }
+  }
+
+  if gaps > @aim.gaps { return none }
+  var best: Step? = none
+  for i, laid in candidates {
+    invariant every it in candidates[..i] {
+      if it.entry() == lane { beats(@aim, @last, it, gaps, best) }
     }
+
+    if laid.entry() == lane { best = better(best, @step(laid, gaps)) }
   }
 
   best
@@ -72,6 +176,8 @@ fn Chart.best_steps(self) -> Steps {
 
 // This is none if the side can't be finished from that block.
 fn Chart.step(self, laid: Laid, gaps: Gaps) -> Step? {
+  claim beats(@aim, @last, laid, gaps, result)
+
   beyond = @aim.length - laid.end()
   if beyond < 0 or not is_whole(laid, @aim.length) { return none }
   is_last =
@@ -89,6 +195,8 @@ fn Chart.step_after(self, laid: Laid, gaps: Gaps) -> Step? {
 }
 
 fn Chart.run_from(self, first: Block) -> Run? {
+  claim is_best(@aim, first, @last, result)
+
   if not @aim.blocks.has(first) { return none }
   var best: Step? = none
   for at in 0..=@aim.gaps {

@@ -87,7 +87,10 @@ pub fn move_to(take next: Bench) {
 pub fn go_back_to_best() {
   print = @best_on_offer else return
   before = @bench.border
-  if not @saved.change(it => it.go_back_to(print, before)) { return report_missed_work(before.cloth) }
+  if not @saved.change(it => it.go_back_to(print, before)) {
+    return report_missed_work(before.cloth)
+  }
+
   @history.record(replace(edit @bench, Bench(print.border)))
   press.show(print)
 }
