@@ -57,6 +57,8 @@ claim every block: Block {
   if block.figure is :flower(along, depth, _) { block.vine_halves(along) == 2 * depth }
 }
 
+pub fn Block.is_flower(self) -> Bool { @figure is :flower(_, _, _) }
+
 pub fn Block.elephant_count(self) -> Int {
   if @figure is :elephants(count, _, _) { count } else { 0 }
 }

@@ -63,7 +63,7 @@ pub fn lesser_border() -> Border {
 }
 
 // How many of one border's blocks lie just the same in another.
-pub fn kept(mine: Border, other: Border) -> Int {
+pub fn still_lying(mine: Border, other: Border) -> Int {
   Side.all.sum(side => mine.row(side).laid.count(laid => other.row(side).laid.has(laid)))
 }
 

@@ -1,7 +1,7 @@
 import ./blocks { Block }
 import ./borders { known_border }
 import ./cloths { Gaps, Side, Stock }
-import ./helpers { Muddle, kept, lesser_border, muddled, own_border, palace_but_one }
+import ./helpers { Muddle, lesser_border, muddled, own_border, palace_but_one, still_lying }
 import ./orders { Choices, Dimensions }
 import ./prints { Print }
 
@@ -72,7 +72,8 @@ test "a hint takes nothing from a border that only lacks some blocks" (
 test "each hint brings a border a block nearer to three stars" (stock: Stock, muddle: Muddle) {
   before = muddled(stock.cloth(), muddle)
   if hinted(before) is some(after) {
-    expect kept(after.border, goal(after.border)) == kept(before.border, goal(before.border)) + 1
+    expect still_lying(after.border, goal(after.border))
+      == still_lying(before.border, goal(before.border)) + 1
   }
 }
 

@@ -89,10 +89,15 @@ pub fn Print.stars(self) -> Stars {
 
 pub fn earns_three_stars(border: Border) -> Bool { Print.of(border)?.stars() == 3 }
 
-spec fn has_rosettes(border: Border) -> Bool {
+pub spec fn has_rosettes(border: Border) -> Bool {
   opaque
 
   every side: Side { border.join(side) == :rosette }
+}
+
+pub proof fn each_corner_has_a_rosette(border: Border, side: Side) {
+  require has_rosettes(border)
+  claim border.join(side) == :rosette
 }
 
 spec fn has_herd(border: Border) -> Bool {
@@ -101,11 +106,11 @@ spec fn has_herd(border: Border) -> Bool {
   any is_flipped: Bool { elephants_facing(border, is_flipped) >= border.cloth.herd }
 }
 
-spec fn elephants_facing(border: Border, is_flipped: Bool) -> Int {
+pub spec fn elephants_facing(border: Border, is_flipped: Bool) -> Int {
   Side.all.sum(side => elephants_along(border.row(side), is_flipped))
 }
 
-spec fn elephants_along(row: Row, is_flipped: Bool) -> Int {
+pub spec fn elephants_along(row: Row, is_flipped: Bool) -> Int {
   opaque
 
   row.laid.filter(it => it.is_flipped == is_flipped).sum(it => it.block.elephant_count())
@@ -139,7 +144,15 @@ pub fn rosettes(border: Border) -> Int {
 }
 
 // How many whole elephants march the same way around, counting whichever way has more.
-pub fn procession(border: Border) -> Int { max(marching(border, false), marching(border, true)) }
+pub fn procession(border: Border) -> Int {
+  claim if border.closes() { result == longest_procession(border) }
+
+  max(marching(border, false), marching(border, true))
+}
+
+pub spec fn longest_procession(border: Border) -> Int {
+  max(elephants_facing(border, false), elephants_facing(border, true))
+}
 
 fn marching(border: Border, is_clockwise: Bool) -> Int {
   claim if border.closes() { result == elephants_facing(border, is_clockwise) }

@@ -1,21 +1,67 @@
 // The search for a cloth's finest border, among those that close with four rosettes.
 import ./blocks { Block }
 import ./borders { Border }
-import ./cloths { Gaps, Length, Side, longest_side, shortest_side }
+import ./cloths { Cloth, Gaps, Length, Side, longest_side, shortest_side }
 import ./prints
-import ./rows { Laid }
+import ./rows { Laid, Row }
 import ./surveys { Aim, Survey, elephant_worth }
+
+part proofs/searches
 
 // It has as many elephants marching one way as any, and of those it keeps the most of this border's
 // blocks. This is none if no border of the cloth closes with four rosettes.
 pub fn finest(border: Border) -> Border? {
-  counterclockwise = best_ring_near(border, false)
-  clockwise = best_ring_near(border, true)
-  ring = try better(counterclockwise, clockwise)
+  claim if result is some(found) { identical(found.cloth, border.cloth) and is_fine(found) }
+  claim every rival: Border {
+    if is_fine(rival) and are_alike(rival.cloth, border.cloth) {
+      result is some(found) and merit(rival, border) <= merit(found, border)
+    }
+  }
+
+  best = better(best_ring_near(border, false), best_ring_near(border, true))
+  ring = try best
   found = Border.of(border.cloth, side => ring.sides[Int(side)])
-  if not found.closes() or prints.rosettes(found) != 4 { panic("each run carries the vine") }
+
+  // The proofs show that no border beats the ring, and this that the ring is all that it seems.
+  is_sound = found.closes()
+    and prints.rosettes(found) == 4
+    and elephant_worth * prints.procession(found) + kept(border, found) >= ring.worth
+  if not is_sound {
+    panic("each run is worth what it says, and carries the vine")
+  }
+
   found
 }
+
+pub spec fn is_fine(border: Border) -> Bool { border.closes() and prints.has_rosettes(border) }
+
+// The same borders fit both.
+pub spec fn are_alike(one: Cloth, other: Cloth) -> Bool {
+  one.width == other.width
+    and one.height == other.height
+    and has_supplies(one, other.gaps, other.blocks)
+}
+
+pub spec fn has_supplies(cloth: Cloth, gaps: Gaps, blocks: Set<Block>) -> Bool {
+  cloth.gaps == gaps and every block: Block { cloth.offers(block) == blocks.has(block) }
+}
+
+pub spec fn merit(border: Border, mine: Border) -> Int {
+  elephant_worth * prints.longest_procession(border) + kept(mine, border)
+}
+
+// How many of one border's blocks lie just the same in another.
+pub fn kept(mine: Border, other: Border) -> Int {
+  claim result < elephant_worth
+
+  prove every side: Side { other.row(side).laid.size <= longest_side } by {
+    blocks_are_few(other.row(side))
+  }
+
+  Side.all.sum(side => shared(other.row(side).laid, mine.row(side).laid))
+}
+
+pub fn shared(one: [Laid], other: [Laid]) -> Size { one.count(laid => other.has(laid)) }
 
 // A bare side of every length, surveyed once so that any size of cloth can be tried quickly. The
 // surveys go by which way the elephants march, and then by length.
@@ -24,8 +70,22 @@ pub type Atlas {
   pub readonly blocks: Set<Block>,
   surveys: List<List<Survey>>,
 }
+  claim @surveys.size == 2
+  claim every way, by_length in @surveys {
+    by_length.size == longest_side - shortest_side + 1 and every i, it in by_length {
+      identical(it.aim, Aim {
+        length: shortest_side + i,
+        gaps: @gaps,
+        blocks: @blocks,
+        is_clockwise: way == 1,
+        laid: [],
+      })
+    }
+  }
 
 pub fn Atlas.new(gaps: Gaps, blocks: Set<Block>) -> Atlas {
+  claim result.gaps == gaps and identical(result.blocks, blocks)
+
   surveys = [false, true].map(is_clockwise => {
     List.filled_by(longest_side - shortest_side + 1, i => {
       Survey(Aim { length: shortest_side + i, gaps, blocks, is_clockwise, laid: [] })
@@ -37,26 +97,76 @@ pub fn Atlas.new(gaps: Gaps, blocks: Set<Block>) -> Atlas {
 
 // Whether a border of this size can close with four rosettes and an elephant.
 pub fn Atlas.has_room_for_an_elephant(self, width: Length, height: Length) -> Bool {
-  @surveys.any(by_length => {
-    long = by_length[width - shortest_side]
-    short = by_length[height - shortest_side]
-    best_ring(long, short, long, short) is some(ring) and ring.worth >= elephant_worth
-  })
+  claim every rival: Border {
+    if @covers(rival, width, height) and prints.longest_procession(rival) > 0 { result }
+  }
+
+  @has_room_for_one(width, height, false) or @has_room_for_one(width, height, true)
+}
+
+fn Atlas.has_room_for_one(self, width: Length, height: Length, is_clockwise: Bool) -> Bool {
+  claim every rival: Border {
+    if @covers(rival, width, height) and prints.elephants_facing(rival, is_clockwise) > 0 { result }
+  }
+
+  by_length = @surveys[if is_clockwise { 1 } else { 0 }]
+  long = by_length[width - shortest_side]
+  short = by_length[height - shortest_side]
+  best = best_ring(long, short, long, short)
+  prove every rival: Border {
+    if @covers(rival, width, height) and prints.elephants_facing(rival, is_clockwise) > 0 {
+      best is some(ring) and ring.worth >= elephant_worth
+    }
+  } by {
+    no_border_beats_the_ring(best, long, short, long, short, rival, is_clockwise)
+  }
+
+  best is some(ring) and ring.worth >= elephant_worth
+}
+
+pub spec fn Atlas.covers(self, border: Border, width: Int, height: Int) -> Bool {
+  is_fine(border)
+    and border.cloth.width == width
+    and border.cloth.height == height
+    and has_supplies(border.cloth, @gaps, @blocks)
 }
 
 // Four runs whose flowers match at the corners, in the order of `Side`.
 data Ring { sides: [List<Laid>; 4], worth: Int }
 
 fn best_ring_near(border: Border, is_clockwise: Bool) -> Ring? {
-  best_ring(
-    survey(border, :bottom, is_clockwise),
-    survey(border, :right, is_clockwise),
-    survey(border, :top, is_clockwise),
-    survey(border, :left, is_clockwise),
-  )
+  claim every rival: Border {
+    if is_fine(rival) and are_alike(rival.cloth, border.cloth) {
+      result is some(ring)
+        and ring.worth
+          >= elephant_worth * prints.elephants_facing(rival, is_clockwise) + kept(border, rival)
+    }
+  }
+
+  bottom = survey(border, :bottom, is_clockwise)
+  right = survey(border, :right, is_clockwise)
+  top = survey(border, :top, is_clockwise)
+  left = survey(border, :left, is_clockwise)
+  best = best_ring(bottom, right, top, left)
+  prove every rival: Border {
+    if is_fine(rival) and are_alike(rival.cloth, border.cloth) {
+      best is some(ring)
+        and ring.worth
+          >= elephant_worth * prints.elephants_facing(rival, is_clockwise) + kept(border, rival)
+    }
+  } by {
+    no_border_beats_the_ring(best, bottom, right, top, left, rival, is_clockwise)
+  }
+
+  best
 }
 
 fn survey(border: Border, side: Side, is_clockwise: Bool) -> Survey {
+  claim result.aim.laid == border.row(side).laid
+  claim every rival: Border {
+    if are_alike(rival.cloth, border.cloth) { suits(result.aim, rival, side, is_clockwise) }
+  }
+
   cloth = border.cloth
   Survey(Aim {
     length: cloth.length(side),
@@ -67,23 +177,35 @@ fn survey(border: Border, side: Side, is_clockwise: Bool) -> Survey {
   })
 }
 
-// Tries every flower in every corner.
+// The flower in each corner, in the order of the sides that start there.
+type Flowers = (Block, Block, Block, Block)
+
+fn every_choice_of_flowers() -> List<Flowers> {
+  claim every it: Flowers {
+    if are_flowers(it) { result.has(it) }
+  }
+
+  all = Block.all.filter(block => block.is_flower())
+  all.flat_map(a => all.flat_map(b => all.flat_map(c => all.map(d => (a, b, c, d)))))
+}
+
 fn best_ring(bottom: Survey, right: Survey, top: Survey, left: Survey) -> Ring? {
+  claim every it: Flowers {
+    if are_flowers(it) { beats(result, bottom, right, top, left, it) }
+  }
+
   var best: Ring? = none
-  for bottom_left in Block.all {
-    for bottom_right in Block.all {
-      first = bottom.run(bottom_left, bottom_right) else continue
-      for top_right in Block.all {
-        second = right.run(bottom_right, top_right) else continue
-        for top_left in Block.all {
-          third = top.run(top_right, top_left) else continue
-          fourth = left.run(top_left, bottom_left) else continue
-          worth = first.worth + second.worth + third.worth + fourth.worth
-          if best is some(ring) and ring.worth >= worth { continue }
-          best = Ring { sides: [first.laid, second.laid, third.laid, fourth.laid], worth }
-        }
-      }
-    }
+  choices = every_choice_of_flowers()
+  for i, flowers in choices {
+    invariant every it in choices[..i] { beats(best, bottom, right, top, left, it) }
+
+    first = bottom.run(flowers.0, flowers.1) else continue
+    second = right.run(flowers.1, flowers.2) else continue
+    third = top.run(flowers.2, flowers.3) else continue
+    fourth = left.run(flowers.3, flowers.0) else continue
+    worth = first.worth + second.worth + third.worth + fourth.worth
+    if best is some(ring) and ring.worth >= worth { continue }
+    best = Ring { sides: [first.laid, second.laid, third.laid, fourth.laid], worth }
   }
 
   best

@@ -2,7 +2,7 @@ import random
 import ./borders { known_border }
 import ./cloths { Cloth, Stock }
 import ./corners
-import ./helpers { kept, muddled }
+import ./helpers { muddled, still_lying }
 import ./rows { Row }
 import ./sides
 
@@ -74,7 +74,7 @@ fn plainly_finest(mine: Border) -> (Int, Int)? {
     }
 
     for border in borders.filter(it => it.closes() and prints.rosettes(it) == 4) {
-      scores.push((prints.procession(border), kept(mine, border)))
+      scores.push((prints.procession(border), still_lying(mine, border)))
     }
   }
 
@@ -110,7 +110,7 @@ test "the search does as well as trying every row" {
     )
     mine = muddled(cloth, muddle).border
     best = plainly_finest(mine)
-    expect finest(mine).map(it => (prints.procession(it), kept(mine, it))) == best
+    expect finest(mine).map(it => (prints.procession(it), still_lying(mine, it))) == best
     if best is none { without_borders += 1 } else if best?.0 != 0 { with_elephants += 1 }
   }
 

@@ -37,7 +37,7 @@ pub spec fn Aim.is_run(self, laid: [Laid], first: Block, last: Block) -> Bool {
 // or after them, and no elephant cut.
 pub spec fn Aim.is_ending(self, laid: [Laid], last: Block, gaps: Int) -> Bool {
   claim if result {
-    laid.last()?.block == last and @blocks.has(last) and last.figure is :flower(_, _, _)
+    laid.last()?.block == last and @blocks.has(last) and last.is_flower()
   }
 
   head = laid.first() else return false
@@ -53,7 +53,7 @@ pub spec fn Aim.is_ending(self, laid: [Laid], last: Block, gaps: Int) -> Bool {
 }
 
 // A corner that's this far beyond the block has its diagonal through the flower's heart.
-spec fn ends_halved(laid: Laid, beyond: Int) -> Bool {
+pub spec fn ends_halved(laid: Laid, beyond: Int) -> Bool {
   laid.block.figure is :flower(along, depth, _)
     and depth == beyond + if laid.is_flipped { along } else { laid.block.length - along }
 }
@@ -104,9 +104,7 @@ pub fn Survey.run(self, first: Block, last: Block) -> read Run? {
 fn runs_to(aim: Aim, last: Block) -> List<Run?> {
   claim are_best(aim, last, result)
 
-  if last.figure is not :flower(_, _, _) or not aim.blocks.has(last) {
-    return List.filled(Block.all.size, none)
-  }
+  if not last.is_flower() or not aim.blocks.has(last) { return List.filled(Block.all.size, none) }
 
   var chart = Chart { aim, last }
   for distance in 0..aim.length {
