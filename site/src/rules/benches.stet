@@ -79,7 +79,9 @@ pub fn Bench.lay(self, wanted: Laid) -> Bench {
     result.chosen_block() is some(laid) and is_same_carving(laid, wanted)
   }
 
-  claim if succeeds and @row().has_place_for(wanted) { result.chosen_block() == wanted }
+  claim if succeeds and @row().has_place_for(wanted) {
+    result.chosen_block() == wanted and every it in @row().laid { result.row().laid.has(it) }
+  }
 
   var row = copy @row()
   index = row.lay(wanted) else fail NoRoom { block: wanted.block, side: @side, bare: row.bare() }
@@ -104,6 +106,9 @@ pub fn Bench.lay_over(self, wanted: Laid) -> Bench {
   require 0 <= wanted.at and wanted.end() <= @row().length
   claim result.differs_only_on(@side, self)
   claim result.chosen_block() == wanted
+  claim every it in @row().laid {
+    if is_clear_of(it, wanted) { result.row().laid.has(it) }
+  }
 
   var cleared = self
   for unit in wanted.at..wanted.end() {
@@ -112,10 +117,18 @@ pub fn Bench.lay_over(self, wanted: Laid) -> Bench {
       unit == wanted.at or it.end() <= wanted.at or unit <= it.at
     }
 
+    invariant every it in @row().laid {
+      if is_clear_of(it, wanted) { cleared.row().laid.has(it) }
+    }
+
     cleared = cleared.choose_at(@side, unit).lift()
   }
 
   cleared.lay(wanted) catch _ { panic("its place has been cleared") }
+}
+
+pub spec fn is_clear_of(one: Laid, other: Laid) -> Bool {
+  one.at + one.block.length <= other.at or other.at + other.block.length <= one.at
 }
 
 pub fn Bench.lift(self) -> Bench {

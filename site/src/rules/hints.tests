@@ -1,6 +1,6 @@
 import ./blocks { Block }
 import ./borders { known_border }
-import ./cloths { Gaps, Side, Stock }
+import ./cloths { Gaps, Stock }
 import ./helpers { Muddle, lesser_border, muddled, own_border, palace_but_one, still_lying }
 import ./orders { Choices, Dimensions }
 import ./prints { Print }

@@ -4,7 +4,7 @@ import json { Json }
 import ./borders { Border }
 import ./cloths { Cloth, Side, Stock, is_in_stock, opening_side }
 import ./orders { Choices, Dimensions, nearest_size, tailored }
-import ./prints { Print, Stars }
+import ./prints { Print, Stars, can_earn_three_stars }
 import ./rows { Laid }
 
 // The blocks along each side, in the order of `Side`.
@@ -66,9 +66,22 @@ fn read_side(saved: json.Node) -> List<Laid> {
 }
 
 // The eight in stock, and then those that were made to measure.
-pub fn Ledger.shelf(self) -> List<Cloth> { Stock.all.map(stock => stock.cloth()) + @mine() }
+pub fn Ledger.shelf(self) -> List<Cloth> {
+  claim every stock: Stock { result[Int(stock)] == stock.cloth() }
 
-fn Ledger.mine(self) -> List<Cloth> { @made.keys().filter_map(name => @made_cloth(name)) }
+  // Each of mine can earn three stars. The build works that out for the eight.
+  claim every cloth in result[Stock.all.size..] { can_earn_three_stars(cloth) }
+
+  Stock.all.map(stock => stock.cloth()) + @mine()
+}
+
+fn Ledger.mine(self) -> List<Cloth> {
+  claim every cloth in result { can_earn_three_stars(cloth) }
+
+  var mine = List<Cloth>()
+  for name, _ in @made { mine.push(@made_cloth(name) else continue) }
+  mine
+}
 
 // This is none unless the order that's saved under this name would be taken.
 fn Ledger.made_cloth(self, name: Str) -> Cloth? {
@@ -106,6 +119,28 @@ pub type Refusal = shelf_full | no_border(nearest: Dimensions?)
 
 // Puts a new cloth at the end of the shelf, unless one has already been made with these choices.
 pub fn Ledger.order(edit self, choices: Choices) -> Cloth {
+  claim if succeeds {
+    choices.describe(result) and @holds(result) and can_earn_three_stars(result)
+  }
+
+  claim if fails { identical(self, old self) }
+
+  // Nobody is told that no border works when one does, or is refused while the shelf has room.
+  claim if fails Refusal.no_border(nearest) {
+    not orders.can_be_filled(choices) and nearest == nearest_size(choices)
+  }
+
+  claim if old @made.size < most_made and orders.can_be_filled(choices) { succeeds }
+
+  // A new cloth opens bare, and every other is as it was.
+  claim if succeeds and not old @holds(result) {
+    @best(result) is none and @draft(result) == Border(result)
+  }
+
+  claim every it: Cloth {
+    @has_same_work(old self, it) and (if old @holds(it) { @holds(it) })
+  }
+
   for name, ordered in @made {
     if ordered == choices and @made_cloth(name) is some(same) { return same }
   }
@@ -123,12 +158,25 @@ pub fn Ledger.order(edit self, choices: Choices) -> Cloth {
   cloth
 }
 
+spec fn Ledger.has_same_work(self, before: Ledger, cloth: Cloth) -> Bool {
+  @draft(cloth) == before.draft(cloth)
+    and @best(cloth) == before.best(cloth)
+    and @stars(cloth) == before.stars(cloth)
+}
+
 fn Ledger.is_taken(self, name: Str) -> Bool {
   is_in_stock(name) or @made.has(name) or @drafts.has(name) or @best_prints.has(name)
 }
 
 // Its draft and best print go with it. A cloth that's in stock stays.
 pub fn Ledger.throw_away(edit self, cloth: Cloth) {
+  claim if is_in_stock(cloth.name) { identical(self, old self) } else { not @holds(cloth) }
+  claim every other: Cloth {
+    if other.name != cloth.name {
+      @has_same_work(old self, other) and @holds(other) == old @holds(other)
+    }
+  }
+
   if is_in_stock(cloth.name) or not @holds(cloth) { return }
   @made.retain((name, _) => name != cloth.name)
   @drafts.retain((name, _) => name != cloth.name)

@@ -47,25 +47,94 @@ pub fn Choices.describe(self, cloth: Cloth) -> Bool { @cloth(cloth.name, cloth.h
 // The cloth that fills an order. This is none unless a border closes with four rosettes and an
 // elephant.
 pub fn tailored(name: Str, choices: Choices) -> Cloth? {
-  finest = try searches.finest(Border(choices.cloth(name, 0)))
+  claim (result is not none) == can_be_filled(choices)
+  claim if result is some(cloth) {
+    cloth.name == name and choices.describe(cloth) and prints.can_earn_three_stars(cloth)
+  }
+
+  // The customer asks for as many elephants as any such border has.
+  claim every border: Border {
+    if fills(border, choices) and result is some(cloth) {
+      prints.longest_procession(border) <= cloth.herd
+    }
+  }
+
+  bare = Border(choices.cloth(name, 0))
+  prove every border: Border {
+    if fills(border, choices) { searches.are_alike(border.cloth, bare.cloth) }
+  }
+
+  finest = try searches.finest(bare)
   herd = prints.procession(finest)
-  if herd == 0 { none } else { choices.cloth(name, herd) }
+  if herd == 0 { return none }
+  cloth = choices.cloth(name, herd)
+  prove fills(finest, choices)
+  answer = Border.of(cloth, side => finest.row(side).laid)
+  if not prints.earns_three_stars(answer) { panic("the cloth asks for just what that border has") }
+  cloth
+}
+
+pub spec fn can_be_filled(choices: Choices) -> Bool {
+  any border: Border { fills(border, choices) }
+}
+
+// It has the order's size, gaps and blocks, and closes with four rosettes and an elephant.
+pub spec fn fills(border: Border, choices: Choices) -> Bool {
+  border.cloth.width == choices.size.width
+    and border.cloth.height == choices.size.height
+    and searches.has_supplies(border.cloth, choices.gaps, choices.blocks)
+    and searches.is_fine(border)
+    and prints.longest_procession(border) > 0
 }
 
 // The nearest size that works with the same blocks and gaps, if any does.
 pub fn nearest_size(choices: Choices) -> Dimensions? {
-  atlas = Atlas(choices.gaps, choices.blocks)
-  var workable = List<Dimensions>()
-  for width in shortest_side..=longest_side {
-    for height in shortest_side..=longest_side {
-      size = Dimensions.of(width, height) else continue
-      if atlas.has_room_for_an_elephant(size.width, size.height) { workable.push(size) }
+  claim if result is some(size) { can_be_filled(Choices { ..choices, size }) }
+  claim every size: Dimensions {
+    if can_be_filled(Choices { ..choices, size }) {
+      result is some(nearest) and nearest.rank(choices.size) <= size.rank(choices.size)
     }
   }
 
-  workable.min_by(size => (size.units_from(choices.size), size.width, size.height))
+  atlas = Atlas(choices.gaps, choices.blocks)
+  workable = allowed_sizes().filter(size => atlas.has_room_for_an_elephant(size.width, size.height))
+  prove every size: Dimensions {
+    if can_be_filled(Choices { ..choices, size }) { workable.has(size) }
+  } by {
+    prove any border: Border {
+      atlas.covers(border, size.width, size.height) and prints.longest_procession(border) > 0
+    }
+
+    prove atlas.has_room_for_an_elephant(size.width, size.height)
+  }
+
+  nearest = try workable.min_by(size => size.rank(choices.size))
+  if tailored("", Choices { ..choices, size: nearest }) is none { panic("the atlas has a border") }
+  nearest
 }
 
-fn Dimensions.units_from(self, other: Dimensions) -> Int {
-  (@width - other.width).abs() + (@height - other.height).abs()
+fn allowed_sizes() -> List<Dimensions> {
+  claim every size: Dimensions { result.has(size) }
+
+  var sizes = List<Dimensions>()
+  for width in shortest_side..longest_side + 1 {
+    invariant every size: Dimensions {
+      if size.width < width { sizes.has(size) }
+    }
+
+    for height in shortest_side..longest_side + 1 {
+      invariant every size: Dimensions {
+        if size.width < width or (size.width == width and size.height < height) { sizes.has(size) }
+      }
+
+      sizes.push(Dimensions.of(width, height) else continue)
+    }
+  }
+
+  sizes
+}
+
+// The fewest units changed come first, and then the smaller width, and the smaller height.
+fn Dimensions.rank(self, wanted: Dimensions) -> (Int, Int, Int) {
+  ((@width - wanted.width).abs() + (@height - wanted.height).abs(), @width, @height)
 }

@@ -1,6 +1,6 @@
 // A cloth that's ready to be stamped, and how well it pleases the customer.
 import ./borders { Border, known_border }
-import ./cloths { Side, Stock }
+import ./cloths { Cloth, Side, Stock }
 import ./corners { is_elephant_cut }
 import ./rows { Laid, Row }
 import ./sides { Bridge, bridge_after }
@@ -87,7 +87,18 @@ pub fn Print.stars(self) -> Stars {
   Wish.all.count(wish => grants(@border, wish))
 }
 
-pub fn earns_three_stars(border: Border) -> Bool { Print.of(border)?.stars() == 3 }
+pub fn earns_three_stars(border: Border) -> Bool {
+  claim result
+    == (border.closes()
+      and has_rosettes(border)
+      and longest_procession(border) >= border.cloth.herd)
+
+  Print.of(border)?.stars() == 3
+}
+
+pub spec fn can_earn_three_stars(cloth: Cloth) -> Bool {
+  any border: Border { border.cloth == cloth and earns_three_stars(border) }
+}
 
 pub spec fn has_rosettes(border: Border) -> Bool {
   opaque

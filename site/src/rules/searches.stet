@@ -14,7 +14,7 @@ pub fn finest(border: Border) -> Border? {
   claim if result is some(found) { identical(found.cloth, border.cloth) and is_fine(found) }
   claim every rival: Border {
     if is_fine(rival) and are_alike(rival.cloth, border.cloth) {
-      result is some(found) and merit(rival, border) <= merit(found, border)
+      result is some(found) and is_as_fine(found, rival, border)
     }
   }
 
@@ -46,13 +46,15 @@ pub spec fn has_supplies(cloth: Cloth, gaps: Gaps, blocks: Set<Block>) -> Bool {
   cloth.gaps == gaps and every block: Block { cloth.offers(block) == blocks.has(block) }
 }
 
-pub spec fn merit(border: Border, mine: Border) -> Int {
-  elephant_worth * prints.longest_procession(border) + kept(mine, border)
+// It has more elephants, or as many and no fewer of my blocks.
+pub spec fn is_as_fine(border: Border, rival: Border, mine: Border) -> Bool {
+  (elephants, rivals) = (prints.longest_procession(border), prints.longest_procession(rival))
+  elephants > rivals or (elephants == rivals and kept(mine, border) >= kept(mine, rival))
 }
 
 // How many of one border's blocks lie just the same in another.
 pub fn kept(mine: Border, other: Border) -> Int {
-  claim result < elephant_worth
+  claim 0 <= result < elephant_worth
 
   prove every side: Side { other.row(side).laid.size <= longest_side } by {
     blocks_are_few(other.row(side))
