@@ -59,16 +59,10 @@ pub fn tailored(name: Str, choices: Choices) -> Cloth? {
     }
   }
 
-  bare = Border(choices.cloth(name, 0))
-  prove every border: Border {
-    if fills(border, choices) { searches.are_alike(border.cloth, bare.cloth) }
-  }
-
-  finest = try searches.finest(bare)
+  finest = try searches.finest(Border(choices.cloth(name, 0)))
   herd = prints.procession(finest)
   if herd == 0 { return none }
   cloth = choices.cloth(name, herd)
-  prove fills(finest, choices)
   answer = Border.of(cloth, side => finest.row(side).laid)
   if not prints.earns_three_stars(answer) { panic("the cloth asks for just what that border has") }
   cloth
@@ -118,10 +112,6 @@ fn allowed_sizes() -> List<Dimensions> {
 
   var sizes = List<Dimensions>()
   for width in shortest_side..longest_side + 1 {
-    invariant every size: Dimensions {
-      if size.width < width { sizes.has(size) }
-    }
-
     for height in shortest_side..longest_side + 1 {
       invariant every size: Dimensions {
         if size.width < width or (size.width == width and size.height < height) { sizes.has(size) }

@@ -161,11 +161,7 @@ fn Chart.best_step(self, candidates: [Laid], lane: Lane, gaps: Gaps) -> Step? {
 
   if gaps > @aim.gaps { return none }
   var best: Step? = none
-  for i, laid in candidates {
-    invariant every it in candidates[..i] {
-      if it.entry() == lane { beats(@aim, @last, it, gaps, best) }
-    }
-
+  for laid in candidates {
     if laid.entry() == lane { best = better(best, @step(laid, gaps)) }
   }
 

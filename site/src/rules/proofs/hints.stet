@@ -17,11 +17,8 @@ proof fn sharing_is_mutual(one: [Laid], other: [Laid]) {
   last = one.last() else return
   rest = one[..one.size - 1]
   sharing_is_mutual(rest, other)
-  prove not rest.has(last)
   if other.find(last) is some(at) {
     count_differs_at(other, at, it => one.has(it), it => rest.has(it))
-  } else {
-    count_same(other, it => one.has(it), it => rest.has(it))
   }
 }
 

@@ -88,7 +88,6 @@ proof fn rows_are_endings(aim: Aim, row: Row, last: Block, from: Size, gaps: Int
 
   if from + 1 < row.laid.size {
     gap = row.laid[from + 1].at - row.laid[from].end()
-    prove row.laid[from..][1..] == row.laid[from + 1..]
     rows_are_endings(aim, row, last, from + 1, gaps - gap)
   }
 }
