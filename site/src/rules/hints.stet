@@ -11,7 +11,7 @@ part proofs/hints
 // Lays the next block of that border, in place of any that are in its way. This is none once the
 // border earns three stars, as it does when they've all been laid.
 pub fn hinted(bench: Bench) -> Bench? {
-  // No hint changes a border that earns three stars.
+  // No hint changes a border that earns three stars, and every other border gets one.
   claim (result is none) == earns_three_stars(bench.border)
 
   // It lays a block of the goal that wasn't there, and lifts only those that are in its way.

@@ -107,6 +107,8 @@ pub fn Ledger.last_chosen(self) -> Cloth {
 
 // Returns false if the cloth has been thrown away.
 pub fn Ledger.choose(edit self, cloth: Cloth) -> Bool {
+  claim every it: Cloth { @has_same_work(old self, it) }
+
   if not @holds(cloth) { return false }
   @current = Stock.from_name(cloth.name) else :tray
   @current_made = if is_in_stock(cloth.name) { none } else { some(cloth.name) }

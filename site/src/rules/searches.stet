@@ -18,8 +18,7 @@ pub fn finest(border: Border) -> Border? {
     }
   }
 
-  best = better(best_ring_near(border, false), best_ring_near(border, true))
-  ring = try best
+  ring = try better(best_ring_near(border, false), best_ring_near(border, true))
   found = Border.of(border.cloth, side => ring.sides[Int(side)])
 
   // The proofs show that no border beats the ring, and this that the ring is all that it seems.
