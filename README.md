@@ -12,7 +12,7 @@ It's written in Stet, whose pages are experimental. It has only been tried in Ch
 
 Click a block to lay it on the highlighted side, or drag it to any side. Drag it along to slide it, or off the border to lift it. **Flip** swaps a block for its mirror twin, **Repeat** copies a side to the opposite one, and **Hint** lays one block of the three-star border that's nearest to yours, in place of any that are in its way. **How to play** lists the keys. Delete lifts a block too, and Escape abandons a drag.
 
-There are eight cloths, and **Made to measure** on the shelf orders up to twelve of your own. Each gives a star for closing the border, one for four rosettes, and one for enough elephants marching the same way. The browser keeps each cloth's draft and best print, and a print can be saved as a picture. **Back to my best print** brings that print back after its border has been reworked.
+There are eight cloths, and **Made to measure** on the shelf orders up to twelve of your own. **Change the blocks** gives one of yours other blocks, and keeps your work on it. Each cloth gives a star for closing the border, one for four rosettes, and one for enough elephants marching the same way. The browser keeps each cloth's draft and best print, and a print can be saved as a picture. **Back to my best print** brings that print back after its border has been reworked.
 
 ## Rules and limits
 
@@ -35,6 +35,15 @@ There are eight cloths, and **Made to measure** on the shelf orders up to twelve
 17. Your cloths follow the eight on the shelf, oldest first, and **Next cloth** goes in that order, and then to the form. An order with the same four choices as one of yours opens that one, even on a full shelf. With the same choices as one of the eight, it makes a cloth of your own. Any other order of an allowed size is refused once you have twelve, whether or not it would work.
 18. Throwing away a cloth of yours takes its draft and best print with it, and any tab that has it on the table goes to the tray cloth. A move or a stamping in a tab that missed this isn't made, even if the same cloth has been ordered again since. Ordering or throwing away a cloth changes no other cloth's draft, best print or stars.
 19. A saved cloth that can't be read, or whose size, gaps and blocks would be refused, is left off the shelf. It doesn't count toward the twelve, and costs no other work.
+20. **Change the blocks** makes a cloth of yours offer just the ticked blocks, even on a full shelf. They then count as the blocks that it was ordered with. It keeps its size, gaps, colors, place, draft and best print, and no other cloth changes. By rule 5 its customer may now ask for more elephants, or fewer, so its best print can gain a star. It never loses one.
+21. A change of blocks is refused with the reason, and changes nothing, just when:
+    - it leaves out a block that's in the cloth's best print, or laid in its draft;
+    - an order for the cloth with those blocks would have no border, by rule 16;
+    - the customer would ask for so many elephants that the best print would lose a star;
+    - another of your cloths has those four choices, since rule 17 couldn't then open both; or
+    - another tab has thrown the cloth away.
+22. A change of blocks isn't a move. Every tab keeps its cloth on the table as it lies, with any print or stamping. Undo and Redo still go through the moves that were made before, but stop short of a border that has a block which was taken away.
+23. A change of blocks is judged by what's saved, and replaces any that another tab has made meanwhile. A tab that missed one makes no move or stamping on that cloth, as in rule 9, and then shows the new blocks. It can still choose the cloth, or throw it away.
 
 ## What's proved
 
