@@ -270,10 +270,16 @@ dialog.help { width: 49rem; max-width: calc(100vw - 1.5rem) }
   h1 span { display: inline }
   .table { container-type: normal; padding: 0.5rem }
   .spread { width: min(100%, max(58svh, 18rem) * var(--ratio)) }
-  .toolbar { flex-wrap: wrap; padding-inline: 0 }
+  .toolbar { container: tools / inline-size; flex-wrap: wrap; padding-inline: 0 }
   .toolbar > div { padding-inline: 0.1rem }
   .toolbar button { min-width: 2.2rem; padding: 0 1.1vw; font-size: 0.68rem }
   .tray, .order, .outcome { padding: 0.8rem 1rem }
   .back-to-best { margin: 0 1rem 0.8rem }
   .face { height: 3.5rem; touch-action: none }
+}
+
+/* On the narrowest phones the toolbar's last group wraps, and a row mustn't begin with a divider. */
+
+@container tools (width < 22.5rem) {
+  .toolbar > div:last-child { border-left: none }
 }
