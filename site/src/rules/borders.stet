@@ -1,4 +1,5 @@
 // A whole border: four sides, and the four corners between them.
+import ./blocks { Block }
 import ./cloths { Cloth, Side, Stock, known_side }
 import ./corners { Join }
 import ./rows { Laid, Row }
@@ -52,6 +53,24 @@ const known_borders_close: Bool = Stock.all.all(stock => known_border(stock).clo
 claim known_borders_close
 
 pub fn Border.row(self, side: Side) -> read Row { @rows[Int(side)] }
+
+// The blocks that are laid on it and aren't among these, in the tray's order.
+pub fn Border.blocks_other_than(self, blocks: Set<Block>) -> List<Block> {
+  claim every block: Block {
+    result.has(block) == (@uses(block) and not blocks.has(block))
+  }
+
+  Block.all.filter(block => @uses(block) and not blocks.has(block))
+}
+
+pub fn Border.uses(self, block: Block) -> Bool {
+  Side.all.any(side => @row(side).laid.any(it => it.block == block))
+}
+
+// Every block lies just the same on both, whichever cloths they're on.
+pub spec fn Border.lies_as(self, other: Border) -> Bool {
+  every side: Side { @row(side) == other.row(side) }
+}
 
 pub fn Border.set_row(edit self, side: Side, take row: Row) {
   require row.length == @cloth.length(side)

@@ -118,6 +118,11 @@ table blocks_for(stock: Stock) -> List<Block> {
 
 pub fn Cloth.offers(self, block: Block) -> Bool { @blocks.has(block) }
 
+// Whether one is the other, or came of it by a change of blocks.
+pub fn Cloth.is_version_of(self, other: Cloth) -> Bool {
+  Cloth { ..self, blocks: other.blocks, herd: other.herd } == other
+}
+
 // In the order that the tray shows them.
 pub fn Cloth.offered(self) -> List<Block> { Block.all.filter(block => @offers(block)) }
 

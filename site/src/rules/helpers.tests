@@ -88,6 +88,28 @@ pub fn palace_but_one() -> Border {
   })
 }
 
+pub const red_blocks: List<Block> = [:elephant, :marigold, :tendril, :sprig]
+
+// The order for the red cloth, with any more blocks.
+pub fn red_choices(more: [Block]) -> Choices { choices(36, 26, 0, red_blocks + more) }
+
+// A marigold, a tendril and an elephant along the bottom.
+pub fn begun(cloth: Cloth) -> Border {
+  Bench(Border(cloth)).add(:marigold).add(:tendril).add(:elephant).border
+}
+
+// It has twelve elephants, which earn three stars on the red cloth, and no sprig.
+pub fn red_print(cloth: Cloth) -> Print {
+  var bench = Bench(Border(cloth))
+  for side in Side.all {
+    bench = bench.turned_to(side).add(:marigold).add(:marigold).add(:tendril)
+    for _ in 0..(if side.is_long() { 4 } else { 2 }) { bench = bench.add(:elephant) }
+    bench = bench.add(:tendril).flip().add(:marigold)
+  }
+
+  Print.of(bench.border) else panic("it doesn't close")
+}
+
 // Orders that all work, and differ in their width.
 pub fn nth_choices(n: Int) -> Choices {
   choices(30 + n, 30, 1, [:elephant, :marigold, :tendril, :sprig])

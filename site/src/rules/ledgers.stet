@@ -1,8 +1,9 @@
 // What's kept between visits. Only orders and blocks are saved, and the rules judge them afresh
 // when they're read.
 import json { Json }
+import ./blocks { Block }
 import ./borders { Border }
-import ./cloths { Cloth, Side, Stock, is_in_stock, opening_side }
+import ./cloths { Cloth, Count, Side, Stock, is_in_stock, opening_side }
 import ./orders { Choices, Dimensions, nearest_size, tailored }
 import ./prints { Print, Stars, can_earn_three_stars }
 import ./rows { Laid }
@@ -88,9 +89,21 @@ fn Ledger.made_cloth(self, name: Str) -> Cloth? {
   if is_in_stock(name) { none } else { tailored(name, try @made.get(name)) }
 }
 
-// Whether a cloth that came from the shelf is still there. It takes no search.
+// Whether a cloth that came from the shelf is still there, with the same blocks. It takes no
+// search.
 pub fn Ledger.holds(self, cloth: Cloth) -> Bool {
   is_in_stock(cloth.name) or (@made.get(cloth.name) is some(choices) and choices.describe(cloth))
+}
+
+// A cloth that came from the shelf, with the blocks that it has now. This is none if it has been
+// thrown away.
+pub fn Ledger.latest(self, cloth: Cloth) -> Cloth? {
+  claim if @holds(cloth) { result == cloth }
+  claim if result is some(found) { @holds(found) and found.is_version_of(cloth) }
+
+  if @holds(cloth) { return cloth }
+  found = try @made_cloth(cloth.name)
+  if found.is_version_of(cloth) { found } else { none }
 }
 
 // This is none for the last cloth on the shelf.
@@ -109,7 +122,7 @@ pub fn Ledger.last_chosen(self) -> Cloth {
 pub fn Ledger.choose(edit self, cloth: Cloth) -> Bool {
   claim every it: Cloth { @has_same_work(old self, it) }
 
-  if not @holds(cloth) { return false }
+  if @latest(cloth) is none { return false }
   @current = Stock.from_name(cloth.name) else :tray
   @current_made = if is_in_stock(cloth.name) { none } else { some(cloth.name) }
   true
@@ -143,9 +156,7 @@ pub fn Ledger.order(edit self, choices: Choices) -> Cloth {
     @has_same_work(old self, it) and (if old @holds(it) { @holds(it) })
   }
 
-  for name, ordered in @made {
-    if ordered == choices and @made_cloth(name) is some(same) { return same }
-  }
+  if @ordered_with(choices) is some(same) { return same }
 
   // Counting the cloths takes a search for each, so the orders are counted first.
   if @made.size >= most_made and @mine().size >= most_made { fail Refusal.shelf_full }
@@ -160,6 +171,14 @@ pub fn Ledger.order(edit self, choices: Choices) -> Cloth {
   cloth
 }
 
+fn Ledger.ordered_with(self, choices: Choices) -> Cloth? {
+  for name, ordered in @made {
+    if ordered == choices and @made_cloth(name) is some(same) { return same }
+  }
+
+  none
+}
+
 spec fn Ledger.has_same_work(self, before: Ledger, cloth: Cloth) -> Bool {
   @draft(cloth) == before.draft(cloth)
     and @best(cloth) == before.best(cloth)
@@ -168,6 +187,40 @@ spec fn Ledger.has_same_work(self, before: Ledger, cloth: Cloth) -> Bool {
 
 fn Ledger.is_taken(self, name: Str) -> Bool {
   is_in_stock(name) or @made.has(name) or @drafts.has(name) or @best_prints.has(name)
+}
+
+// Why a cloth's blocks can't be changed.
+pub type Objection =
+  | not_mine
+  | in_best_print(List<Block>)
+  | in_draft(List<Block>)
+  | no_border
+  | costs_a_star(herd: Count)
+  | same_as_another
+
+// Makes one of my cloths offer just these blocks, as if it had been ordered with them.
+pub fn Ledger.change_blocks(edit self, cloth: Cloth, blocks: Set<Block>) -> Cloth {
+  if is_in_stock(cloth.name) { fail Objection.not_mine }
+  before = @latest(cloth) else fail Objection.not_mine
+  if before.blocks == blocks { return before }
+
+  // The print comes first, since lifting a block from the draft would then be no use.
+  printed = @best(before)?.border.blocks_other_than(blocks) else []
+  if not printed.is_empty() { fail Objection.in_best_print(printed) }
+  draft = @draft(before)
+  laid = draft.blocks_other_than(blocks)
+  if not laid.is_empty() { fail Objection.in_draft(laid) }
+
+  choices = Choices { ..@made[cloth.name], blocks }
+  after = tailored(cloth.name, choices) else fail Objection.no_border
+  if @stars(after) < @stars(before) { fail Objection.costs_a_star(after.herd) }
+  if @ordered_with(choices) is not none { fail Objection.same_as_another }
+
+  @made[cloth.name] = choices
+
+  // A saved side that opened bare mustn't come back because its block is now offered.
+  @drafts[cloth.name] = to_plan(draft)
+  after
 }
 
 // Its draft and best print go with it. A cloth that's in stock stays.
@@ -179,7 +232,7 @@ pub fn Ledger.throw_away(edit self, cloth: Cloth) {
     }
   }
 
-  if is_in_stock(cloth.name) or not @holds(cloth) { return }
+  if is_in_stock(cloth.name) or @latest(cloth) is none { return }
   @made.retain((name, _) => name != cloth.name)
   @drafts.retain((name, _) => name != cloth.name)
   @best_prints.retain((name, _) => name != cloth.name)
@@ -197,7 +250,7 @@ pub fn Ledger.best(self, cloth: Cloth) -> Print? {
 pub fn Ledger.stars(self, cloth: Cloth) -> Stars { @best(cloth)?.stars() else 0 }
 
 // Keeps a border that was made by changing `before`. Returns false if that's no longer the draft,
-// or the cloth has been thrown away.
+// or the cloth has been thrown away or given other blocks.
 pub fn Ledger.keep_draft(edit self, border: Border, before: Border) -> Bool {
   // It only replaces the draft that it was made from, so nobody erases work that they haven't seen.
   claim result == (old @holds(border.cloth) and old @draft(border.cloth) == before)
@@ -239,7 +292,8 @@ pub fn Ledger.go_back_to(edit self, print: Print, before: Border) -> Bool {
   @best(print.border.cloth) == print and @keep_draft(print.border, before)
 }
 
-// A print never replaces a better one, and isn't kept if its cloth has been thrown away.
+// A print never replaces a better one, and isn't kept if its cloth has been thrown away or given
+// other blocks.
 pub fn Ledger.keep_print(edit self, print: Print) {
   spec printed = print.border.cloth
   spec is_kept = old @holds(printed) and print.stars() >= old @stars(printed)

@@ -1,6 +1,10 @@
 import ./benches { Bench }
 import ./borders { known_border }
-import ./helpers { choices, finest_print, lesser_border, nth_choices, own_border, tea, tray }
+import ./prints
+import ./helpers {
+  begun, choices, finest_print, lesser_border, nth_choices, own_border, red_blocks, red_choices,
+  red_print, tea, tray,
+}
 
 fn print_of(border: Border) -> Print { Print.of(border) else panic("it doesn't close") }
 
@@ -154,10 +158,114 @@ test "a cloth that's thrown away and ordered again is a new one, at the end of t
   expect ledger == before
 }
 
-type Deed = order(u8) | throw_away(u8) | lay(u8) | print(u8) | choose(u8) | reload
+fn red_and(more: [Block]) -> Set<Block> { Set.of(red_blocks + more) }
+
+test "a cloth that's given the curl keeps its draft, and counts as ordered with it" {
+  var ledger = Ledger()
+  red = ledger.order(red_choices([]))
+  expect ledger.keep_draft(begun(red), Border(red))
+  curled = ledger.change_blocks(red, red_and([:curl]))
+  expect curled.offered() == [:elephant, :marigold, :tendril, :curl, :sprig]
+  expect ledger.shelf()[8..] == [curled] and ledger.draft(curled) == begun(curled)
+  expect ledger.order(red_choices([:curl])) == curled
+  tenth = ledger.order(red_choices([]))
+  expect ledger.shelf()[8..] == [curled, tenth] and ledger.draft(tenth) == Border(tenth)
+}
+
+test "a change of blocks is refused with the reason, and then changes nothing" {
+  var ledger = Ledger()
+  red = ledger.order(red_choices([]))
+  bare = ledger.order(red_choices([:curl]))
+  expect ledger.keep_draft(Bench(Border(red)).turned_to(:left).add(:sprig).border, Border(red))
+  ledger.keep_print(red_print(red))
+  before = ledger
+
+  expect ledger.change_blocks(tray, red_and([:curl])) fails Objection.not_mine
+  expect ledger.change_blocks(red, Set.of([:marigold])) fails Objection.in_best_print([
+    :elephant, :tendril,
+  ])
+  expect ledger.change_blocks(red, Set.of([
+    :elephant, :marigold, :tendril,
+  ])) fails Objection.in_draft([:sprig])
+  expect ledger.change_blocks(bare, Set.of([:marigold, :sprig])) fails Objection.no_border
+  expect ledger.change_blocks(bare, Set()) fails Objection.no_border
+  expect ledger.change_blocks(red, red_and([:mother])) fails Objection.costs_a_star(16)
+  expect ledger.change_blocks(red, red_and([:curl])) fails Objection.same_as_another
+  expect ledger.change_blocks(red, red_and([])) == red and ledger == before
+}
+
+test "the customer asks for as many elephants as the new blocks allow, unless that costs a star" {
+  var ledger = Ledger()
+  richer = ledger.change_blocks(ledger.order(red_choices([])), red_and([:mother]))
+  ledger.keep_print(red_print(richer))
+  expect richer.herd == 16 and ledger.stars(richer) == 2
+  richest = ledger.change_blocks(richer, Set.of(Block.all))
+  expect richest.herd > 16 and ledger.stars(richest) == 2
+  red = ledger.change_blocks(richest, red_and([]))
+  expect red.herd == 12 and ledger.best(red) == red_print(red) and ledger.stars(red) == 3
+}
+
+test "a two-star print keeps the star for its elephants too" {
+  var ledger = Ledger()
+  red = ledger.order(red_choices([]))
+
+  // Leaves take the place of the two marigolds at one corner.
+  opened = Bench(red_print(red).border).choose_at(:bottom, 0).lift().choose_at(:bottom, 4).lift()
+  ledger.keep_print(print_of(opened.add(:tendril).flip().add(:sprig).add(:sprig).border))
+  expect ledger.stars(red) == 2
+  expect ledger.change_blocks(red, red_and([:mother])) fails Objection.costs_a_star(16)
+}
+
+test "a saved side that opened bare stays bare when its block is ticked" {
+  var ledger = Ledger()
+  red = ledger.order(red_choices([]))
+  ledger.drafts[red.name] = [[Laid { block: :curl, at: 3 }]]
+  curled = ledger.change_blocks(red, red_and([:curl]))
+  expect ledger.draft(curled) == Border(curled)
+}
+
+test "a cloth as it was before a change takes no work, but can be chosen, changed or thrown away" {
+  var ledger = Ledger()
+  red = ledger.order(red_choices([]))
+  curled = ledger.change_blocks(red, red_and([:curl]))
+  before = ledger
+  ledger.keep_print(red_print(red))
+  expect not ledger.keep_draft(begun(red), Border(red)) and ledger == before
+  expect ledger.choose(red) and ledger.last_chosen() == curled
+  expect ledger.change_blocks(red, red_and([])) == red and ledger.latest(curled) == red
+  ledger.throw_away(curled)
+  expect ledger.shelf().size == 8
+  expect ledger.change_blocks(red, red_and([:curl])) fails Objection.not_mine
+}
+
+type Deed =
+  | order(u8)
+  | throw_away(u8)
+  | lay(u8)
+  | print(u8)
+  | choose(u8)
+  | toggle(u8, Block)
+  | reload
 
 // What the plain model knows of one cloth.
-data Shelved { cloth: Cloth, draft: Border, stars: Int = 0 }
+data Shelved { cloth: Cloth, draft: Border, printed: Border? = none, stars: Int = 0 }
+
+// The cloth and its work with one block ticked or unticked. This is none if that would be refused.
+fn Shelved.toggled(self, block: Block, shelf: [Shelved]) -> Shelved? {
+  blocks = Block.all.filter(it => @cloth.offers(it) != (it == block))
+  cloth = try tailored(@cloth.name, choices(@cloth.width, 30, 1, blocks))
+  if shelf[8..].any(it => it.cloth.width == cloth.width and it.cloth.offered() == blocks) {
+    return none
+  }
+
+  for border in [@draft, @printed else @draft] {
+    if Side.all.any(side => border.row(side).laid.any(it => it.block == block)) { return none }
+  }
+
+  printed = @printed.map(border => Border.of(cloth, side => border.row(side).laid))
+  if printed is some(border) and not prints.earns_three_stars(border) { return none }
+  Shelved { cloth, draft: Border.of(cloth, side => @draft.row(side).laid), printed, stars: @stars }
+}
 
 test "the shelf agrees with a plain list" (deeds: List<Deed>) {
   set_time_limit(3m)
@@ -168,7 +276,7 @@ test "the shelf agrees with a plain list" (deeds: List<Deed>) {
       :order(n) => {
         wanted = nth_choices(Int(n) % 4)
         cloth = ledger.order(wanted)
-        if not model[8..].any(it => it.cloth.width == wanted.size.width) {
+        if not model[8..].any(it => wanted.describe(it.cloth)) {
           model.push(Shelved { cloth, draft: Border(cloth) })
         }
       }
@@ -185,19 +293,35 @@ test "the shelf agrees with a plain list" (deeds: List<Deed>) {
       :print(n) => {
         edit it = model[model.size - 1 - Int(n) % model.size]
         ledger.keep_print(finest_print(it.cloth))
+        it.printed = finest_print(it.cloth).border
         it.stars = 3
       }
       :choose(n) => {
         chosen = model[model.size - 1 - Int(n) % model.size].cloth
         expect ledger.choose(chosen)
       }
+      :toggle(n, block) => {
+        if model.size == 8 { continue }
+        at = 8 + Int(n) % (model.size - 8)
+        cloth = model[at].cloth
+        expected = model[at].toggled(block, model)
+        blocks = Set.of(Block.all.filter(it => cloth.offers(it) != (it == block)))
+        changed: Cloth? = some(ledger.change_blocks(cloth, blocks)) catch _ { none }
+        expect changed == expected?.cloth
+        model[at] = expected else continue
+        if chosen == cloth { chosen = model[at].cloth }
+      }
       :reload => ledger = read_ledger(json.encode(ledger)) else panic("it's JSON")
     }
   }
 
   expect ledger.last_chosen() == chosen
-  expect model == ledger.shelf()
-    .map(cloth => Shelved { cloth, draft: ledger.draft(cloth), stars: ledger.stars(cloth) })
+  expect model == ledger.shelf().map(cloth => Shelved {
+    cloth,
+    draft: ledger.draft(cloth),
+    printed: ledger.best(cloth)?.border,
+    stars: ledger.stars(cloth),
+  })
 }
 
 test "a saved cloth that would be refused is left off the shelf, and takes up no room" {
