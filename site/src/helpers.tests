@@ -92,6 +92,8 @@ pub fn my_sizes(tab: BrowserTab) -> List<Text> { tab.texts(css(".swatches small"
 
 pub fn on_table(tab: BrowserTab) -> Text { tab.name_of(css("#cloth")) }
 
+pub fn in_tray(tab: BrowserTab) -> List<Text> { tab.texts(css(".blocks span")) }
+
 pub fn open_form(tab: BrowserTab) {
   for control in ["Cloths", "Made to measure"] { tab.click(control) }
 }

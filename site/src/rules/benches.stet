@@ -1,7 +1,7 @@
 // A border that's being worked on, and the moves that a player can make on it.
 import ./blocks { Block }
 import ./borders { Border }
-import ./cloths { Side }
+import ./cloths { Cloth, Side }
 import ./rows { Laid, Row, is_same_carving }
 
 // `side` is the one being worked on, and `chosen` is the index of one of its blocks.
@@ -21,6 +21,17 @@ pub fn Bench.row(self) -> read Row { @border.row(@side) }
 pub fn Bench.chosen_block(self) -> Laid? { @row().laid[try @chosen] }
 
 pub fn Bench.turned_to(self, side: Side) -> Bench { Bench { border: @border, side } }
+
+// The same work on a cloth whose blocks have been changed. This is none if it can't hold that work.
+pub fn Bench.on(self, cloth: Cloth) -> Bench? {
+  claim if result is some(moved) {
+    moved.border.cloth == cloth and moved.border.lies_as(@border)
+  }
+
+  border = Border.of(cloth, side => @border.row(side).laid)
+  if Side.all.any(side => border.row(side) != @border.row(side)) { return none }
+  Bench { ..self, border }
+}
 
 // Turns to a side, and chooses whichever block covers that unit of it.
 pub fn Bench.choose_at(take self, side: Side, unit: Int) -> Bench {

@@ -1,4 +1,5 @@
 // Stamping the cloth. The border can't be changed for as long as there's a print on the table.
+import ../rules/borders { Border }
 import ../rules/prints { Print }
 import ./sound
 
@@ -22,6 +23,11 @@ pub fn show(take finished: Print) {
 }
 
 pub fn finish() { @beat = @print?.beats() else 0.0 }
+
+// Keeps any print, and its stamping, when the cloth's blocks are changed under this border.
+pub fn carry_over(border: Border) {
+  if @print is not none { @print = Print.of(border) }
+}
 
 pub fn put_away() { @print = none }
 

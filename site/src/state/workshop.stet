@@ -6,13 +6,14 @@ import ../rules/benches { Bench, NoRoom }
 import ../rules/blocks { Block }
 import ../rules/borders { Border }
 import ../rules/cloths { Cloth, Stock }
+import ../rules/histories
 import ../rules/ledgers { Ledger, read_ledger }
 import ../rules/orders { Choices }
 import ../rules/prints { Print }
 import ./press
 
 live saved =
-  storage.slot("ledger", Ledger(), from_text: read_ledger, on.outside_change: follow_another_tab())
+  storage.slot("ledger", Ledger(), from_text: read_ledger, on.outside_change: follow_ledger())
 
 pub live ledger = @saved.value
 
@@ -34,18 +35,24 @@ tested claim if press.print is some(print) { print.border == @bench.border }
 
 task resume { spread(@cloth) }
 
-fn follow_another_tab() {
-  if not @ledger.holds(@cloth) { return spread(Stock.tray.cloth()) }
-  if @ledger.draft(@cloth) != @bench.border { spread(@cloth) }
+fn follow_ledger() {
+  latest = @ledger.latest(@cloth) else return spread(Stock.tray.cloth())
+  if latest != @cloth { carry_over(latest) }
+  if @ledger.draft(latest) != @bench.border { spread(latest) }
+}
+
+// A change of blocks isn't a move, so the table stays as it is.
+fn carry_over(changed: Cloth) {
+  moved = @bench.on(changed) else return
+  @history = histories.carried_over(@history, @bench, changed)
+  press.carry_over(moved.border)
+  @bench = moved
 }
 
 pub fn choose(next: Cloth) {
   if next == @cloth { return }
-  if not @saved.change(it => it.choose(next)) {
-    return toasts.show("Another tab had thrown that cloth away.")
-  }
-
-  spread(next)
+  _ = @saved.change(it => it.choose(next))
+  spread(@ledger.latest(next) else return toasts.show("Another tab had thrown that cloth away."))
 }
 
 // Puts the cloth that was ordered on the table. It fails with the reason if the order is refused.
@@ -61,7 +68,7 @@ pub fn order(choices: Choices) {
 
 pub fn throw_away(unwanted: Cloth) {
   @saved.change(it => it.throw_away(unwanted))
-  if unwanted == @cloth { spread(Stock.tray.cloth()) }
+  follow_ledger()
 }
 
 fn spread(next: Cloth) {
@@ -105,7 +112,12 @@ fn save_draft(border: Border) -> Bool {
 }
 
 fn report_missed_work(on: Cloth) {
-  deed = if @ledger.holds(on) { "changed this cloth" } else { "thrown that cloth away" }
+  deed = if @ledger.latest(on) is not none {
+    "changed this cloth"
+  } else {
+    "thrown that cloth away"
+  }
+
   toasts.show("Another tab had {deed}, so that move wasn't made.")
 }
 
@@ -132,11 +144,18 @@ pub fn refuse(no_room: NoRoom) {
 }
 
 pub fn step_back() {
-  var next = @bench
-  if @history.undo(edit next) and save_draft(next.border) { @bench = next }
+  var next = @bench, stepped = copy @history
+  if stepped.undo(edit next) { step_to(next, stepped) }
 }
 
 pub fn step_forward() {
-  var next = @bench
-  if @history.redo(edit next) and save_draft(next.border) { @bench = next }
+  var next = @bench, stepped = copy @history
+  if stepped.redo(edit next) { step_to(next, stepped) }
+}
+
+// The history outlasts a step that's refused, if all that this tab missed was a change of blocks.
+fn step_to(take next: Bench, take stepped: undo.History<Bench>) {
+  if not save_draft(next.border) { return }
+  @bench = next
+  @history = stepped
 }

@@ -1,10 +1,10 @@
 import json
 import test_tabs { BrowserTab, css, open_tab }
 import ../helpers {
-  click_at, my_sizes, on_table, open_form, open_ledger, order_size, saved_ledger, tallies,
+  click_at, in_tray, my_sizes, on_table, open_form, open_ledger, order_size, saved_ledger, tallies,
 }
 import ../rules/borders { Border }
-import ../rules/helpers as samples { choices, finest_print, nth_choices }
+import ../rules/helpers as samples { choices, finest_print, nth_choices, red_choices }
 import ../rules/ledgers { Ledger }
 
 with test_tabs
@@ -148,4 +148,57 @@ test "a visit opens the tray cloth if the one that was left on the table would b
   )
   tab.reload()
   expect on_table(tab) == tray_cloth and shelved(tab).is_empty()
+}
+
+// Another tab gives the cloth of `reworking` the curl, and this one doesn't hear of it.
+fn miss_the_curl(tab: BrowserTab) -> Ledger {
+  var theirs = saved_ledger(tab)
+  _ = theirs.change_blocks(reworking().last_chosen(), red_choices([:curl]).blocks)
+  tab.store(:local, "ledger", json.encode(theirs), is_heard: false)
+  theirs
+}
+
+test "a tab that missed a change of blocks makes no move, and then has the blocks and its history" {
+  set_time_limit(5m)
+  act = each("Lift", "Hint", "Undo", "Redo", "Back to my best print", "Stamp the cloth")
+  tab = open_ledger(reworking())
+  click_at(tab, 18.0, 24.0)
+  for control in ["Flip", "Flip", "Lift", "Undo"] { tab.click(control) }
+  theirs = miss_the_curl(tab)
+
+  tab.click(act)
+  expect tab.is_visible("Another tab had changed this cloth, so that move wasn't made.")
+  expect saved_ledger(tab) == theirs and on_table(tab) == "My cloth, 36 by 26"
+  expect in_tray(tab).has("Curl2") and tallies(tab)[0] == "36 of 36"
+  tab.click("Redo")
+  expect tallies(tab)[0] == "31 of 36" and tab.is_disabled("Redo")
+  for _ in 0..3 { tab.click("Undo") }
+  expect saved_ledger(tab) == theirs and tab.is_disabled("Undo")
+}
+
+test "a tab that missed a change of blocks can still choose the cloth, or throw it away" {
+  set_time_limit(2m)
+  tab = open_ledger(reworking())
+  if each(false, true) {
+    for control in ["Cloths", css(".swatch-tea"), "Cloths"] { tab.click(control) }
+    _ = miss_the_curl(tab)
+    tab.click(css(".swatch-mine"))
+    expect on_table(tab) == "My cloth, 36 by 26" and in_tray(tab).has("Curl2")
+  } else {
+    _ = miss_the_curl(tab)
+    throw_away(tab, "36 by 26")
+    expect on_table(tab) == tray_cloth and shelved(tab).is_empty()
+  }
+}
+
+test "a tab that missed a block's being lifted and then unticked shows the newer border" {
+  set_time_limit(2m)
+  var theirs = Ledger()
+  red = theirs.order(red_choices([:curl]))
+  expect theirs.choose(red)
+  tab = open_ledger(theirs)
+  tab.click("Curl, 2 long")
+  _ = theirs.change_blocks(red, red_choices([]).blocks)
+  tab.store(:local, "ledger", json.encode(theirs))
+  expect tallies(tab)[0] == "0 of 36" and not in_tray(tab).has("Curl2") and tab.is_disabled("Undo")
 }
