@@ -190,22 +190,24 @@ main:has(.back-to-best) .toasts { --toasts-inset: auto 1rem 4rem auto }
 dialog.shelf { width: 58rem; max-width: calc(100vw - 1.5rem) }
 .swatches { display: grid; grid-template-columns: repeat(auto-fill, minmax(min(11rem, 45%), 1fr)); gap: 0.5rem; margin-bottom: 0.75rem }
 .swatches > div { display: grid; align-content: start; justify-items: center; gap: 0.15rem }
+.upkeep { display: flex; flex-wrap: wrap; justify-content: center; gap: 0.15rem 0 }
+.upkeep button { padding-inline: 0.3rem; font-size: 0.75rem }
 .swatches .ghost { color: var(--faded) }
 .swatches .plain { display: grid; justify-items: center; gap: 0.2rem; width: 100%; padding: 0.6rem; border-radius: 6px }
 .swatches .plain:is(:hover, [aria-current="true"]) { background: var(--rule) }
 .swatches canvas { width: 100%; aspect-ratio: 4 / 3; object-fit: contain }
 .swatches small { display: flex; align-items: center; gap: 0.6em; font-size: 0.9rem }
 
-/* The foot of the shelf or the form stays in sight while the rest scrolls. */
+/* The foot of the shelf or a form stays in sight while the rest scrolls. */
 
-dialog:is(.shelf, .made-to-measure) { --edge: clamp(0.75rem, 4vw, 1.5rem); padding: var(--edge) var(--edge) 0; scroll-padding-bottom: 5rem }
-:is(.shelf, .made-to-measure) footer { position: sticky; bottom: 0; margin: 0 calc(-1 * var(--edge)); padding: 0.75rem var(--edge); border-top: 1px solid var(--rule); background: inherit }
+dialog:is(.shelf, .made-to-measure, .change-blocks) { --edge: clamp(0.75rem, 4vw, 1.5rem); padding: var(--edge) var(--edge) 0; scroll-padding-bottom: 5rem }
+:is(.shelf, .made-to-measure, .change-blocks) footer { position: sticky; bottom: 0; margin: 0 calc(-1 * var(--edge)); padding: 0.75rem var(--edge); border-top: 1px solid var(--rule); background: inherit }
 
-/* The order form. */
+/* The order form, and the one that changes a cloth's blocks. */
 
-dialog.made-to-measure { width: 52rem; max-width: calc(100vw - 1.5rem) }
-.made-to-measure form { gap: 1rem; max-width: none; background: inherit }
-.made-to-measure fieldset { display: flex; flex-flow: row wrap; gap: 0.4rem; min-width: 0 }
+dialog:is(.made-to-measure, .change-blocks) { width: 52rem; max-width: calc(100vw - 1.5rem) }
+:is(.made-to-measure, .change-blocks) form { gap: 1rem; max-width: none; background: inherit }
+:is(.made-to-measure, .change-blocks) fieldset { display: flex; flex-flow: row wrap; gap: 0.4rem; min-width: 0 }
 .measures { display: flex; flex-wrap: wrap; align-items: start; gap: 1rem 0.75rem }
 .measures > label { flex: 1 1 5rem }
 .measures .gaps { flex: 3 1 17rem }

@@ -2,6 +2,7 @@
 // corner of its border.
 import json
 import test_tabs { BrowserTab, TestColor, css, open_blank_tab }
+import ./rules/blocks { Block }
 import ./rules/borders { Border }
 import ./rules/cloths { Cloth, Side, is_in_stock }
 import ./rules/helpers as samples { choices }
@@ -103,6 +104,14 @@ pub fn order_size(tab: BrowserTab, width: Str, height: Str) {
   tab.type("Height", height)
   tab.click("Take the order")
 }
+
+pub fn tick_just(tab: BrowserTab, blocks: [Block]) {
+  for block in Block.all {
+    if tab.is_checked(block.label) != blocks.has(block) { tab.click(block.label) }
+  }
+}
+
+pub fn refusal(tab: BrowserTab) -> Text { tab.texts(css(".refusal p")).join("") }
 
 pub fn wishes(tab: BrowserTab) -> List<Text> { tab.texts(css(".order b")) }
 

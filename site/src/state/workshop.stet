@@ -66,6 +66,12 @@ pub fn order(choices: Choices) {
   if next != @cloth { spread(next) }
 }
 
+// It fails with the reason if the change is refused.
+pub fn change_blocks(mine: Cloth, blocks: Set<Block>) {
+  _ = @saved.change(it => it.change_blocks(mine, blocks))
+  follow_ledger()
+}
+
 pub fn throw_away(unwanted: Cloth) {
   @saved.change(it => it.throw_away(unwanted))
   follow_ledger()

@@ -76,7 +76,7 @@ view GapChoice(edit gaps: Gaps) {
   </fieldset>
 }
 
-view BlockChoice(edit blocks: Set<Block>) {
+pub view BlockChoice(edit blocks: Set<Block>) {
   <fieldset class="carvings">
     <legend>"Blocks"</legend>
     for block in Block.all {

@@ -1,6 +1,7 @@
 import test_tabs { BrowserTab, css, open_tab }
 import ../helpers {
-  colors_at, my_sizes, on_table, open_form, open_ledger, order_size, tallies, wishes,
+  colors_at, my_sizes, on_table, open_form, open_ledger, order_size, refusal, tallies, tick_just,
+  wishes,
 }
 import ../rules/helpers as samples { finest_print, nth_choices }
 import ../rules/ledgers { Ledger }
@@ -14,14 +15,6 @@ fn entered(tab: BrowserTab) -> List<Text> {
     + Block.all.filter(it => tab.is_checked(it.label)).map(it => "{it.name}")
     + tab.texts(css(".colors .pick:has(:checked)"))
 }
-
-fn tick_just(tab: BrowserTab, blocks: [Block]) {
-  for block in Block.all {
-    if tab.is_checked(block.label) != blocks.has(block) { tab.click(block.label) }
-  }
-}
-
-fn refusal(tab: BrowserTab) -> Text { tab.texts(css(".refusal p")).join("") }
 
 test "a cloth is ordered, finished by hints alone, and kept ninth on the shelf" {
   set_time_limit(3m)

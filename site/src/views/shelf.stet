@@ -7,6 +7,7 @@ import ../rules/benches { Bench }
 import ../rules/cloths { Cloth, Stock, is_in_stock }
 import ../state/panels
 import ../state/workshop
+import ./change { ChangeForm }
 import ./form { OrderForm }
 import ./outcome { Stars }
 
@@ -14,29 +15,39 @@ const swatch_pixels = 420.0
 
 pub view Shelf() {
   <button on.click={panels.open(:shelf)}><Icon name={icons.layout_grid}/>"Cloths"</button>
-  if panels.shown == :shelf {
-    <dialog.Dialog class="shelf" aria-label="Choose a cloth" on.close={panels.close()}>
-      <header class="row">
-        <h2>"Choose a cloth"</h2>
-        <button class="ghost end" on.click={panels.close()}>"Close"</button>
-      </header>
-      <div class="swatches">
-        for cloth in workshop.ledger.shelf() key cloth.name {
-          <div>
-            <Swatch cloth={cloth}/>
-            if not is_in_stock(cloth.name) { <ThrowAway cloth={cloth}/> }
-          </div>
-        }
-      </div>
-      <footer>
-        <button class="primary" on.click={panels.open(:form)}>
-          <Icon name={icons.ruler}/>"Made to measure"
-        </button>
-      </footer>
-    </dialog.Dialog>
-  }
-
+  if panels.shown == :shelf { <OpenShelf/> }
   if panels.shown == :form { <OrderForm/> }
+}
+
+view OpenShelf() {
+  // Its form stays open if another tab throws the cloth away, so that it can say so.
+  var changing: Cloth? = none
+
+  <dialog.Dialog class="shelf" aria-label="Choose a cloth" on.close={panels.close()}>
+    <header class="row">
+      <h2>"Choose a cloth"</h2>
+      <button class="ghost end" on.click={panels.close()}>"Close"</button>
+    </header>
+    <div class="swatches">
+      for cloth in workshop.ledger.shelf() key cloth.name {
+        <div>
+          <Swatch cloth={cloth}/>
+          if not is_in_stock(cloth.name) {
+            <div class="upkeep">
+              <ChangeBlocks cloth={cloth} on.open={@changing = cloth}/>
+              <ThrowAway cloth={cloth}/>
+            </div>
+          }
+        </div>
+      }
+    </div>
+    <footer>
+      <button class="primary" on.click={panels.open(:form)}>
+        <Icon name={icons.ruler}/>"Made to measure"
+      </button>
+    </footer>
+  </dialog.Dialog>
+  if @changing is some(cloth) { <ChangeForm cloth={cloth} on.close={@changing = none}/> }
 }
 
 view Swatch(cloth: Cloth) {
@@ -51,6 +62,16 @@ view Swatch(cloth: Cloth) {
     <canvas aria-hidden="true" on.mount={paint_swatch(element, cloth)}></canvas>
     <b>{cloth.label}</b>
     <small>"{cloth.width} × {cloth.height}" <Stars count={workshop.ledger.stars(cloth)}/></small>
+  </button>
+}
+
+view ChangeBlocks(cloth: Cloth, on.open) {
+  <button
+    class="ghost small"
+    aria-label="Change the blocks on my {cloth.width} by {cloth.height} cloth"
+    on.click={on.open()}
+  >
+    "Change the blocks"
   </button>
 }
 

@@ -70,7 +70,7 @@ test "only my own cloths can be thrown away, and only once I've said that I'm su
   set_time_limit(2m)
   tab = open_ledger(reworking())
   tab.click("Cloths")
-  expect tab.texts(css(".swatches .ghost")) == ["Throw away"]
+  expect tab.texts(css(".swatches .ghost")) == ["Change the blocks", "Throw away"]
   for control in ["Throw away my 36 by 26 cloth", "Keep it"] { tab.click(control) }
   expect my_sizes(tab) == ["36 × 26"] and saved_ledger(tab) == reworking()
 }
