@@ -1,4 +1,3 @@
-import ./blocks { Block }
 import ./borders { Border }
 import ./helpers { offered, red_blocks, red_choices }
 

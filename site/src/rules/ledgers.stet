@@ -8,6 +8,8 @@ import ./orders { Choices, Dimensions, nearest_size, tailored }
 import ./prints { Print, Stars, can_earn_three_stars }
 import ./rows { Laid }
 
+part proofs/ledgers
+
 // The blocks along each side, in the order of `Side`.
 pub type Plan = List<List<Laid>>
 
@@ -172,6 +174,8 @@ pub fn Ledger.order(edit self, choices: Choices) -> Cloth {
 }
 
 fn Ledger.ordered_with(self, choices: Choices) -> Cloth? {
+  claim if result is some(same) { @made.get(same.name) == choices }
+
   for name, ordered in @made {
     if ordered == choices and @made_cloth(name) is some(same) { return same }
   }
@@ -200,6 +204,37 @@ pub type Objection =
 
 // Makes one of my cloths offer just these blocks, as if it had been ordered with them.
 pub fn Ledger.change_blocks(edit self, cloth: Cloth, blocks: Set<Block>) -> Cloth {
+  spec was = old @latest(cloth)
+  claim if fails { identical(self, old self) }
+  claim if succeeds {
+    result.is_version_of(cloth) and result.blocks == blocks and @holds(result)
+  }
+
+  // It's the cloth that the shelf will show, unless nothing had to change.
+  claim if succeeds and was?.blocks != blocks { @made_cloth(cloth.name) == result }
+  claim if was?.blocks == blocks { identical(self, old self) }
+
+  // No laid block is moved or lifted, and no best print or star is lost.
+  claim if succeeds {
+    was is some(it)
+      and @draft(result).lies_as(old @draft(it))
+      and @stars(result) >= old @stars(it)
+      and if old @best(it) is some(print) {
+        @best(result) is some(kept) and kept.border.lies_as(print.border)
+      }
+  }
+
+  // Every cloth keeps its place, and every other is as it was.
+  claim @made.keys() == old @made.keys()
+  claim @current == old @current and @current_made == old @current_made
+  claim every other: Cloth {
+    if other.name != cloth.name {
+      @has_same_work(old self, other) and @holds(other) == old @holds(other)
+    }
+  }
+
+  claim if fails Objection(objection) { (old self).bears_out(objection, cloth, blocks) }
+
   if is_in_stock(cloth.name) { fail Objection.not_mine }
   before = @latest(cloth) else fail Objection.not_mine
   if before.blocks == blocks { return before }
@@ -213,6 +248,17 @@ pub fn Ledger.change_blocks(edit self, cloth: Cloth, blocks: Set<Block>) -> Clot
 
   choices = Choices { ..@made[cloth.name], blocks }
   after = tailored(cloth.name, choices) else fail Objection.no_border
+  proof {
+    unticked_blocks_are_not_laid(after, draft, blocks)
+    a_draft_comes_through(after, draft)
+    if @best(before) is some(print) {
+      unticked_blocks_are_not_laid(after, print.border, blocks)
+      a_print_comes_through(after, before, @best_prints[cloth.name])
+      the_same_blocks_are_judged_alike(from_plan(after, @best_prints[cloth.name]), print.border)
+      if @best(after) is some(kept) { prints.only_the_herd_costs_a_star(kept, print) }
+    }
+  }
+
   if @stars(after) < @stars(before) { fail Objection.costs_a_star(after.herd) }
   if @ordered_with(choices) is not none { fail Objection.same_as_another }
 
@@ -223,9 +269,30 @@ pub fn Ledger.change_blocks(edit self, cloth: Cloth, blocks: Set<Block>) -> Clot
   after
 }
 
+// The reason that's given for refusing a change is true.
+spec fn Ledger.bears_out(self, objection: Objection, cloth: Cloth, blocks: Set<Block>) -> Bool {
+  if is_in_stock(cloth.name) { return objection == :not_mine }
+  mine = @latest(cloth) else return objection == :not_mine
+  choices = Choices { ..@made[cloth.name], blocks }
+  match objection {
+    :not_mine => false
+    :in_best_print(needed) => @best(mine) is some(print) and lacks(blocks, needed, print.border)
+    :in_draft(needed) => lacks(blocks, needed, @draft(mine))
+    :no_border => not orders.can_be_filled(choices)
+    :costs_a_star(herd) => @best(mine) is some(print)
+      and mine.herd <= prints.longest_procession(print.border) < herd
+      and tailored(cloth.name, choices)?.herd == herd
+    :same_as_another => @ordered_with(choices) is some(other) and other.name != cloth.name
+  }
+}
+
+spec fn lacks(blocks: Set<Block>, needed: [Block], border: Border) -> Bool {
+  not needed.is_empty() and every block in needed { border.uses(block) and not blocks.has(block) }
+}
+
 // Its draft and best print go with it. A cloth that's in stock stays.
 pub fn Ledger.throw_away(edit self, cloth: Cloth) {
-  claim if is_in_stock(cloth.name) { identical(self, old self) } else { not @holds(cloth) }
+  claim if is_in_stock(cloth.name) { identical(self, old self) } else { @latest(cloth) is none }
   claim every other: Cloth {
     if other.name != cloth.name {
       @has_same_work(old self, other) and @holds(other) == old @holds(other)

@@ -111,6 +111,16 @@ pub proof fn each_corner_has_a_rosette(border: Border, side: Side) {
   claim border.join(side) == :rosette
 }
 
+// Of two prints with the same blocks, one has fewer stars only if its cloth asks for more
+// elephants.
+pub proof fn only_the_herd_costs_a_star(one: Print, other: Print) {
+  require has_rosettes(one.border) == has_rosettes(other.border)
+  require longest_procession(one.border) == longest_procession(other.border)
+  claim if one.stars() < other.stars() {
+    other.border.cloth.herd <= longest_procession(other.border) < one.border.cloth.herd
+  }
+}
+
 spec fn has_herd(border: Border) -> Bool {
   opaque
 
