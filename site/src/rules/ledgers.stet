@@ -252,7 +252,6 @@ pub fn Ledger.change_blocks(edit self, cloth: Cloth, blocks: Set<Block>) -> Clot
     unticked_blocks_are_not_laid(after, draft, blocks)
     a_draft_comes_through(after, draft)
     if @best(before) is some(print) {
-      unticked_blocks_are_not_laid(after, print.border, blocks)
       a_print_comes_through(after, before, @best_prints[cloth.name])
       the_same_blocks_are_judged_alike(from_plan(after, @best_prints[cloth.name]), print.border)
       if @best(after) is some(kept) { prints.only_the_herd_costs_a_star(kept, print) }

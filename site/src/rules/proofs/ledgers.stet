@@ -12,28 +12,17 @@ proof fn unticked_blocks_are_not_laid(changed: Cloth, border: Border, blocks: Se
   require changed.is_version_of(border.cloth) and changed.blocks == blocks
   require border.blocks_other_than(blocks).is_empty()
   claim has_the_blocks_for(changed, border)
-
-  prove every block: Block {
-    if border.uses(block) { changed.offers(block) }
-  }
 }
 
 proof fn a_draft_comes_through(changed: Cloth, draft: Border) {
   require has_the_blocks_for(changed, draft)
   claim from_plan(changed, to_plan(draft)).lies_as(draft)
-
-  prove every side: Side { borders.can_hold(changed, side, draft.row(side).laid) }
 }
 
 // No side of a closed border is bare, so each is just what was saved.
 proof fn a_print_comes_through(changed: Cloth, cloth: Cloth, plan: [List<Laid>]) {
   require from_plan(cloth, plan).closes() and has_the_blocks_for(changed, from_plan(cloth, plan))
   claim from_plan(changed, plan).lies_as(from_plan(cloth, plan))
-
-  printed = from_plan(cloth, plan)
-  prove every side: Side { not printed.row(side).laid.is_empty() }
-  prove every side: Side { plan.get(Int(side)) == printed.row(side).laid }
-  prove every side: Side { borders.can_hold(changed, side, printed.row(side).laid) }
 }
 
 // Only the number of elephants that's asked for can tell them apart.
@@ -42,6 +31,4 @@ proof fn the_same_blocks_are_judged_alike(one: Border, other: Border) {
   claim one.closes() == other.closes()
   claim prints.has_rosettes(one) == prints.has_rosettes(other)
   claim prints.longest_procession(one) == prints.longest_procession(other)
-
-  prove every side: Side { one.join(side) == other.join(side) }
 }
