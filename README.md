@@ -61,15 +61,17 @@ These claims are about calls that return. The page isn't proved free of panics, 
 | **No block overlaps another, hangs off its side or belongs to another cloth,** even in a border that's read from storage. Turning saved lists of blocks into a border never panics. | |
 | **Laying a block** is refused just when the side has too little bare cloth. Otherwise the others keep their order and facing. Laid in a bare place in a row, it lands exactly there and pushes nothing. | Where a click or a drag wants it, and where pushed blocks end up, are only tested. |
 | **A move leaves the other sides alone.** Lift and Flip change just the chosen block. A slide keeps every block and its facing, and the others' order. Clear empties its side, and Repeat changes only the opposite side, into a copy. A hint's block lands exactly where it's wanted, and the key that chooses the next block skips none. | That a slide moves a block at all, and to where, is only tested. |
-| **Printing never loses a star.** A print is kept unless the one before has more, or its cloth has been thrown away. Drafts and prints come back from the ledger as they went in, and leave other cloths alone. | JSON, reading damaged text and the browser's storage are only tested. |
+| **Printing never loses a star.** A print is kept unless the one before has more, or its cloth has been thrown away or given other blocks. Drafts and prints come back from the ledger as they went in, and leave other cloths alone. | JSON, reading damaged text and the browser's storage are only tested. |
 | **No hint changes a border that earns three stars,** and every other border gets one. | That the button and its key follow suit is only tested. |
 | **A hint lays a missing block of a three-star border that keeps as many of yours as any does,** and lifts only blocks that are in its way. If adding blocks on bare cloth can bring a border to three stars, it takes none away. | This rests on the search's check of its own answer, below. That hints reach three stars in the end is only tested. |
 | **Nobody is told that no border works when one does.** The search overlooks no border that closes with four rosettes. The size that's named is the nearest allowed one that works, with rule 16's ties, and one is named if any works. The sizes that are allowed are just those of rule 15. | That a named size works is checked on every call. Reading what's typed, and the form's words, are only tested. |
 | **Every cloth of yours on the shelf can earn three stars,** whatever was saved, and no border with four rosettes has more elephants marching one way than it asks for. | That it can earn them is checked on every call, by finding such a border. That the eight ask for the most is only tested. |
 | **Ordering or throwing away a cloth changes no other cloth's draft, best print or stars.** A refused order changes nothing, a new cloth opens bare, and the eight can't be thrown away. No draft or print is kept for a cloth that has been thrown away. | The limit of twelve, the shelf's order, finding a cloth that was ordered before, never reusing a thrown cloth's name, and what each tab then shows are only tested. |
-| **Going back to a best print makes exactly its border the draft,** and changes no cloth's best print or stars, and no other draft. It's refused just when the saved draft or best print isn't the one that the tab knew, or the cloth has been thrown away. There's a print to go back to just when the cloth's best is of a different border. | The button, its waiting for the stamping, showing the print, and Undo are only tested. |
+| **Changing a cloth's blocks moves or lifts no laid block, and costs no best print or star.** The cloth then has just the ticked blocks, and keeps its size, gaps, colors and place. | This is about what's saved. That each tab's table, print and Undo come through is only tested. |
+| **A change of blocks changes no other cloth, and a refused one changes nothing.** Nor does using the blocks that a cloth already has. A change is only refused for one of rule 21's reasons, and the one that's given is true. | That a cloth is still found after another tab has changed its blocks, that a second cloth with the same four choices is always refused, and the form's ticks and words are only tested. |
+| **Going back to a best print makes exactly its border the draft,** and changes no cloth's best print or stars, and no other draft. It's refused just when the saved draft or best print isn't the one that the tab knew, or the cloth has been thrown away or given other blocks. There's a print to go back to just when the cloth's best is of a different border. | The button, its waiting for the stamping, showing the print, and Undo are only tested. |
 | **A press on the cloth changes no border by itself,** and only chooses. | That a tap stays a press, and never becomes a drag, is only tested. |
-| **A draft only replaces the one that it was made from,** and is always kept if that's the saved one and its cloth is still on the shelf. | That each move passes the border that it began with is only tested. |
+| **A draft only replaces the one that it was made from,** and is always kept if that's the saved one and its cloth is still on the shelf with the same blocks. | That each move passes the border that it began with is only tested. |
 | **Each chalked numeral is the length of the whole bare stretch that it's centered on,** and just the stretches of rule 8 get one. | Turning a numeral and its place into pixels is only tested. |
 | **Each of the eight cloths has a known border that closes, and earns three stars.** The build works that out by running the rules on it. | |
 
@@ -77,7 +79,7 @@ These claims are about calls that return. The page isn't proved free of panics, 
 
 A move panics, and so changes nothing, if it's given a block that the cloth doesn't offer, a row of the wrong length, or a block's index that's out of range. So does a hint that would hang off its side. That the page never asks for one of those is only tested.
 
-The search for a border checks its answer on every call: that it closes, has four rosettes, and has as many elephants and kept blocks as the search counted. An order checks that its cloth can earn three stars, and that a size works before naming it. A hint checks that its cloth asks for the most elephants that fit. Each panics otherwise, and that none ever does is only tested.
+The search for a border checks its answer on every call: that it closes, has four rosettes, and has as many elephants and kept blocks as the search counted. An order checks that its cloth can earn three stars, and that a size works before naming it. A change of blocks makes the first of those checks too, and a hint checks that its cloth asks for the most elephants that fit. Each panics otherwise, and that none ever does is only tested.
 
 ## What's only tested
 
@@ -85,15 +87,15 @@ The search for a border checks its answer on every call: that it closes, has fou
 - That the canvas shows the loop. On each of the eight known borders, a test samples the printed vine at every unit and gap, except where a flower lies over it.
 - The numerals as they're drawn. A test reads them from the canvas on all four sides, telling the digits apart by their loops.
 - Slides, against a plain model, and that hints lead to three stars, both from randomly laid borders.
-- The search, against laying out every row on small cloths. The nearest size, against ordering each size in turn. The shelf, against a plain list.
+- The search, against laying out every row on small cloths. The nearest size, against ordering each size in turn. The shelf, with its changes of blocks, against a plain list. Undo and Redo after a change of blocks, against a list of the borders.
 - The names of the joins other than rosettes, the tallies and the advice.
 - That damage to one part of the saved text costs no other part, with any JSON written over it.
 - That the table shows just what's saved, and that a print on it is of that border. Both are checked after every event of every page test.
 - Taps, on random blocks all round the palace cloth, and at the limit of ten pixels. That a tap doesn't dim the cloth is only checked in the style sheet's text, since a test can't see the browser's highlight.
 - That labels keep apart, with the longest ones on the eight cloths and on five of the smallest, widest and largest that can be ordered, in eleven windows from 320 pixels wide.
-- The page: clicks, drags, touch, keys, Undo, when stamping starts, the order form, the shelf, two tabs, a tab that has missed saves, and a phone's layout. These tests read back its words and figures, and sample the canvas's pixels.
+- The page: clicks, drags, touch, keys, Undo, when stamping starts, the order form, changing the blocks, the shelf, the toolbar's dividers, two tabs, a tab that has missed saves, and a phone's layout. These tests read back its words and figures, and sample the canvas's pixels.
 
-Speed was measured by hand, in Chromium, with eleven of the largest cloths on the shelf. A hint took about a tenth of a second, and the slowest answer to an order under a fifth. With the processor slowed four times, each took under half a second. Nothing searches during a drag.
+Speed was measured by hand, in Chromium, with eleven of the largest cloths on the shelf. A hint took about a tenth of a second, and the slowest answer to an order under a fifth. With the processor slowed four times, each took under half a second. Nothing searches during a drag. With twelve of the largest cloths, and a thousand moves to undo, a change of blocks took under a fifth of a second, or two thirds with the processor slowed.
 
 The ornament has only been checked by eye. Nobody has listened to the stamping's thud.
 
@@ -101,4 +103,4 @@ The ornament has only been checked by eye. Nobody has listened to the stamping's
 
 In site/src, rules/ has the game, with no vars or views. The claim that the vine is one loop is in rules/loops.stet. Hints and orders share one search: rules/surveys.stet finds the best ways to fill a side, and rules/searches.stet joins four of them. The longer proofs are in rules/proofs/. art/ has the carvings as plain data, paint/ draws them, state/ has the vars, and views/ has the markup.
 
-It uses Stet's look, icons, dialog, toasts, tooltips, shortcuts and extra/undo. It leaves out extra/sortable, which puts HTML rows in order, since these blocks lie on a canvas, at exact distances along four sides that each face a different way. It leaves out the combobox's MultiSelect too, which picks by typing, since the form shows all thirteen blocks by their carvings.
+It uses Stet's look, icons, dialog, toasts, tooltips, shortcuts and extra/undo. It leaves out extra/sortable, which puts HTML rows in order, since these blocks lie on a canvas, at exact distances along four sides that each face a different way. It leaves out the combobox's MultiSelect too, which picks by typing, since both forms show all thirteen blocks by their carvings.
