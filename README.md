@@ -47,33 +47,53 @@ There are eight cloths, and **Made to measure** on the shelf orders up to twelve
 
 ## What's proved
 
-These claims are about calls that return. The page isn't proved free of panics, and no proof reaches the canvas.
+The proofs are about the game's rules, and the record of each cloth that the page saves. Three gaps apply to every row:
+
+- They say nothing of a step that panics, and the page isn't proved free of panics.
+- That each button, key and drag calls the right rule, and what a tab then shows or draws, are only tested. So are Undo and Redo.
+- Writing the record to the browser's storage, and reading it back, are only tested.
+
+### Borders and prints
 
 | Proved | Where the proof stops |
 |-|-|
-| **The printed vine is one unbroken loop.** After masking, each side shows a single strand of blocks and bridges, with no hole, jump or stray piece. It ends at the point of the cloth where the next side's starts. | The vine is taken as straight from unit to unit, and followed a third of a unit at a time. The drawn curves and masks are only tested. |
-| **Every block is stamped once, in order.** A `Print` holds just the border that it was given, and only a closed one. Each block lands in its own beat, counterclockwise, and all are down by the last. | Advancing the beat, and drawing it, are only tested. |
-| **A border closes** just when all four sides and corners pass, and then every elephant has room at both ends. | The room is what the table of blocks gives. That it fits the artwork is only tested. |
-| **A side passes** just when its blocks and permitted gaps total its length, and its vine keeps its lane. No gap is then wider than a unit, even at a corner. A bridge joins two blocks just when they're a unit apart and their vines are level. | Its written tally is only tested. |
-| **A corner passes** just when both vines first cross the diagonal at the same depth, and each elephant has room. It's judged from the two ends that really meet there. A crossing is on the vine, and none is overlooked. | Which name a failing corner gets, and whether a passing one is ragged or plain, are only tested. |
-| **A rosette** is just a passing corner with a flower of one kind from each side, both cut through their hearts. | That the hearts are drawn there is only tested. |
-| **A print earns** one star, a second just when every corner is a rosette, and another just when enough of its elephants face one way. | The counts that are shown while a border is open are only tested. |
-| **No block overlaps another, hangs off its side or belongs to another cloth,** even in a border that's read from storage. Turning saved lists of blocks into a border never panics. | |
-| **Laying a block** is refused just when the side has too little bare cloth. Otherwise the others keep their order and facing. Laid in a bare place in a row, it lands exactly there and pushes nothing. | Where a click or a drag wants it, and where pushed blocks end up, are only tested. |
-| **A move leaves the other sides alone.** Lift and Flip change just the chosen block. A slide keeps every block and its facing, and the others' order. Clear empties its side, and Repeat changes only the opposite side, into a copy. A hint's block lands exactly where it's wanted, and the key that chooses the next block skips none. | That a slide moves a block at all, and to where, is only tested. |
-| **Printing never loses a star.** A print is kept unless the one before has more, or its cloth has been thrown away or given other blocks. Drafts and prints come back from the ledger as they went in, and leave other cloths alone. | JSON, reading damaged text and the browser's storage are only tested. |
-| **No hint changes a border that earns three stars,** and every other border gets one. | That the button and its key follow suit is only tested. |
-| **A hint lays a missing block of a three-star border that keeps as many of yours as any does,** and lifts only blocks that are in its way. If adding blocks on bare cloth can bring a border to three stars, it takes none away. | This rests on the search's check of its own answer, below. That hints reach three stars in the end is only tested. |
-| **Nobody is told that no border works when one does.** The search overlooks no border that closes with four rosettes. The size that's named is the nearest allowed one that works, with rule 16's ties, and one is named if any works. The sizes that are allowed are just those of rule 15. | That a named size works is checked on every call. Reading what's typed, and the form's words, are only tested. |
-| **Every cloth of yours on the shelf can earn three stars,** whatever was saved, and no border with four rosettes has more elephants marching one way than it asks for. | That it can earn them is checked on every call, by finding such a border. That the eight ask for the most is only tested. |
-| **Ordering or throwing away a cloth changes no other cloth's draft, best print or stars.** A refused order changes nothing, a new cloth opens bare, and the eight can't be thrown away. No draft or print is kept for a cloth that has been thrown away. | The limit of twelve, the shelf's order, finding a cloth that was ordered before, never reusing a thrown cloth's name, and what each tab then shows are only tested. |
-| **Changing a cloth's blocks moves or lifts no laid block, and costs no best print or star.** The cloth then has just the ticked blocks, and keeps its size, gaps, colors and place. | This is about what's saved. That each tab's table, print and Undo come through is only tested. |
-| **A change of blocks changes no other cloth, and a refused one changes nothing.** Nor does using the blocks that a cloth already has. A change is only refused for one of rule 21's reasons, and the one that's given is true. | That a cloth is still found after another tab has changed its blocks, that a second cloth with the same four choices is always refused, and the form's ticks and words are only tested. |
-| **Going back to a best print makes exactly its border the draft,** and changes no cloth's best print or stars, and no other draft. It's refused just when the saved draft or best print isn't the one that the tab knew, or the cloth has been thrown away or given other blocks. There's a print to go back to just when the cloth's best is of a different border. | The button, its waiting for the stamping, showing the print, and Undo are only tested. |
-| **A press on the cloth changes no border by itself,** and only chooses. | That a tap stays a press, and never becomes a drag, is only tested. |
-| **A draft only replaces the one that it was made from,** and is always kept if that's the saved one and its cloth is still on the shelf with the same blocks. | That each move passes the border that it began with is only tested. |
-| **Each chalked numeral is the length of the whole bare stretch that it's centered on,** and just the stretches of rule 8 get one. | Turning a numeral and its place into pixels is only tested. |
-| **Each of the eight cloths has a known border that closes, and earns three stars.** The build works that out by running the rules on it. | |
+| **A border closes** just when all four sides and corners pass, and then no elephant is cut. | The room that an elephant needs comes from the table of blocks. That it fits the artwork is only tested. |
+| **A side passes** just when its blocks and permitted gaps total its length, and its vine keeps its lane. No gap is then wider than a unit, even at a corner. The vine is painted across a gap just when the two blocks are a unit apart and their vines are level. | |
+| **A corner passes** just when both vines first cross the diagonal at the same point, and no elephant is cut. It's judged from the two ends that really meet there. | Every name for a corner but "Rosette" is only tested. |
+| **A rosette** is just a passing corner with a flower of one kind from each side, both cut through their hearts. | |
+| **The printed vine is one unbroken loop.** After masking, each side has a single strand, with no hole, jump or stray piece. It ends where the next side's starts. | The vine is taken as straight from unit to unit. The drawn curves are only tested. |
+| **Only a closed border is stamped,** and each of its blocks is stamped once, in counterclockwise order. | |
+| **A print earns** one star, a second just when every corner is a rosette, and another just when enough of its elephants face one way. | The counts for a border that's still open are only tested. |
+| **Each of the eight cloths has a known border that closes, and earns three stars.** The build runs the rules on each. | That they ask for the most elephants that fit is only tested. |
+| **Each chalked numeral is the length of the bare stretch that it's centered on,** and just the stretches of rule 8 get one. | |
+
+### Moves and hints
+
+| Proved | Where the proof stops |
+|-|-|
+| **No block overlaps another, hangs off its side or is one that its cloth doesn't offer,** whatever was saved. | |
+| **Laying a block** is refused just when the side has too little bare cloth. Otherwise the others keep their order and facing. Laid where the cloth is bare, it lands exactly there and pushes nothing. | Which place a click or a drag asks for, and where pushed blocks end up, are only tested. |
+| **Laying, sliding, Lift, Flip and Clear each change only one side.** Lift and Flip change just the chosen block, and Clear empties the side. A slide keeps every block and its facing, and the others' order. Repeat changes only the opposite side, into a copy. | What a drag does is only tested. So is that a slide moves a block at all, and to where. |
+| **A press on the cloth only chooses,** and changes no border. The key that chooses the next block skips none. | That a tap never becomes a drag is only tested. |
+| **No hint changes a border that earns three stars.** On any other, a hint lays a missing block of a three-star border that keeps as many of yours as any does. It lifts only blocks that are in its way, and none if adding blocks could earn three stars. | That the border it aims at earns three stars is checked on every call. That the check always passes, and that hints get there in the end, are only tested. |
+
+### Your saved work
+
+| Proved | Where the proof stops |
+|-|-|
+| **A move never replaces a draft that its tab hasn't seen.** It's saved just when the border that it began from is the saved draft, and its cloth is still on the shelf with the same blocks. No other cloth changes. | That each move gives the border that it really began from is only tested. |
+| **Printing never loses a star.** A new print is kept unless the one before has more stars, or its cloth has been thrown away or given other blocks. No other cloth changes. | Only the stars are safe. A print with as many replaces the one before, even from a tab that hasn't seen that one. |
+| **Back to my best print makes that print's border the draft,** and changes no best print, stars or other draft. It's refused just when the saved draft, best print or blocks aren't the ones that the tab knew, or the cloth has been thrown away. There's a print to go back to just when the best is of a different border. | |
+
+### Cloths of your own
+
+| Proved | Where the proof stops |
+|-|-|
+| **Nobody is told that no border works when one does.** If any allowed size works, one is named, and no nearer one works. The allowed sizes are just those of rule 15. | That the named size works is checked on every call. That "nearer" is measured as rule 16 says, ties included, is only tested. |
+| **Every cloth of yours on the shelf can earn three stars,** whatever was saved. The number of elephants that's worked out for an order is as many as any border with four rosettes has marching one way. | That it can earn them is checked on every call. That the shelf lists all your cloths, in order, each asking for that number, is only tested. |
+| **Ordering or throwing away a cloth changes no other cloth's draft, best print or stars.** A refused order changes nothing, a new cloth opens bare, and the eight can't be thrown away. | The limit of twelve, opening a cloth that was ordered before, and never mistaking a new cloth for one that was thrown away are only tested. |
+| **Changing a cloth's blocks moves or lifts no laid block, and costs no best print or star.** The cloth then has just the ticked blocks, and keeps its size, gaps and colors. No other cloth changes, and nor does the order in which they're saved. | |
+| **A refused change of blocks changes nothing,** and the reason that's given is one of rule 21's, and true. Using the blocks that a cloth already has changes nothing either. | It's only tested that a cloth whose blocks another tab has changed isn't taken for one that was thrown away, and that two cloths never get the same four choices. |
 
 ## What's checked as it runs
 
