@@ -32,3 +32,46 @@ All of it was on the built page, in Chromium, with emulated touch and no real ph
 - Sizes at each limit and oddly typed, ticks in another order, keys behind each form, double clicks and taps, a reload during the stamping, saving a picture, full storage, and saved text cut short.
 - Long labels on 45 sizes of cloth in twelve windows, and the toolbar's dividers at every width from 320 to 419 pixels.
 - Twelve of the largest cloths. The shelf opened in 0.3 s, and a change of blocks took 0.2 s.
+
+## 2027-01-09, a second look, at 545d276
+
+Four small bugs, all in what the page shows. None loses work or misjudges a border. The code hasn't changed since the review above, so its findings still stand.
+
+### Bugs
+
+1. **With larger text in a narrow window, the labels cover the blocks and take their taps.**
+   - Input: set Chromium's font size to Large (20 pixels). On a first visit at 320 by 640, tap the middle of the bottom side's second elephant.
+   - Right: the elephant is chosen, as it is at the usual font size. The ticket asks for a page that's usable from 320 pixels wide.
+   - Seen: the tag "21 of 30" lies over the elephant and takes the tap, so nothing is chosen. Very large (24 pixels) does the same at 360 by 740. With Very large at 320, the advice hides the middle of the top and bottom sides, and ticks and tags spill onto the header and the toolbar. In a desktop window of that width, the toolbar's second row also begins with a divider, against case 7.
+2. **The cloth and the blocks go blank when the browser restarts its graphics.**
+   - Input: open the page with an accelerated canvas, and restart Chromium's GPU process. I used software GL and DevTools' `Browser.crashGpuProcess`.
+   - Right: the same picture, once the browser has restored the canvases. Nothing in the game has changed.
+   - Seen: the tags float over an empty table, and the tray has names with no carvings. A move brings back the cloth, but not the carvings. A finished print vanishes too, and clicking it doesn't help. A reload brings it back.
+3. **In high contrast, the shelf hides the name of the cloth that's on the table.**
+   - Input: emulate forced colors, and press Cloths.
+   - Right: "Tray cloth" can be read, like the other seven names.
+   - Seen: it's white on white in the light scheme, and black on near black in the dark one.
+4. **The customer asks for "1 elephants".**
+   - Input: order 25 by 22, with no gaps, calf, marigold and lotus. Counterclockwise, lay these:
+     - bottom: five marigolds and a flipped lotus;
+     - right: a lotus, three marigolds and a flipped lotus;
+     - top: a lotus and five marigolds;
+     - left: a marigold, a flipped lotus, a lotus and two marigolds.
+   - Right: "1 elephant", since this cloth asks for one.
+   - Seen: "For the last star, find room for 1 elephants marching one way."
+
+### For the owner to decide
+
+1. **Pinching the cloth doesn't zoom, and can lift a block** (rule 11). On a first visit at 390 by 844, put a finger on the bottom side's second elephant and another on the middle of the cloth, and spread them. The elephant is dragged off, and the side falls to "16 of 30". Undo brings it back. A pinch on the text below does zoom. Should a second finger abandon the drag?
+2. **The cloth isn't redrawn for a sharper screen.** When the emulated pixel ratio went from 1 to 2 in a window of the same size, the canvas kept its 880 pixels, even after a move. I had no second monitor to try it on.
+
+### What was tried
+
+All of it was on the built page, in Chromium, with emulated touch and no real phone. Nothing panicked.
+
+- 405 random drags, by mouse and finger, from the tray and between all four sides, on three sizes of cloth. Each landed or was refused as it should be, and kept the other blocks. Undo and Redo were checked after some of them.
+- Drags that meet a key, the right button, the window's edge or another tab's change of blocks. Long presses, quick taps, a zoomed page, and turning the phone during a tap.
+- Keys behind the shelf, the help and the question before throwing away, also once the focus is lost. Double clicks on buttons that are replaced under the pointer.
+- Four font settings in 24 windows, with scroll bars, from 320 by 256 to 3840 by 2000. The usual font was right in all of them, and rule 14 held with every font.
+- Storage that's denied, or cleared by another tab. Saves in the oldest format, and with huge numbers, odd names or deep nesting. Throwing a cloth away does erase its saved draft and print.
+- Prints with a rosette of each of the five flowers, by eye. The thud is started once for each block, and never when muted, though I couldn't listen to it. A border of 96 poppies is stamped in 23 s, even with the processor slowed four times.
