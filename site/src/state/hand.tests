@@ -220,6 +220,68 @@ test "a mouse drags a block by a single unit, though that's under ten pixels" {
   expect joins(tab)[1] == "Cut elephant"
 }
 
+fn first_visit_on_a_phone() -> BrowserTab {
+  tab = open_tab("/")
+  tab.resize(390, 844)
+  tab
+}
+
+// These are in pixels from the canvas's top left corner, on that phone.
+const elephant = (170.0, 245.0)
+const middle = (187.0, 120.0)
+const bare_stretch = (245.0, 245.0)
+
+fn put_finger(tab: BrowserTab, finger: Int, at: (F64, F64)) {
+  tab.finger_down(css("#cloth"), at.0, at.1, finger: finger)
+}
+
+fn move_finger(tab: BrowserTab, finger: Int, to: (F64, F64)) {
+  tab.finger_move(css("#cloth"), to.0, to.1, finger: finger)
+}
+
+test "a pinch lifts no block, whichever finger lands first" {
+  set_time_limit(2m)
+  tab = first_visit_on_a_phone()
+  for finger in each([1, 2], [2, 1]) {
+    put_finger(tab, finger, if finger == 1 { elephant } else { middle })
+  }
+
+  move_finger(tab, 1, (elephant.0, elephant.1 + 80.0))
+  move_finger(tab, 2, (middle.0, middle.1 - 80.0))
+  for finger in [1, 2] { tab.finger_up(finger: finger) }
+  expect tallies(tab)[0] == "21 of 30" and tab.is_disabled("Undo")
+}
+
+test "a second finger on the title abandons a drag for good, and the next drag is made" {
+  set_time_limit(2m)
+  tab = first_visit_on_a_phone()
+  put_finger(tab, 1, elephant)
+  move_finger(tab, 1, middle)
+  expect tallies(tab)[0] == "16 of 30"
+  tab.finger_down(css("h1"), 20.0, 10.0, finger: 2)
+  expect tallies(tab)[0] == "21 of 30" and tab.count(css(".carried")) == 0
+  tab.finger_up(finger: 2)
+  move_finger(tab, 1, (middle.0 + 15.0, middle.1))
+  tab.finger_up()
+  expect tallies(tab)[0] == "21 of 30" and tab.is_disabled("Undo")
+
+  put_finger(tab, 1, elephant)
+  move_finger(tab, 1, middle)
+  tab.finger_up()
+  expect tallies(tab)[0] == "16 of 30"
+}
+
+test "a second finger abandons a drag from the tray" {
+  set_time_limit(2m)
+  tab = first_visit_on_a_phone()
+  tab.finger_down("Marigold, 4 long", 25.0, 25.0)
+  move_finger(tab, 1, bare_stretch)
+  expect tallies(tab)[0] == "25 of 30"
+  put_finger(tab, 2, middle)
+  for finger in each([1, 2], [2, 1]) { tab.finger_up(finger: finger) }
+  expect tallies(tab)[0] == "21 of 30" and tab.is_disabled("Undo")
+}
+
 // A test can't see the browser's highlight, or ask for an element's style.
 const style_sheet: Str = embed "../../style.css"
 
