@@ -1,5 +1,5 @@
 #!/usr/bin/env python3
-"""A pinch zooms the page, and moves no block."""
+"""A pinch zooms the page wherever it lands, and moves no block."""
 import math
 
 from chromium import open_tab
@@ -27,5 +27,8 @@ def expect_zoom(tab, one, other):
 
 with open_tab() as tab:
     tab.resize(390, 844, is_phone=True)
-    expect_zoom(tab, tab.elephant(), tab.point_in("#cloth"))
-    expect_zoom(tab, tab.point_in("#cloth"), tab.elephant())
+    middle = tab.point_in("#cloth")
+    others = [".blocks canvas", ".blocks span", ".on-top", ".tool-hint", "h1"]
+    for other in [tab.elephant(), *map(tab.point_in, others)]:
+        expect_zoom(tab, other, middle)
+        expect_zoom(tab, middle, other)

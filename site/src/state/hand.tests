@@ -282,6 +282,74 @@ test "a second finger abandons a drag from the tray" {
   expect tallies(tab)[0] == "21 of 30" and tab.is_disabled("Undo")
 }
 
+// Each is a target, and a point in it.
+const places: List<(Text, F64, F64)> = [
+  (css("#cloth"), elephant.0, elephant.1),
+  (css("#cloth"), 130.0, 35.0),
+  (css("#cloth"), middle.0, middle.1),
+  (css("#cloth"), bare_stretch.0, bare_stretch.1),
+  ("Marigold, 4 long", 25.0, 25.0),
+  ("Sprig, 3 long", 20.0, 70.0),
+  (css(".on-top"), 20.0, 8.0),
+  ("Clear", 15.0, 5.0),
+  ("Redo", 15.0, 5.0),
+  (css("h1"), 20.0, 10.0),
+]
+
+test "no touch of two or more fingers changes a border, wherever they land, move and lift" {
+  set_time_limit(3m)
+  var rng = random.new(each(1, 2, 3))
+  tab = first_visit_on_a_phone()
+  untouched = tallies(tab)
+  for _ in 0..8 {
+    // A finger may come and go, but the touch lasts until they have all lifted.
+    var down = List<Int>(), landings = 0
+    while landings < 2 or not down.is_empty() {
+      finger = if landings < 4 { 1 + rng.below(3) } else { down[0] }
+      (target, x, y) = places[rng.below(places.size)]
+      if not down.has(finger) {
+        tab.finger_down(target, x, y, finger: finger)
+        down.push(finger)
+        landings += 1
+      } else if landings < 2 or rng.below(2) == 0 {
+        tab.finger_move(target, x, y, finger: finger)
+      } else {
+        tab.finger_up(finger: finger)
+        down.retain(other => other != finger)
+      }
+
+      if landings >= 2 {
+        expect tallies(tab) == untouched and tab.count(css(".carried")) == 0
+      }
+    }
+
+    expect tab.is_disabled("Undo")
+  }
+}
+
+test "two fingers abandon a mouse's drag too, and none begins until both have lifted" {
+  set_time_limit(2m)
+  tab = open_tab("/")
+  carry_the_elephant(tab, 15.0, 11.0)
+  for finger in [1, 2] {
+    tab.finger_down(css("h1"), 20.0 * F64(finger), 10.0, finger: finger)
+  }
+
+  tab.pointer_up()
+  for finger in [1, 2] {
+    carry_from_tray(tab, "Sprig, 3 long", 20.5, 20.0)
+    tab.pointer_up()
+    carry_the_elephant(tab, 15.0, 11.0)
+    tab.pointer_up()
+    expect tallies(tab)[0] == "21 of 30" and tab.is_disabled("Undo")
+    tab.finger_up(finger: finger)
+  }
+
+  carry_the_elephant(tab, 15.0, 11.0)
+  tab.pointer_up()
+  expect tallies(tab)[0] == "16 of 30"
+}
+
 // A test can't see the browser's highlight, or ask for an element's style.
 const style_sheet: Str = embed "../../style.css"
 
