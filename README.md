@@ -5,12 +5,13 @@ A block printer's puzzle, drawn on a canvas. Line a tablecloth with carved eleph
     stet run --watch    # serves it at http://127.0.0.1:8080
     stet prove
     stet test           # the page tests need Chromium
+    stet test --scripts # these need Python too
 
 It's written in Stet, whose pages are experimental. It has only been tried in Chromium.
 
 ## Playing
 
-Click a block to lay it on the highlighted side, or drag it to any side. Drag it along to slide it, or off the border to lift it. **Flip** swaps a block for its mirror twin, **Repeat** copies a side to the opposite one, and **Hint** lays one block of the three-star border that's nearest to yours, in place of any that are in its way. **How to play** lists the keys. Delete lifts a block too, and Escape abandons a drag.
+Click a block to lay it on the highlighted side, or drag it to any side. Drag it along to slide it, or off the border to lift it. **Flip** swaps a block for its mirror twin, **Repeat** copies a side to the opposite one, and **Hint** lays one block of the three-star border that's nearest to yours, in place of any that are in its way. **How to play** lists the keys. Delete lifts a block too, and Escape or a second finger abandons a drag.
 
 There are eight cloths, and **Made to measure** on the shelf orders up to twelve of your own. **Change the blocks** gives one of yours other blocks, and keeps your work on it. Each cloth gives a star for closing the border, one for four rosettes, and one for enough elephants marching the same way. The browser keeps each cloth's draft and best print, and a print can be saved as a picture. **Back to my best print** brings that print back after its border has been reworked.
 
@@ -44,6 +45,7 @@ There are eight cloths, and **Made to measure** on the shelf orders up to twelve
     - another tab has thrown the cloth away.
 22. A change of blocks isn't a move. Every tab keeps its cloth on the table as it lies, with any print or stamping. Undo and Redo still go through the moves that were made before, but stop short of a border that has a block which was taken away.
 23. A change of blocks is judged by what's saved, and replaces any that another tab has made meanwhile. A tab that missed one makes no move or stamping on that cloth, as in rule 9, and then shows the new blocks. It can still choose the cloth, or throw it away.
+24. No touch of two or more fingers changes a border. As soon as a second finger is down, anywhere on the page, any drag is abandoned, and none begins until every finger has lifted. A pinch zooms the page, unless it begins in the middle of a drag.
 
 ## What's proved
 
@@ -112,6 +114,7 @@ The search for a border checks its answer on every call: that it closes, has fou
 - That damage to one part of the saved text costs no other part, with any JSON written over it.
 - That the table shows just what's saved, and that a print on it is of that border. Both are checked after every event of every page test.
 - Taps, on random blocks all round the palace cloth, and at the limit of ten pixels. That a tap doesn't dim the cloth is only checked in the style sheet's text, since a test can't see the browser's highlight.
+- Touches of up to three fingers, which land, move and lift at random all over the page, and a mouse that drags meanwhile. A script pinches the cloth, the tray and the toolbar, and reads the zoom.
 - That labels keep apart, with the longest ones on the eight cloths and on five of the smallest, widest and largest that can be ordered, in eleven windows from 320 pixels wide.
 - The page: clicks, drags, touch, keys, Undo, when stamping starts, the order form, changing the blocks, the shelf, the toolbar's dividers, two tabs, a tab that has missed saves, and a phone's layout. These tests read back its words and figures, and sample the canvas's pixels.
 
@@ -121,6 +124,6 @@ The ornament has only been checked by eye. Nobody has listened to the stamping's
 
 ## The code
 
-In site/src, rules/ has the game, with no vars or views. The claim that the vine is one loop is in rules/loops.stet. Hints and orders share one search: rules/surveys.stet finds the best ways to fill a side, and rules/searches.stet joins four of them. The longer proofs are in rules/proofs/. art/ has the carvings as plain data, paint/ draws them, state/ has the vars, and views/ has the markup.
+In site/src, rules/ has the game, with no vars or views. The claim that the vine is one loop is in rules/loops.stet. Hints and orders share one search: rules/surveys.stet finds the best ways to fill a side, and rules/searches.stet joins four of them. The longer proofs are in rules/proofs/. art/ has the carvings as plain data, paint/ draws them, state/ has the vars, and views/ has the markup. The scripts in test/ drive the built page in Chromium, for what a page test can't set or see.
 
 It uses Stet's look, icons, dialog, toasts, tooltips, shortcuts and extra/undo. It leaves out extra/sortable, which puts HTML rows in order, since these blocks lie on a canvas, at exact distances along four sides that each face a different way. It leaves out the combobox's MultiSelect too, which picks by typing, since both forms show all thirteen blocks by their carvings.

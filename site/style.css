@@ -62,7 +62,7 @@ main:has(.back-to-best) .toasts { --toasts-inset: auto 1rem 4rem auto }
   aspect-ratio: var(--ratio);
   box-shadow: 0 2px 3px #0008, 0 12px 36px #0007;
   cursor: pointer;
-  touch-action: none;
+  touch-action: pinch-zoom;
   -webkit-tap-highlight-color: transparent;
 }
 
@@ -149,7 +149,7 @@ main:has(.back-to-best) .toasts { --toasts-inset: auto 1rem 4rem auto }
 
 .tray { grid-area: tray; padding: 1rem 1.25rem; border-top: 1px solid var(--rule); overflow-y: auto }
 .blocks { display: flex; flex-wrap: wrap; gap: 0.8rem 0.9rem; margin-block: 0.75rem }
-.blocks button { display: grid; flex: none; justify-items: center; gap: 0.3rem; width: auto; padding: 0; font-size: 0.8rem; background: none; cursor: grab; user-select: none; touch-action: pan-y }
+.blocks button { display: grid; flex: none; justify-items: center; gap: 0.3rem; width: auto; padding: 0; font-size: 0.8rem; background: none; cursor: grab; user-select: none; touch-action: pan-y pinch-zoom }
 .blocks b { margin-left: 0.35em; font-size: 0.95rem; color: var(--saffron) }
 .face { width: auto; max-width: none; height: 4.25rem; border-radius: 4px; box-shadow: 0 4px 0 #402513, 0 7px 8px #0009; transition: translate 0.12s }
 .blocks button:hover .face { translate: 0 -3px }
@@ -277,7 +277,7 @@ dialog.help { width: 49rem; max-width: calc(100vw - 1.5rem) }
   .toolbar button { min-width: 2.2rem; padding: 0 1.1vw; font-size: 0.68rem }
   .tray, .order, .outcome { padding: 0.8rem 1rem }
   .back-to-best { margin: 0 1rem 0.8rem }
-  .face { height: 3.5rem; touch-action: none }
+  .face { height: 3.5rem; touch-action: pinch-zoom }
 }
 
 /* On the narrowest phones the toolbar's last group wraps, and a row mustn't begin with a divider. */

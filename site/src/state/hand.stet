@@ -5,6 +5,7 @@ import ../rules/benches { Bench }
 import ../rules/blocks { Block }
 import ../rules/grips { Grip }
 import ../rules/layout { Spot }
+import ./fingers
 import ./press
 import ./workshop
 
@@ -20,7 +21,7 @@ pub data Drag { grip: Grip, origin: Bench, pointer: Int, x: F64, y: F64, spot: S
 var drag: Drag? = none
 
 // The browser follows a drag from a tray's button with a click on it, which mustn't lay another
-// block.
+// block. Nor must a press there that a pinch kept from becoming a drag.
 var has_dragged = false
 
 // The bench as it would be if the block were let go now.
@@ -47,6 +48,13 @@ task abandon_stale_drag {
   if @drag?.origin != workshop.bench or press.print is not none { cancel() }
 }
 
+task abandon_drag_for_pinch {
+  fingers.watch(() => {
+    cancel()
+    @has_dragged = true
+  })
+}
+
 pub fn press_tray(block: Block, event: PointerEvent) {
   if can_grab(event) { grab(grips.from_tray(workshop.bench, block), event) }
 }
@@ -64,7 +72,8 @@ pub fn press_cloth(event: PointerEvent) {
 }
 
 fn can_grab(event: PointerEvent) -> Bool {
-  press.print is none and event.button == 0 and (@drag is none or @drag?.pointer == event.id)
+  is_free = not fingers.are_pinching() and (@drag is none or @drag?.pointer == event.id)
+  is_free and press.print is none and event.button == 0
 }
 
 fn grab(take grip: Grip, event: PointerEvent) {

@@ -73,12 +73,10 @@ test "Escape abandons a drag, and so does a key that makes another move" {
   }
 }
 
-test "a second finger is ignored, and an interrupted touch changes nothing" {
+test "an interrupted touch changes nothing" {
   tab = open_tab("/")
   tab.finger_down(css("#cloth"), 715.0, 577.0)
   tab.finger_move(css("#cloth"), 440.0, 420.0)
-  tab.finger_down(css("#cloth"), 440.0, 80.0, finger: 2)
-  tab.finger_up(finger: 2)
   expect tallies(tab)[0] == "16 of 30" and tab.is_disabled("Undo")
   tab.cancel_touch()
   expect tallies(tab)[0] == "21 of 30" and tab.is_disabled("Undo")
@@ -292,7 +290,7 @@ const places: List<(Text, F64, F64)> = [
   ("Sprig, 3 long", 20.0, 70.0),
   (css(".on-top"), 20.0, 8.0),
   ("Clear", 15.0, 5.0),
-  ("Redo", 15.0, 5.0),
+  (css(".toolbar > :last-child"), 20.0, 5.0),
   (css("h1"), 20.0, 10.0),
 ]
 
@@ -345,6 +343,22 @@ test "two fingers abandon a mouse's drag too, and none begins until both have li
     tab.finger_up(finger: finger)
   }
 
+  carry_the_elephant(tab, 15.0, 11.0)
+  tab.pointer_up()
+  expect tallies(tab)[0] == "16 of 30"
+}
+
+test "a drag is made after a pinch whose last finger was on something that has since gone" {
+  set_time_limit(2m)
+  tab = open_tab("/")
+  tab.finger_down(css("h1"), 20.0, 10.0)
+  tab.finger_down(css(".blocks > :last-child canvas"), 20.0, 20.0, finger: 2)
+  tab.finger_up()
+  for control in ["Cloths", css(".swatch-tea"), "Cloths", css(".swatch-tray")] {
+    tab.click(control)
+  }
+
+  tab.finger_up(finger: 2)
   carry_the_elephant(tab, 15.0, 11.0)
   tab.pointer_up()
   expect tallies(tab)[0] == "16 of 30"
