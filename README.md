@@ -30,7 +30,7 @@ There are eight cloths, and **Made to measure** on the shelf orders up to twelve
 11. A finger that goes down on the cloth, and stays within ten pixels of that point, is a tap. It chooses what it went down on, and changes no border. Once it has gone further it's a drag, even if it comes back. A mouse or a pen drags from five pixels.
 12. Hint aims at a three-star border that keeps as many of your blocks, just as they lie, as any does. Its elephants may march either way. So if laying blocks on bare cloth can bring a border to three stars, a hint takes none away. A block that would have to slide isn't kept. Hint is disabled whenever the border on the table earns three stars, stamped or not.
 13. **Back to my best print** is offered just when the cloth has a best print, the table holds a different border, and no stamping is under way. It shows that print finished, and changes no best print or stars. It's one move, which is saved as the draft, and which Undo takes back after **Rework the border**.
-14. In a window that's 320 pixels wide or more, no tag or tick on a cloth overlaps another, or the advice.
+14. In a window that's 320 pixels wide or more, with the browser's font at any size from 16 to 24 pixels, no tag, tick or advice covers a block, a button or another label. They don't grow with the font, and are never smaller than they are in that window at 16.
 15. An order has four choices: a size, up to two gaps on each side, any of the blocks, and the colors of one of the eight cloths. Width and height are whole numbers from 22 to 48. The width is at least the height, and at most one and a half times it.
 16. An order is taken just when its blocks and gaps can close a border of its size, with four rosettes and at least one elephant. The new cloth opens bare. Otherwise nothing changes, and the form names the nearest size that works, or says that none does. Nearest means the fewest units changed, and ties go to the smaller width, and then the smaller height.
 17. Your cloths follow the eight on the shelf, oldest first, and **Next cloth** goes in that order, and then to the form. An order with the same four choices as one of yours opens that one, even on a full shelf. With the same choices as one of the eight, it makes a cloth of your own. Any other order of an allowed size is refused once you have twelve, whether or not it would work.
@@ -115,7 +115,7 @@ The search for a border checks its answer on every call: that it closes, has fou
 - That the table shows just what's saved, and that a print on it is of that border. Both are checked after every event of every page test.
 - Taps, on random blocks all round the palace cloth, and at the limit of ten pixels. That a tap doesn't dim the cloth is only checked in the style sheet's text, since a test can't see the browser's highlight.
 - Touches of up to three fingers, which land, move and lift at random all over the page, and a mouse that drags meanwhile. A script pinches the cloth, the tray and the toolbar, and reads the zoom.
-- That labels keep apart, with the longest ones on the eight cloths and on five of the smallest, widest and largest that can be ordered, in eleven windows from 320 pixels wide.
+- That labels keep apart, with the longest ones on the eight cloths and on five of the smallest, widest and largest that can be ordered, in eleven windows from 320 pixels wide. A script tries every font size from 16 to 24 pixels, on six borders in fourteen windows, with touch screens and scroll bars. It checks the labels' sizes and the toolbar's dividers too.
 - The page: clicks, drags, touch, keys, Undo, when stamping starts, the order form, changing the blocks, the shelf, the toolbar's dividers, two tabs, a tab that has missed saves, and a phone's layout. These tests read back its words and figures, and sample the canvas's pixels.
 
 Speed was measured by hand, in Chromium, with eleven of the largest cloths on the shelf. A hint took about a tenth of a second, and the slowest answer to an order under a fifth. With the processor slowed four times, each took under half a second. Nothing searches during a drag. With twelve of the largest cloths, and a thousand moves to undo, a change of blocks took under a fifth of a second, or two thirds with the processor slowed.

@@ -13,7 +13,8 @@
 
 body { background: var(--panel) }
 
-/* The frame: the printing table on the left, and a panel down the right. */
+/* The frame: the printing table on the left, and a panel down the right. The panel only grows with
+   the font once the table has room for the cloth's largest labels. */
 
 main {
   display: grid;
@@ -21,7 +22,7 @@ main {
     "table header" auto
     "table order" auto
     "table tray" minmax(0, 1fr)
-    "tools tray" auto / minmax(0, 1fr) 22rem;
+    "tools tray" auto / minmax(0, 1fr) min(22rem, max(352px, 100vw - 752px));
   height: 100dvh;
   min-height: 36rem;
   color: var(--cream);
@@ -55,6 +56,13 @@ main:has(.back-to-best) .toasts { --toasts-inset: auto 1rem 4rem auto }
 
 .spread { position: relative; container: spread / inline-size; width: min(100cqw - 3rem, (100cqh - 3rem) * var(--ratio)) }
 
+/* The labels shrink with the cloth, so a larger font mustn't shrink the cloth. This is its width at
+   the usual font size, up to where the labels stop growing. */
+
+@media (width >= 896px) {
+  .spread { min-width: min(704px, 100vw - 400px, (max(100svh, 576px) - 112px) * var(--ratio)) }
+}
+
 #cloth {
   display: block;
   width: 100%;
@@ -67,7 +75,8 @@ main:has(.back-to-best) .toasts { --toasts-inset: auto 1rem 4rem auto }
 }
 
 /* The report, which lies in the middle of the cloth, just inside the border. No row or column is
-   ever smaller than its labels, so they can't overlap, even in a font that's too wide to fit. */
+   ever smaller than its labels, so they can't overlap, even in a font that's too wide to fit. Its
+   sizes are in pixels, since the room that it has doesn't grow with the browser's font. */
 
 .report {
   position: absolute;
@@ -78,13 +87,14 @@ main:has(.back-to-best) .toasts { --toasts-inset: auto 1rem 4rem auto }
     max-content minmax(min-content, 1fr) max-content /
     minmax(min-content, 1fr) max-content minmax(min-content, 1fr);
   place-content: center;
-  gap: 0.3rem;
+  gap: 4.8px;
   padding: calc(100% * 5.35 / var(--units));
   pointer-events: none;
   user-select: none;
 }
 
 .report button { pointer-events: auto }
+.report .tag { font-size: 12.8px }
 
 .tag {
   display: flex;
@@ -122,17 +132,23 @@ main:has(.back-to-best) .toasts { --toasts-inset: auto 1rem 4rem auto }
   place-self: center;
   display: grid;
   justify-items: center;
-  gap: 0.6rem;
-  max-width: min(24rem, 100% - 5rem);
-  padding: 0.8rem 1.2rem;
+  gap: 9.6px;
+  max-width: min(384px, 100% - 80px);
+  padding: 12.8px 19.2px;
   border: 3px double #b5332b88;
   border-radius: 3px;
-  font: 1.15rem / 1.35 var(--font-heading);
+  font: 18.4px / 1.35 var(--font-heading);
   text-align: center;
   text-wrap: balance;
   color: #38261b;
   background: #fffaf0;
   box-shadow: 0 2px 8px #0003;
+}
+
+.advice button { min-height: 32px; white-space: normal }
+
+@media (pointer: coarse) {
+  .advice button { min-height: 44px }
 }
 
 /* The order. */
@@ -142,7 +158,7 @@ main:has(.back-to-best) .toasts { --toasts-inset: auto 1rem 4rem auto }
 .order ul { display: grid; gap: 0.4rem; margin: 0; padding: 0 }
 .order li { display: flex; align-items: center; gap: 0.5rem; margin: 0 }
 .order li svg { width: 1.15rem; height: 1.15rem; color: var(--faded) }
-.order b { margin-left: auto; font-variant-numeric: tabular-nums }
+.order b { margin-left: auto; font-variant-numeric: tabular-nums; white-space: nowrap }
 .order .granted :is(svg, b) { color: var(--saffron); fill: currentColor }
 
 /* The tray. */
@@ -240,26 +256,27 @@ dialog.help { width: 49rem; max-width: calc(100vw - 1.5rem) }
 
 /* The tags shrink with the cloth, until a corner's is only a tick or a cross. */
 
-@container spread (width < 44rem) {
-  .report .tag { min-width: 0; min-height: 0; font-size: 0.68rem; line-height: 1.2 }
+@container spread (width < 704px) {
+  .report .tag { min-width: 0; min-height: 0; font-size: 10.88px; line-height: 1.2 }
 }
 
-@container spread (width < 34rem) {
-  .report { gap: 0.2rem }
+@container spread (width < 544px) {
+  .report { gap: 3.2px }
   .report .edge { padding-inline: 0.4em; word-spacing: -0.12em }
   .report .corner { padding: 0.1em; white-space: nowrap }
   .tag[aria-pressed="true"] { box-shadow: 0 0 0 1px #38200f, 0 0 0 3px var(--saffron) }
   .edge svg { display: none }
   .corner:not(.good, .bad) { opacity: 0 }
   .corner .verdict { position: absolute; width: 1px; overflow: hidden; clip-path: inset(50%) }
-  .advice { max-width: calc(100% - 3.6rem); padding: 0.3rem 0.5rem; font-size: max(0.75rem, 3cqw * var(--units) / (var(--units) - 10.7)); line-height: 1.2 }
+  .advice { max-width: calc(100% - 57.6px); padding: 4.8px 8px; font-size: max(12px, 3cqw * var(--units) / (var(--units) - 10.7)); line-height: 1.2 }
   .advice p { margin: 0 }
 }
 
 /* A wide, low cloth on a phone has the least room inside its border. */
 
-@container field (height < 8.25rem) {
-  .report .edge { padding-block: 0.1em; padding-inline: 0.3em; font-size: 0.63rem }
+@container field (height < 132px) {
+  .report .edge { padding-block: 0.1em; padding-inline: 0.3em; font-size: 10.08px }
+  .advice { margin-block: -2px }
 }
 
 /* A narrow window has one column, with the tools and the tray just under the cloth. */
@@ -270,8 +287,9 @@ dialog.help { width: 49rem; max-width: calc(100vw - 1.5rem) }
   main > header > .row { margin: 0 }
   h1 { font-size: 1.6rem }
   h1 span { display: inline }
-  .table { container-type: normal; padding: 0.5rem }
-  .spread { width: min(100%, max(58svh, 18rem) * var(--ratio)) }
+  /* A scroll bar takes its room from the table's edges, and not from the cloth and its labels. */
+  .table { container-type: normal; padding-block: 8px }
+  .spread { width: min(100%, 100vw - 16px, max(58svh, 288px) * var(--ratio)) }
   .toolbar { container: tools / inline-size; flex-wrap: wrap; padding-inline: 0 }
   .toolbar > div { padding-inline: 0.1rem }
   .toolbar button { min-width: 2.2rem; padding: 0 1.1vw; font-size: 0.68rem }
@@ -280,8 +298,13 @@ dialog.help { width: 49rem; max-width: calc(100vw - 1.5rem) }
   .face { height: 3.5rem; touch-action: pinch-zoom }
 }
 
-/* On the narrowest phones the toolbar's last group wraps, and a row mustn't begin with a divider. */
+/* On the narrowest phones the toolbar's last group wraps, and with a larger font so does the middle
+   one. A row mustn't begin with a divider. */
 
 @container tools (width < 22.5rem) {
   .toolbar > div:last-child { border-left: none }
+}
+
+@container tools (width < 16rem) {
+  .toolbar > div + div { border-left: none }
 }

@@ -6,7 +6,9 @@ FONTS = range(16, 25)
 
 # Some of these are just past a width at which the layout changes, with one font or another.
 PHONES = [(320, 640), (360, 740), (390, 844), (568, 320), (560, 1200), (720, 1200)]
-DESKTOPS = [(320, 640), (320, 256), (896, 576), (952, 500), (1120, 720), (1280, 800), (1344, 864)]
+DESKTOPS = [
+    (320, 640), (320, 256), (441, 962), (896, 576), (952, 500), (1120, 720), (1280, 800), (1344, 864),
+]
 
 # Gives the size of each label and of its type, and says what's wrong with where they are.
 MEASURE_LABELS = """units => {
@@ -122,11 +124,13 @@ def labels_cover_nothing_and_never_shrink(tab):
         expect_labels_clear(tab, width)
 
     # The advice of a closed border has a button.
-    while tab.is_enabled("Hint"):
-        tab.click("Hint")
-    tab.click("Skip to the end", "Rework the border")
-    assert tab.is_enabled("Stamp the cloth")
-    expect_labels_clear(tab, 33)
+    for width in [22, 33]:
+        open_wordiest(tab, width, 22)
+        while tab.is_enabled("Hint"):
+            tab.click("Hint")
+        tab.click("Skip to the end", "Rework the border")
+        assert tab.is_enabled("Stamp the cloth")
+        expect_labels_clear(tab, width)
 
 
 with open_tab() as tab:
