@@ -40,3 +40,16 @@ with open_tab(*ACCELERATED) as tab:
 
     tab.click("Cloths")
     expect_pictures_back(tab, 1 + 8)
+    tab.click("Made to measure")
+    expect_pictures_back(tab, 1 + 13 + 8)
+    tab.click("Take the order", "Cloths", "Change the blocks")
+    expect_pictures_back(tab, 1 + 4 + 9 + 13)
+    tab.click("Use these blocks", "Close", "How to play")
+    expect_pictures_back(tab, 1 + 4 + 4)
+
+    # A block that's being carried is a picture too.
+    tab.click("Close", "Elephant")
+    tab.resize(1280, 800, is_phone=True)
+    tab.touch("touchStart", [tab.point_in("#cloth", 4 / 32, 22 / 24)])
+    tab.touch("touchMove", [tab.point_in("#cloth")])
+    expect_pictures_back(tab, 1 + 4 + 1)

@@ -1,5 +1,5 @@
 import json
-import test_tabs { BrowserTab, css, open_tab }
+import test_tabs { BrowserTab, TestColor, css, open_tab }
 import ../helpers {
   click_at, in_tray, my_sizes, on_table, open_form, open_ledger, order_size, saved_ledger, tallies,
 }
@@ -148,6 +148,39 @@ test "a visit opens the tray cloth if the one that was left on the table would b
   )
   tab.reload()
   expect on_table(tab) == tray_cloth and shelved(tab).is_empty()
+}
+
+// Some of a picture's colors, along the bottom side and in the middle of its cloth.
+fn glimpse(tab: BrowserTab, swatch: Str) -> List<TestColor> {
+  picture = css("{swatch} canvas")
+  box = tab.bounding_box(picture)
+  List.filled_by(8, i => tab.color_at(picture, F64(i + 1) * box.width / 10.0, 0.87 * box.height))
+    + [tab.color_at(picture, box.width / 2.0, box.height / 2.0)]
+}
+
+test "whatever another tab does to a cloth, an open shelf shows what a newly opened one does" {
+  set_time_limit(3m)
+  (swatch, acts) = each<(Text, List<List<Text>>)>(
+    (".swatch-tray", [["Sprig, 3 long"], ["Undo"], ["Clear"], List.filled(10, "Hint")]),
+    (".swatch-mine", [["Elephant, 5 long"], ["Flip"], ["Lift"]]),
+  )
+
+  var ledger = Ledger()
+  _ = ledger.order(red_choices([]))
+  (player, watcher) = (open_ledger(ledger), open_tab("/"))
+  for control in ["Cloths", css(swatch)] { player.click(control) }
+  watcher.click("Cloths")
+  for controls in acts {
+    before = glimpse(watcher, swatch)
+    for control in controls {
+      if player.is_enabled(control) { player.click(control) }
+    }
+
+    player.click("Cloths")
+    fresh = glimpse(player, swatch)
+    expect glimpse(watcher, swatch) == fresh and fresh != before
+    player.click("Close")
+  }
 }
 
 // Another tab gives the cloth of `reworking` the curl, and this one doesn't hear of it.
