@@ -46,6 +46,7 @@ There are eight cloths, and **Made to measure** on the shelf orders up to twelve
 22. A change of blocks isn't a move. Every tab keeps its cloth on the table as it lies, with any print or stamping. Undo and Redo still go through the moves that were made before, but stop short of a border that has a block which was taken away.
 23. A change of blocks is judged by what's saved, and replaces any that another tab has made meanwhile. A tab that missed one makes no move or stamping on that cloth, as in rule 9, and then shows the new blocks. It can still choose the cloth, or throw it away.
 24. No touch of two or more fingers changes a border. As soon as a second finger is down, anywhere on the page, any drag is abandoned, and none begins until every finger has lifted. A pinch zooms the page, unless it begins in the middle of a drag.
+25. Every picture shows the game as it stands. An open shelf follows another tab's work, and the pictures come back by themselves when the browser restarts its graphics.
 
 ## What's proved
 
@@ -115,6 +116,7 @@ The search for a border checks its answer on every call: that it closes, has fou
 - That the table shows just what's saved, and that a print on it is of that border. Both are checked after every event of every page test.
 - Taps, on random blocks all round the palace cloth, and at the limit of ten pixels. That a tap doesn't dim the cloth is only checked in the style sheet's text, since a test can't see the browser's highlight.
 - Touches of up to three fingers, which land, move and lift at random all over the page, and a mouse that drags meanwhile. A script pinches the cloth, the tray and the toolbar, and reads the zoom.
+- That the pictures come back. A script crashes Chromium's graphics process under the table, a finished print, the shelf, both forms, the help and a carried block, and compares every canvas. A page test compares an open shelf with a newly opened one, after each of another tab's moves.
 - That labels keep apart, with the longest ones on the eight cloths and on five of the smallest, widest and largest that can be ordered, in eleven windows from 320 pixels wide. A script tries every font size from 16 to 24 pixels, on six borders in fourteen windows, with touch screens and scroll bars. It checks the labels' sizes and the toolbar's dividers too.
 - The page: clicks, drags, touch, keys, Undo, when stamping starts, the order form, changing the blocks, the shelf, the toolbar's dividers, two tabs, a tab that has missed saves, and a phone's layout. These tests read back its words and figures, and sample the canvas's pixels.
 
@@ -124,6 +126,6 @@ The ornament has only been checked by eye. Nobody has listened to the stamping's
 
 ## The code
 
-In site/src, rules/ has the game, with no vars or views. The claim that the vine is one loop is in rules/loops.stet. Hints and orders share one search: rules/surveys.stet finds the best ways to fill a side, and rules/searches.stet joins four of them. The longer proofs are in rules/proofs/. art/ has the carvings as plain data, paint/ draws them, state/ has the vars, and views/ has the markup. The scripts in test/ drive the built page in Chromium, for what a page test can't set or see.
+In site/src, rules/ has the game, with no vars or views. The claim that the vine is one loop is in rules/loops.stet. Hints and orders share one search: rules/surveys.stet finds the best ways to fill a side, and rules/searches.stet joins four of them. The longer proofs are in rules/proofs/. art/ has the carvings as plain data, paint/ draws them, state/ has the vars, and views/ has the markup. Every canvas is a `Picture`, which paints itself again when it has to, and a claim in app.stet stops any other view from painting a scene. The scripts in test/ drive the built page in Chromium, for what a page test can't set or see.
 
 It uses Stet's look, icons, dialog, toasts, tooltips, shortcuts and extra/undo. It leaves out extra/sortable, which puts HTML rows in order, since these blocks lie on a canvas, at exact distances along four sides that each face a different way. It leaves out the combobox's MultiSelect too, which picks by typing, since both forms show all thirteen blocks by their carvings.

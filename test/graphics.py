@@ -8,24 +8,38 @@ ACCELERATED = [
     "--ignore-gpu-blocklist", "--enable-gpu-rasterization", "--disable-gpu-process-crash-limit",
 ]
 
-PICTURES = "() => [...document.querySelectorAll('canvas')].map(it => it.toDataURL())"
+# Notes every canvas's pixels, and then which canvases the browser restores. Returns their number.
+WATCH = """async () => {
+  // It reads a copy, since a canvas whose own pixels are read stops using the GPU.
+  window.pixelsOf = async canvas => {
+    const { width, height } = canvas
+    const pen = new OffscreenCanvas(width, height).getContext('2d', { willReadFrequently: true })
+    pen.drawImage(await createImageBitmap(canvas), 0, 0)
+    return pen.getImageData(0, 0, width, height).data
+  }
 
-NOTE_RESTORED = """() => {
+  window.canvases = [...document.querySelectorAll('canvas')]
+  window.before = await Promise.all(canvases.map(pixelsOf))
   window.restored = new Set()
   document.addEventListener('contextrestored', event => restored.add(event.target), true)
+  return canvases.length
 }"""
 
-ALL_RESTORED = "() => [...document.querySelectorAll('canvas')].every(it => restored.has(it))"
+# Just after a restart, Chromium may smooth the same drawing's edges a little differently. That
+# comes to about a hundredth of a level, on average.
+CHANGED = """async () => (await Promise.all(canvases.map(pixelsOf))).flatMap((pixels, i) => {
+  const difference = pixels.reduce((sum, level, at) => sum + Math.abs(level - before[i][at]), 0)
+  return difference / pixels.length < 0.1 ? [] : [i]
+})"""
 
 
 def expect_pictures_back(tab, count):
-    before = tab.run(PICTURES)
-    assert len(before) == count, f"there are {len(before)} pictures, and not {count}"
-    tab.run(NOTE_RESTORED)
+    found = tab.run(WATCH)
+    assert found == count, f"there are {found} pictures, and not {count}"
     tab.send("Browser.crashGpuProcess")
-    tab.wait_for(ALL_RESTORED)
+    tab.wait_for("() => canvases.every(it => restored.has(it))")
     tab.settle()
-    changed = [i for i, picture in enumerate(tab.run(PICTURES)) if picture != before[i]]
+    changed = tab.run(CHANGED)
     assert not changed, f"of {count} pictures, these didn't come back: {changed}"
 
 

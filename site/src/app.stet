@@ -4,6 +4,7 @@ import widgets/dialog
 import widgets/shortcuts
 import widgets/toasts
 import widgets/tooltips
+import ./paint/scenes
 import ./state/commands
 import ./state/hand
 import ./state/press
@@ -12,9 +13,13 @@ import ./views/cloth { Spread }
 import ./views/help { Help }
 import ./views/order { Order }
 import ./views/outcome { BackToBest, Outcome }
+import ./views/picture { Picture }
 import ./views/shelf { Shelf }
 import ./views/toolbar { Toolbar }
 import ./views/tray { Carried, Tray }
+
+// Nothing is painted in a way that wouldn't be kept up to date, apart from a picture to download.
+claim never uses scenes.paint except [Picture, outcome.download]
 
 var listener = shortcuts.Listener()
 

@@ -1,4 +1,4 @@
-// The whole picture of the cloth.
+// Whole pictures: the cloth, a block, a scrap of border or a corner.
 import browser
 import ../art/dyes { dyes_for, dyes_of }
 import ../art/shapes { points_per_unit }
@@ -15,7 +15,25 @@ import ./pens { Pen, band, between_masks, draw_bridge, draw_carving, fresh_pen, 
 import ./stamping
 import ./wood
 
-pub fn paint_bench(canvas: HTMLCanvasElement, pixels: F64, bench: Bench) {
+// All that a picture shows. A whole cloth is painted this many `pixels` across.
+pub type Scene =
+  | bench(Bench, pixels: F64)
+  | print(Print, beat: F64, pixels: F64)
+  | block(Block)
+  | colors(Stock)
+  | corner(List<Laid>, List<Laid>)
+
+pub fn paint(canvas: HTMLCanvasElement, scene: Scene) {
+  match scene {
+    :bench(bench, pixels) => paint_bench(canvas, pixels, bench)
+    :print(print, beat, pixels) => paint_print(canvas, pixels, print, beat)
+    :block(block) => paint_block(canvas, block)
+    :colors(stock) => paint_colors(canvas, stock)
+    :corner(one, other) => paint_corner(canvas, one, other)
+  }
+}
+
+fn paint_bench(canvas: HTMLCanvasElement, pixels: F64, bench: Bench) {
   cloth = bench.border.cloth
   pen = spread_cloth(canvas, pixels, cloth) else return
   for side in Side.all {
@@ -47,19 +65,19 @@ fn draw_side(pen: Pen, bench: Bench, side: Side) {
   for laid in row.laid { wood.draw_block(pen, laid) }
 }
 
-pub fn paint_print(canvas: HTMLCanvasElement, pixels: F64, print: Print, beat: F64) {
+fn paint_print(canvas: HTMLCanvasElement, pixels: F64, print: Print, beat: F64) {
   pen = spread_cloth(canvas, pixels, print.border.cloth) else return
   stamping.draw(pen, print, beat)
 }
 
-pub fn paint_block(canvas: HTMLCanvasElement, block: Block) {
+fn paint_block(canvas: HTMLCanvasElement, block: Block) {
   width = points(block.length)
   pen = fresh_pen(canvas, 1.6 * width, width, band) else return
   wood.draw_block(pen, Laid { block, at: 0 })
 }
 
 // A scrap of border, printed in one cloth's colors.
-pub fn paint_colors(canvas: HTMLCanvasElement, stock: Stock) {
+fn paint_colors(canvas: HTMLCanvasElement, stock: Stock) {
   scrap = [Laid { block: :sunflower, at: 0 }, Laid { block: :elephant, at: 5 }]
   width = points(total_length(scrap))
   pen = fresh_pen(canvas, 1.6 * width, width, band) else return
@@ -69,7 +87,7 @@ pub fn paint_colors(canvas: HTMLCanvasElement, stock: Stock) {
 }
 
 // One printed corner by itself. Both sides' blocks are placed by their distance from it.
-pub fn paint_corner(canvas: HTMLCanvasElement, one: [Laid], other: [Laid]) {
+fn paint_corner(canvas: HTMLCanvasElement, one: [Laid], other: [Laid]) {
   (cloth, size) = (Stock.tray.cloth(), points(7))
   pen = fresh_pen(canvas, 2.0 * size, size, size) else return
   pen.fill_style = dyes_for(cloth).ground

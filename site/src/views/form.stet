@@ -1,13 +1,12 @@
 // The form that orders a cloth made to measure. It starts from the cloth on the table.
-import browser
 import widgets/dialog
-import ../paint/scenes
 import ../rules/blocks { Block }
 import ../rules/cloths { Gaps, Stock, longest_side, shortest_side }
 import ../rules/ledgers { Refusal, most_made }
 import ../rules/orders { Choices, Dimensions }
 import ../state/panels
 import ../state/workshop
+import ./picture { Picture }
 import ./tray { Face }
 
 type Answer = not_allowed | refused(Refusal)
@@ -102,7 +101,7 @@ view ColorChoice(edit colors: Stock) {
     <legend>"Colors"</legend>
     for stock in Stock.all {
       <label class="pick">
-        <canvas aria-hidden="true" on.mount={scenes.paint_colors(element, stock)}></canvas>
+        <Picture scene={:colors(stock)} aria-hidden="true"/>
         <span>
           <input type="radio" name="colors" checked={@colors == stock} on.change={@colors = stock}/>
           {stock.label}

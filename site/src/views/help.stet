@@ -1,12 +1,11 @@
 // How to play. The sample corners are drawn and judged by the same code as a player's own.
-import browser
 import icons { Icon }
 import widgets/dialog
 import widgets/shortcuts
-import ../paint/scenes
 import ../rules/corners
 import ../rules/rows { Laid }
 import ../state/commands
+import ./picture { Picture }
 
 pub view Help() {
   var is_open = false
@@ -67,7 +66,7 @@ view Sample(one: [Laid], other: [Laid]) {
   join = corners.join(one, other)
 
   <figure>
-    <canvas aria-hidden="true" on.mount={scenes.paint_corner(element, one, other)}></canvas>
+    <Picture scene={:corner(one, other)} aria-hidden="true"/>
     <figcaption class="tag" class.good={join.passes} class.bad={not join.passes}>
       if join.passes { <Icon name={icons.check}/> } else { <Icon name={icons.x}/> }
       {join.label}

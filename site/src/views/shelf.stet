@@ -1,8 +1,7 @@
 // The cloths on offer, each shown with the best print that's been made of it.
-import browser
 import icons { Icon }
 import widgets/dialog
-import ../paint/scenes
+import ../paint/scenes { Scene }
 import ../rules/benches { Bench }
 import ../rules/cloths { Cloth, Stock, is_in_stock }
 import ../state/panels
@@ -10,6 +9,7 @@ import ../state/workshop
 import ./change { ChangeForm }
 import ./form { OrderForm }
 import ./outcome { Stars }
+import ./picture { Picture }
 
 const swatch_pixels = 420.0
 
@@ -59,7 +59,7 @@ view Swatch(cloth: Cloth) {
       panels.close()
     }
   >
-    <canvas aria-hidden="true" on.mount={paint_swatch(element, cloth)}></canvas>
+    <Picture scene={swatch_scene(cloth)} aria-hidden="true"/>
     <b>{cloth.label}</b>
     <small>"{cloth.width} × {cloth.height}" <Stars count={workshop.ledger.stars(cloth)}/></small>
   </button>
@@ -95,9 +95,9 @@ view ThrowAway(cloth: Cloth) {
   </button>
 }
 
-fn paint_swatch(canvas: HTMLCanvasElement, cloth: Cloth) {
+fn swatch_scene(cloth: Cloth) -> Scene {
   match workshop.ledger.best(cloth) {
-    some(print) => scenes.paint_print(canvas, swatch_pixels, print, print.beats())
-    none => scenes.paint_bench(canvas, swatch_pixels, Bench(workshop.ledger.draft(cloth)))
+    some(print) => :print(print, print.beats(), swatch_pixels)
+    none => :bench(Bench(workshop.ledger.draft(cloth)), swatch_pixels)
   }
 }

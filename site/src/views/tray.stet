@@ -1,9 +1,8 @@
 // The blocks that a player can choose from.
-import browser
-import ../paint/scenes
 import ../rules/blocks { Block }
 import ../state/hand
 import ../state/workshop
+import ./picture { Picture }
 
 pub view Tray() {
   <section class="tray" aria-label="Blocks">
@@ -41,10 +40,10 @@ pub view Carried() {
     style.left="{drag.x}px"
     style.top="{drag.y}px"
   >
-    <Face key={drag.grip.block} block={drag.grip.block}/>
+    <Face block={drag.grip.block}/>
   </div>
 }
 
 pub view Face(block: Block) {
-  <canvas class="face" aria-hidden="true" on.mount={scenes.paint_block(element, block)}></canvas>
+  <Picture scene={:block(block)} class="face" aria-hidden="true"/>
 }
