@@ -150,6 +150,34 @@ test "a visit opens the tray cloth if the one that was left on the table would b
   expect on_table(tab) == tray_cloth and shelved(tab).is_empty()
 }
 
+fn choose(tab: BrowserTab, swatch: Str) {
+  for control in ["Cloths", css(".swatch-{swatch}")] { tab.click(control) }
+}
+
+test "choosing the cloth that's on the table counts as choosing it, for a reload" {
+  set_time_limit(2m)
+  one = open_tab("/")
+  choose(one, "tea")
+  other = open_tab("/")
+  choose(other, "palace")
+  other.close()
+  choose(one, "tea")
+  one.click("Jasmine, 3 long")
+  one.reload()
+  expect on_table(one) == "Tea cloth, 29 by 24" and tallies(one)[0] == "3 of 29"
+}
+
+test "choosing the cloth that's on the table leaves the table and Undo as they are" {
+  set_time_limit(2m)
+  tab = open_tab("/")
+  choose(tab, "tea")
+  tab.click("Jasmine, 3 long")
+  choose(tab, "tea")
+  expect tallies(tab)[0] == "3 of 29" and tab.is_enabled("Flip")
+  tab.click("Undo")
+  expect tallies(tab)[0] == "0 of 29"
+}
+
 // Some of a picture's colors, along the bottom side and in the middle of its cloth.
 fn glimpse(tab: BrowserTab, swatch: Str) -> List<TestColor> {
   picture = css("{swatch} canvas")
