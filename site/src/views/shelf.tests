@@ -178,6 +178,38 @@ test "choosing the cloth that's on the table leaves the table and Undo as they a
   expect tallies(tab)[0] == "0 of 29"
 }
 
+// Each is a swatch, and its cloth.
+const some_cloths: List<(Text, Text)> = [
+  ("tray", tray_cloth),
+  ("tea", "Tea cloth, 29 by 24"),
+  ("mine", "My cloth, 36 by 26"),
+]
+
+test "a visit opens the cloth that was chosen last, and choosing the one in hand keeps its Undo" {
+  set_time_limit(3m)
+  var ledger = Ledger()
+  _ = ledger.order(red_choices([]))
+  (tab, other) = (open_ledger(ledger), open_tab("/"))
+  held = each(some_cloths).0
+  for (swatch, name) in some_cloths {
+    choose(tab, held)
+    tab.click("Tendril, 2 long")
+    choose(other, "palace")
+    choose(tab, swatch)
+    expect on_table(tab) == name and tab.is_enabled("Undo") == (swatch == held)
+    other.reload()
+    expect on_table(other) == name
+  }
+
+  // The form starts from the cloth on the table, so this orders that cloth again.
+  tab.click("Tendril, 2 long")
+  choose(other, "palace")
+  open_form(tab)
+  tab.click("Take the order")
+  other.reload()
+  expect on_table(other) == "My cloth, 36 by 26" and tab.is_enabled("Undo")
+}
+
 // Some of a picture's colors, along the bottom side and in the middle of its cloth.
 fn glimpse(tab: BrowserTab, swatch: Str) -> List<TestColor> {
   picture = css("{swatch} canvas")
@@ -250,6 +282,17 @@ test "a tab that missed a change of blocks can still choose the cloth, or throw 
     throw_away(tab, "36 by 26")
     expect on_table(tab) == tray_cloth and shelved(tab).is_empty()
   }
+}
+
+test "choosing the cloth on the table keeps its Undo in a tab that missed a change of its blocks" {
+  set_time_limit(2m)
+  tab = open_ledger(reworking())
+  for control in ["Clear", "Cloths"] { tab.click(control) }
+  _ = miss_the_curl(tab)
+  tab.click(css(".swatch-mine"))
+  expect in_tray(tab).has("Curl2") and tallies(tab)[0] == "0 of 36"
+  tab.click("Undo")
+  expect tallies(tab)[0] == "36 of 36"
 }
 
 test "a tab that missed a block's being lifted and then unticked shows the newer border" {
