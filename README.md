@@ -25,7 +25,7 @@ There are eight cloths, and **Made to measure** on the shelf orders up to twelve
 6. A border only has blocks that its cloth offers. A saved side that has any other, or whose blocks don't fit or can't be read, opens bare, and a saved print that has such a side earns nothing. If the saved text isn't JSON at all, every cloth starts afresh. The browser keeps a copy of text that couldn't all be read.
 7. A print never replaces one that has more stars. It does replace one that has as many, however it was made.
 8. A bare stretch of two units or more has its length chalked on it, unless its middle is less than three units from a corner.
-9. Tabs share each cloth. A move in a tab that has missed another's work on that cloth isn't made, and the tab shows the newer border. Nor does it go back to a best print that another tab has replaced. A reload opens the cloth that was last chosen in any tab.
+9. Tabs share each cloth. A move in a tab that has missed another's work on that cloth isn't made, and the tab shows the newer border. Nor does it go back to a best print that another tab has replaced. A reload opens the cloth that was last chosen in any tab. Choosing the cloth that's on the table counts, and leaves the table and Undo as they are.
 10. Saves needn't outlast a browser that's killed, which may lose the last minute's.
 11. A finger that goes down on the cloth, and stays within ten pixels of that point, is a tap. It chooses what it went down on, and changes no border. Once it has gone further it's a drag, even if it comes back. A mouse or a pen drags from five pixels.
 12. Hint aims at a three-star border that keeps as many of your blocks, just as they lie, as any does. Its elephants may march either way. So if laying blocks on bare cloth can bring a border to three stars, a hint takes none away. A block that would have to slide isn't kept. Hint is disabled whenever the border on the table earns three stars, stamped or not.
@@ -118,7 +118,7 @@ The search for a border checks its answer on every call: that it closes, has fou
 - Touches of up to three fingers, which land, move and lift at random all over the page, and a mouse that drags meanwhile. A script pinches the cloth, the tray and the toolbar, and reads the zoom.
 - That the pictures come back. A script crashes Chromium's graphics process under the table, a finished print, the shelf, both forms, the help and a carried block, and compares every canvas. A page test compares an open shelf with a newly opened one, after each of another tab's moves.
 - That labels keep apart, with the longest ones on the eight cloths and on five of the smallest, widest and largest that can be ordered, in eleven windows from 320 pixels wide. A script tries every font size from 16 to 24 pixels, on six borders in fourteen windows, with touch screens and scroll bars. It checks the labels' sizes and the toolbar's dividers too.
-- The page: clicks, drags, touch, keys, Undo, when stamping starts, the order form, changing the blocks, the shelf, the toolbar's dividers, two tabs, a tab that has missed saves, and a phone's layout. These tests read back its words and figures, and sample the canvas's pixels.
+- The page: clicks, drags, touch, keys, Undo, when stamping starts, the order form, changing the blocks, the shelf, the toolbar's dividers, two tabs, which cloth a visit opens, a tab that has missed saves, and a phone's layout. These tests read back its words and figures, and sample the canvas's pixels.
 
 Speed was measured by hand, in Chromium, with eleven of the largest cloths on the shelf. A hint took about a tenth of a second, and the slowest answer to an order under a fifth. With the processor slowed four times, each took under half a second. Nothing searches during a drag. With twelve of the largest cloths, and a thousand moves to undo, a change of blocks took under a fifth of a second, or two thirds with the processor slowed.
 

@@ -49,10 +49,11 @@ fn carry_over(changed: Cloth) {
   @bench = moved
 }
 
+// The choice is saved even if the cloth is on the table, since another tab may have chosen since.
 pub fn choose(next: Cloth) {
-  if next == @cloth { return }
   _ = @saved.change(it => it.choose(next))
-  spread(@ledger.latest(next) else return toasts.show("Another tab had thrown that cloth away."))
+  latest = @ledger.latest(next) else return toasts.show("Another tab had thrown that cloth away.")
+  if latest != @cloth { spread(latest) }
 }
 
 // Puts the cloth that was ordered on the table. It fails with the reason if the order is refused.
