@@ -1,5 +1,5 @@
 #!/usr/bin/env python3
-"""What's on the screen with forced colors, in the light scheme and in the dark."""
+"""Every word and icon can be read with forced colors, in the light scheme and in the dark."""
 from chromium import open_tab
 
 # Defines what the checks below use to read a screenshot.
@@ -67,6 +67,23 @@ with open_tab() as tab:
             {"name": "prefers-color-scheme", "value": scheme},
         ])
         tab.visit()
+        expect_readable(tab, "main")
         tab.click("Cloths")
-        expect_readable(tab, ".swatch-tray")
+        expect_readable(tab, "dialog[open]")
         assert tab.run(MARKED) == ["Tray cloth"]
+
+        # From here on there are stars that have been earned.
+        tab.click("Close")
+        while tab.is_enabled("Hint"):
+            tab.click("Hint")
+        tab.click("Skip to the end")
+        expect_readable(tab, "main")
+        for controls in [
+            ["Cloths"],
+            ["Made to measure"],
+            ["Take the order", "Cloths"],
+            ["Change the blocks"],
+            ["Use these blocks", "Close", "How to play"],
+        ]:
+            tab.click(*controls)
+            expect_readable(tab, "dialog[open]")
