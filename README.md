@@ -47,6 +47,7 @@ There are eight cloths, and **Made to measure** on the shelf orders up to twelve
 23. A change of blocks is judged by what's saved, and replaces any that another tab has made meanwhile. A tab that missed one makes no move or stamping on that cloth, as in rule 9, and then shows the new blocks. It can still choose the cloth, or throw it away.
 24. No touch of two or more fingers changes a border. As soon as a second finger is down, anywhere on the page, any drag is abandoned, and none begins until every finger has lifted. A pinch zooms the page, unless it begins in the middle of a drag.
 25. Every picture shows the game as it stands. An open shelf follows another tab's work, and the pictures come back by themselves when the browser restarts its graphics.
+26. With forced colors, every name, size and star on the shelf can be read, and the cloth that's on the table has a thick frame.
 
 ## What's proved
 
@@ -117,10 +118,13 @@ The search for a border checks its answer on every call: that it closes, has fou
 - Taps, on random blocks all round the palace cloth, and at the limit of ten pixels. That a tap doesn't dim the cloth is only checked in the style sheet's text, since a test can't see the browser's highlight.
 - Touches of up to three fingers, which land, move and lift at random all over the page, and a mouse that drags meanwhile. A script pinches the cloth, the tray and the toolbar, and reads the zoom.
 - That the pictures come back. A script crashes Chromium's graphics process under the table, a finished print, the shelf, both forms, the help and a carried block, and compares every canvas. A page test compares an open shelf with a newly opened one, after each of another tab's moves.
+- High contrast. A script forces the light and the dark colors, and measures the contrast of the words and icons on each screen, and the frame on the shelf, from screenshots.
 - That labels keep apart, with the longest ones on the eight cloths and on five of the smallest, widest and largest that can be ordered, in eleven windows from 320 pixels wide. A script tries every font size from 16 to 24 pixels, on six borders in fourteen windows, with touch screens and scroll bars. It checks the labels' sizes and the toolbar's dividers too.
 - The page: clicks, drags, touch, keys, Undo, when stamping starts, the order form, changing the blocks, the shelf, the toolbar's dividers, two tabs, which cloth a visit opens, a tab that has missed saves, and a phone's layout. These tests read back its words and figures, and sample the canvas's pixels.
 
 Speed was measured by hand, in Chromium, with eleven of the largest cloths on the shelf. A hint took about a tenth of a second, and the slowest answer to an order under a fifth. With the processor slowed four times, each took under half a second. Nothing searches during a drag. With twelve of the largest cloths, and a thousand moves to undo, a change of blocks took under a fifth of a second, or two thirds with the processor slowed.
+
+Touch, the font size and forced colors are all emulated in Chromium, and the graphics that are restarted are drawn in software. A real phone, a real graphics driver and a system's own contrast themes and typefaces can only be checked by hand, and haven't been.
 
 The ornament has only been checked by eye. Nobody has listened to the stamping's thud.
 

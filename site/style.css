@@ -308,3 +308,11 @@ dialog.help { width: 49rem; max-width: calc(100vw - 1.5rem) }
 @container tools (width < 16rem) {
   .toolbar > div + div { border-left: none }
 }
+
+/* In high contrast, the look lets the cloth on the table keep its own colors, as a browser does for
+   icons. Ours are for a dark panel, so they give way to the browser's, and a frame marks that cloth. */
+
+@media (forced-colors: active) {
+  .swatches .plain[aria-current="true"] { forced-color-adjust: auto; padding: calc(0.6rem - 4px); border: 5px solid Highlight; color: ButtonText }
+  .order li svg, .order .granted svg, .stars .earned svg { color: inherit }
+}
