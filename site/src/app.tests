@@ -99,6 +99,16 @@ test "sliding an elephant out of the corner spares it, and vines that miss are m
   expect color_at(tab, 28.0, 20.0) == loose_end and color_at(tab, 28.67, 20.67) == loose_end
 }
 
+test "flipping the two-headed elephant's halves bends it, and then gives it two tails" {
+  tab = open_tab("/")
+  click_at(tab, 25.0, 20.0)
+  tab.click("Flip")
+  expect advice(tab) == "Elephants don't bend. Move both away from the bottom right corner."
+  click_at(tab, 28.0, 17.0)
+  tab.click("Flip")
+  expect advice(tab) == "The elephant in the bottom right corner has two tails and no head."
+}
+
 test "hints mend the first cloth, a block at a time" {
   tab = open_tab("/")
   tab.click("Hint")

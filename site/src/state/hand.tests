@@ -1,8 +1,8 @@
 import random
 import test_tabs { BrowserTab, css, open_tab }
 import ../helpers {
-  color_at, joins, on_cloth, open_with, point_at, print_the_first_cloth, saved_ledger, tallies,
-  touch_at, wishes, wood_vine,
+  advice, color_at, joins, on_cloth, open_with, point_at, print_the_first_cloth, saved_ledger,
+  tallies, touch_at, wishes, wood_vine,
 }
 import ../rules/borders { Border, known_border }
 import ../rules/cloths { Side }
@@ -47,6 +47,19 @@ test "a corner is judged while a block slides, and the whole drag is one move" {
   expect joins(tab)[1] == "Two-headed elephant" and tab.is_disabled("Undo")
 }
 
+test "a block that's dragged to another side leaves its own, and one Undo puts both back" {
+  tab = open_tab("/")
+  for control in [css(".on-right"), "Clear"] { tab.click(control) }
+  point_at(tab, 13.5, 20.0)
+  tab.pointer_down()
+  point_at(tab, 28.0, 11.0)
+  tab.pointer_up()
+  expect tallies(tab)[..2] == ["16 of 30", "5 of 22"]
+  expect advice(tab) == "The bottom right diagonal cuts an elephant. Give it more room."
+  tab.click("Undo")
+  expect tallies(tab)[..2] == ["21 of 30", "0 of 22"]
+}
+
 test "a block that's dragged off the border is lifted" {
   tab = open_tab("/")
   carry_the_elephant(tab, 15.0, 11.0)
@@ -71,6 +84,18 @@ test "Escape abandons a drag, and so does a key that makes another move" {
     tab.pointer_up()
     expect tallies(tab)[0] == "21 of 30" and joins(tab)[1] == join
   }
+}
+
+test "an abandoned drag that's let go on its block in the tray lays nothing, and the next click does" {
+  tab = open_tab("/")
+  carry_from_tray(tab, "Sprig, 3 long", 20.5, 20.0)
+  expect tallies(tab)[0] == "24 of 30"
+  tab.press("escape")
+  tab.point_at("Sprig, 3 long", 20.0, 20.0)
+  tab.pointer_up()
+  expect tallies(tab)[0] == "21 of 30" and tab.is_disabled("Undo")
+  tab.click("Sprig, 3 long")
+  expect tallies(tab)[0] == "24 of 30"
 }
 
 test "an interrupted touch changes nothing" {
@@ -278,6 +303,17 @@ test "a second finger abandons a drag from the tray" {
   put_finger(tab, 2, middle)
   for finger in each([1, 2], [2, 1]) { tab.finger_up(finger: finger) }
   expect tallies(tab)[0] == "21 of 30" and tab.is_disabled("Undo")
+}
+
+test "a second finger keeps a press on the tray from laying its block, and the next tap lays it" {
+  set_time_limit(2m)
+  tab = first_visit_on_a_phone()
+  tab.finger_down("Marigold, 4 long", 25.0, 25.0)
+  tab.finger_down(css("h1"), 20.0, 10.0, finger: 2)
+  for finger in each([1, 2], [2, 1]) { tab.finger_up(finger: finger) }
+  expect tallies(tab)[0] == "21 of 30"
+  tab.tap("Marigold, 4 long")
+  expect tallies(tab)[0] == "25 of 30"
 }
 
 // Each is a target, and a point in it.

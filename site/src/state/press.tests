@@ -1,6 +1,6 @@
 import test_tabs { BrowserTab, becomes_true, css, open_tab, wait }
 import ../helpers {
-  all_but_finish, click_at, color_at, print_the_first_cloth, printed_vine, wishes,
+  all_but_finish, click_at, color_at, open_form, print_the_first_cloth, printed_vine, wishes,
 }
 
 with test_tabs
@@ -78,6 +78,26 @@ test "the vine is painted across a gap, and at once for someone who prefers less
   expect tab.has_text(css(".outcome"), "A fine procession.")
 }
 
+test "a border of nothing but sprigs is stamped, and earns one star" {
+  set_time_limit(2m)
+  tab = open_tab("/")
+  for side in ["bottom", "right", "top", "left"] {
+    for control in [css(".on-{side}"), "Clear"] { tab.click(control) }
+  }
+
+  for (side, count) in [("bottom", 10), ("right", 7), ("top", 10), ("left", 7)] {
+    tab.click(css(".on-{side}"))
+    for _ in 0..count { tab.click("Sprig, 3 long") }
+  }
+
+  expect tab.is_visible("Stamping 34 blocks…")
+  tab.click("Skip to the end")
+  expect tab.name_of(css(".outcome .stars")) == "1 of 3 stars"
+  expect tab.is_visible(
+    "It closes, and it will do. The customer had hoped for four rosettes and 10 elephants marching one way."
+  )
+}
+
 test "a finished cloth can be saved as a picture" {
   tab = open_tab("/")
   print_the_first_cloth(tab)
@@ -87,6 +107,19 @@ test "a finished cloth can be saved as a picture" {
   // A PNG's width and height follow its first 16 bytes.
   picture = tab.downloads()[0]
   expect picture.name == "tray-cloth.png"
+  expect picture.body.be32(16) == 2400 and picture.body.be32(20) == 1800
+}
+
+test "so can one that was made to measure, under its own name" {
+  set_time_limit(3m)
+  tab = open_tab("/")
+  open_form(tab)
+  tab.click("Take the order")
+  while tab.is_enabled("Hint") { tab.click("Hint") }
+  for control in ["Skip to the end", "Save a picture"] { tab.click(control) }
+  expect becomes_true(10s, () => tab.downloads().size == 1)
+  picture = tab.downloads()[0]
+  expect picture.name == "made-1-cloth.png"
   expect picture.body.be32(16) == 2400 and picture.body.be32(20) == 1800
 }
 

@@ -94,6 +94,20 @@ test "a size that isn't allowed is refused with the limits" {
   expect tab.stored(:local, "ledger") is none
 }
 
+test "a full shelf is given as the reason before the blocks are, and the size before either" {
+  set_time_limit(3m)
+  var ledger = Ledger()
+  for n in 0..12 { _ = ledger.order(nth_choices(n)) }
+  tab = open_ledger(ledger)
+  open_form(tab)
+  tick_just(tab, [])
+  order_size(tab, "30", "22")
+  expect refusal(tab) == "The shelf is full. Throw away one of your 12 cloths to make room."
+  order_size(tab, "49", "22")
+  expect refusal(tab)
+    == "Width and height have to be whole numbers from 22 to 48. The width has to be at least the height, and at most one and a half times it."
+}
+
 test "keys in the form don't reach the cloth behind it" {
   tab = open_tab("/")
   tab.press("n")

@@ -2,6 +2,7 @@ import json
 import test_tabs { BrowserTab, TestColor, css, open_tab }
 import ../helpers {
   click_at, in_tray, my_sizes, on_table, open_form, open_ledger, order_size, saved_ledger, tallies,
+  wishes,
 }
 import ../rules/borders { Border }
 import ../rules/helpers as samples { choices, finest_print, nth_choices, red_choices }
@@ -73,6 +74,23 @@ test "only my own cloths can be thrown away, and only once I've said that I'm su
   expect tab.texts(css(".swatches .ghost")) == ["Change the blocks", "Throw away"]
   for control in ["Throw away my 36 by 26 cloth", "Keep it"] { tab.click(control) }
   expect my_sizes(tab) == ["36 × 26"] and saved_ledger(tab) == reworking()
+}
+
+test "Escape closes just the question, and my copy of the tray cloth stays beside the real one" {
+  set_time_limit(2m)
+  tab = open_tab("/")
+  open_form(tab)
+  tab.click("Take the order")
+  expect on_table(tab) == "My cloth, 30 by 22" and wishes(tab)[2] == "0 of 10"
+  expect tallies(tab) == ["0 of 30", "0 of 22", "0 of 30", "0 of 22"]
+
+  for control in ["Cloths", "Throw away my 30 by 22 cloth"] { tab.click(control) }
+  expect tab.is_visible("Throw away your 30 by 22 cloth?")
+  tab.press("escape")
+  expect not tab.is_visible("Throw away your 30 by 22 cloth?") and tab.is_visible("Choose a cloth")
+  expect my_sizes(tab) == ["30 × 22"]
+  tab.click(css(".swatch-tray"))
+  expect on_table(tab) == tray_cloth and tallies(tab)[0] == "21 of 30"
 }
 
 test "throwing away a cloth sends just the tabs that show it to the tray cloth" {
