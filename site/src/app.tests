@@ -4,8 +4,8 @@ import ./helpers {
   wishes, wood_vine,
 }
 import ./rules/borders { Border }
-import ./rules/helpers as samples { lesser_border, own_border, palace_but_one, tray }
 import ./rules/rows { Laid }
+import ./rules/samples { lesser_border, own_border, palace_but_one, tray }
 
 with test_tabs
 

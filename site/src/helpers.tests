@@ -1,12 +1,12 @@
 // Steps and questions that the page tests share. Points on the cloth are in units from the top left
 // corner of its border.
 import json
-import test_tabs { BrowserTab, TestColor, css, open_blank_tab }
+import test_tabs { BrowserTab, TestColor, TestFile, becomes_true, css, open_blank_tab }
 import ./rules/blocks { Block }
 import ./rules/borders { Border }
 import ./rules/cloths { Cloth, Side, is_in_stock }
-import ./rules/helpers as samples { choices }
 import ./rules/ledgers { Ledger }
+import ./rules/samples { choices }
 
 pub const wood_vine = "b5e07a"
 pub const printed_vine = "35622f"
@@ -27,10 +27,18 @@ pub fn open_with(border: Border) -> BrowserTab {
 
 pub fn open_ledger(ledger: Ledger) -> BrowserTab {
   tab = open_blank_tab()
-  tab.store(:local, "ledger", json.encode(ledger))
+  store_ledger(tab, ledger)
   tab.visit("/")
   tab
 }
+
+// Saves a ledger as another tab would.
+pub fn store_ledger(tab: BrowserTab, ledger: Ledger, is_heard: Bool = true) {
+  tab.store(:local, "ledger", json.encode(ledger), is_heard: is_heard)
+}
+
+// Another tab saves its ledger while this one is asleep, so this one isn't told.
+pub fn miss(tab: BrowserTab, theirs: Ledger) { store_ledger(tab, theirs, is_heard: false) }
 
 pub fn saved_ledger(tab: BrowserTab) -> Ledger {
   json.decode<Ledger>(tab.stored(:local, "ledger") else "")
@@ -95,6 +103,11 @@ pub fn on_table(tab: BrowserTab) -> Text { tab.name_of(css("#cloth")) }
 
 pub fn in_tray(tab: BrowserTab) -> List<Text> { tab.texts(css(".blocks span")) }
 
+// Takes a cloth from the shelf. Its swatch is the name of one of the eight, or "mine".
+pub fn choose_cloth(tab: BrowserTab, swatch: Str) {
+  for control in ["Cloths", css(".swatch-{swatch}")] { tab.click(control) }
+}
+
 pub fn open_form(tab: BrowserTab) {
   for control in ["Cloths", "Made to measure"] { tab.click(control) }
 }
@@ -114,6 +127,17 @@ pub fn tick_just(tab: BrowserTab, blocks: [Block]) {
 pub fn refusal(tab: BrowserTab) -> Text { tab.texts(css(".refusal p")).join("") }
 
 pub fn wishes(tab: BrowserTab) -> List<Text> { tab.texts(css(".order b")) }
+
+pub fn stamp_and_skip(tab: BrowserTab) {
+  for control in ["Stamp the cloth", "Skip to the end"] { tab.click(control) }
+}
+
+pub fn saved_picture(tab: BrowserTab) -> TestFile {
+  count = tab.downloads().size
+  tab.click("Save a picture")
+  expect becomes_true(10s, () => tab.downloads().size == count + 1)
+  tab.downloads()[count]
+}
 
 // Takes both halves of the two-headed elephant off the first cloth, and turns to its bottom side.
 pub fn lift_the_blunder(tab: BrowserTab) {

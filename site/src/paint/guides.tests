@@ -3,8 +3,8 @@ import test_tabs { BrowserTab, TestColor }
 import ../helpers { colors_at, on_cloth, open_with }
 import ../rules/borders { Border }
 import ../rules/cloths { Side }
-import ../rules/helpers as samples { tray }
 import ../rules/rows { Laid }
+import ../rules/samples { tray }
 
 with test_tabs
 

@@ -1,10 +1,10 @@
 // The proof that the vine is one loop stops at the impressions. These follow it on the canvas.
 import test_tabs { BrowserTab, TestColor }
-import ../helpers { colors_at, on_cloth, open_with }
+import ../helpers { colors_at, on_cloth, open_with, stamp_and_skip }
 import ../rules/borders { Border, known_border }
 import ../rules/cloths { Side, Stock }
-import ../rules/helpers as samples { tray }
 import ../rules/rows { Laid, Row }
+import ../rules/samples { tray }
 
 with test_tabs
 
@@ -46,8 +46,7 @@ fn missing_points(tab: BrowserTab, border: Border, side: Side) -> List<(F64, F64
 
 fn printed(border: Border) -> BrowserTab {
   tab = open_with(border)
-  tab.click("Stamp the cloth")
-  tab.click("Skip to the end")
+  stamp_and_skip(tab)
   tab
 }
 

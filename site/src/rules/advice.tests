@@ -1,7 +1,7 @@
 import ./benches { Bench }
 import ./borders { known_border }
 import ./cloths { Stock }
-import ./helpers { offered, tea }
+import ./samples { offered, tea }
 
 expect tally(known_border(:palace), :left) == "28 + 2 gaps = 30"
 expect tally(Border(tea), :top) == "0 of 29"

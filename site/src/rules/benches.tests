@@ -1,6 +1,6 @@
 import ./borders { known_border }
 import ./cloths { Stock }
-import ./helpers { Muddle, muddled, offered, tray }
+import ./samples { Muddle, muddled, offered, tray }
 
 fn with_blocks(blocks: [Block]) -> Bench {
   var bench = Bench(Border(tray))

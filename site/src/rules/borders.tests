@@ -1,4 +1,4 @@
-import ./helpers { tray }
+import ./samples { tray }
 
 test "each known border closes, using only the blocks that are set out" {
   border = known_border(each(Stock.all))

@@ -1,7 +1,7 @@
 import ./benches { NoRoom }
 import ./borders { Border }
 import ./cloths { Side, Stock }
-import ./helpers { Muddle, muddled, offered, tray }
+import ./samples { Muddle, muddled, offered, tray }
 
 // Each side, with the point of the tray cloth's canvas that's 9.5 units along it and 2 deep.
 test "a block from the tray lands on whichever side it's dropped on, with its middle there" {

@@ -1,9 +1,9 @@
 import ./blocks { Block }
 import ./borders { known_border }
 import ./cloths { Gaps, Stock }
-import ./helpers { Muddle, lesser_border, muddled, own_border, palace_but_one, still_lying }
 import ./orders { Choices, Dimensions }
 import ./prints { Print }
+import ./samples { Muddle, lesser_border, muddled, own_border, palace_but_one, still_lying }
 
 fn follow_hints(take bench: Bench) -> Border {
   for _ in 0..=4 * 24 { bench = hinted(bench) else return bench.border }

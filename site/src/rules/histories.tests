@@ -1,5 +1,5 @@
 import ./borders { Border }
-import ./helpers { offered, red_blocks, red_choices }
+import ./samples { offered, red_blocks, red_choices }
 
 test "Undo and Redo reach the same borders, up to the first with a block that has gone" (
   moves: List<u8?>,

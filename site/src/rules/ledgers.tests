@@ -1,12 +1,10 @@
 import ./benches { Bench }
 import ./borders { known_border }
 import ./prints
-import ./helpers {
-  begun, choices, finest_print, lesser_border, nth_choices, own_border, red_blocks, red_choices,
-  red_print, tea, tray,
+import ./samples {
+  begun, choices, finest_print, lesser_border, nth_choices, own_border, print_of, red_and,
+  red_choices, red_print, tea, tray,
 }
-
-fn print_of(border: Border) -> Print { Print.of(border) else panic("it doesn't close") }
 
 test "a draft comes back from JSON as it was" {
   border = known_border(each(Stock.all))
@@ -157,8 +155,6 @@ test "a cloth that's thrown away and ordered again is a new one, at the end of t
   ledger.throw_away(thrown)
   expect ledger == before
 }
-
-fn red_and(more: [Block]) -> Set<Block> { Set.of(red_blocks + more) }
 
 test "a cloth that's given the curl keeps its draft, and counts as ordered with it" {
   var ledger = Ledger()

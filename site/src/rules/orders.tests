@@ -1,4 +1,4 @@
-import ./helpers { choices }
+import ./samples { choices }
 
 fn herd(width: Int, height: Int, gaps: Gaps, blocks: [Block]) -> Int? {
   tailored("mine", choices(width, height, gaps, blocks))?.herd

@@ -1,5 +1,5 @@
 import ./borders { known_border }
-import ./helpers { tray }
+import ./samples { print_of, tray }
 
 test "each known border earns all three stars, and a bare cloth can't be printed" {
   stock = each(Stock.all)
@@ -34,14 +34,14 @@ test "a ragged corner passes, but costs a star" {
 }
 
 test "the blocks are stamped in order, a side at a time" {
-  print = Print.of(known_border(:tray)) else panic("it doesn't close")
+  print = print_of(known_border(:tray))
   stamped = print.impressions().map(it => "{it.side.name} {it.laid.at}")
   expect stamped.size == 28
   expect stamped[6..10].join(", ") == "bottom 23, bottom 26, right 0, right 4"
 }
 
 test "on every cloth, a block leaves its mark just as it touches down" {
-  print = Print.of(known_border(each(Stock.all))) else panic("it doesn't close")
+  print = print_of(known_border(each(Stock.all)))
   all = print.impressions()
   for i in 0..all.size {
     expect print.stamped_by(4.39 + F64(i)) == all[..i]

@@ -1,8 +1,6 @@
-fn sprig(at: Int) -> Laid { Laid { block: :sprig, at } }
+import ./samples { sprigs }
 
-fn sprigs(length: Size, starts: [Int]) -> Row {
-  Row.checked(length, starts.map(sprig)) else panic("the sprigs don't fit")
-}
+fn sprig(at: Int) -> Laid { Laid { block: :sprig, at } }
 
 fn starts(row: Row) -> List<Int> { row.laid.map(it => it.at) }
 

@@ -2,8 +2,8 @@ import random
 import ./borders { known_border }
 import ./cloths { Cloth, Stock }
 import ./corners
-import ./helpers { muddled, still_lying }
 import ./rows { Row }
+import ./samples { muddled, still_lying }
 import ./sides
 
 test "each cloth in stock asks for the most elephants that any border has room for" {

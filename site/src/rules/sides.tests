@@ -1,8 +1,5 @@
 import ./rows { Laid }
-
-fn sprigs(length: Size, starts: [Int]) -> Row {
-  Row.checked(length, starts.map(at => Laid { block: :sprig, at })) else panic("they don't fit")
-}
+import ./samples { sprigs }
 
 test "a side may have only as many gaps as are permitted, of one unit each" {
   expect fit(sprigs(6, [0, 3]), 0) == :exact

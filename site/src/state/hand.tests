@@ -1,13 +1,13 @@
 import random
 import test_tabs { BrowserTab, css, open_tab }
 import ../helpers {
-  advice, color_at, joins, on_cloth, open_with, point_at, print_the_first_cloth, saved_ledger,
-  tallies, touch_at, wishes, wood_vine,
+  advice, choose_cloth, color_at, joins, on_cloth, open_with, point_at, print_the_first_cloth,
+  saved_ledger, tallies, touch_at, wishes, wood_vine,
 }
 import ../rules/borders { Border, known_border }
 import ../rules/cloths { Side }
-import ../rules/helpers as samples { palace }
 import ../rules/rows { Laid }
+import ../rules/samples { palace }
 
 with test_tabs
 
@@ -390,10 +390,7 @@ test "a drag is made after a pinch whose last finger was on something that has s
   tab.finger_down(css("h1"), 20.0, 10.0)
   tab.finger_down(css(".blocks > :last-child canvas"), 20.0, 20.0, finger: 2)
   tab.finger_up()
-  for control in ["Cloths", css(".swatch-tea"), "Cloths", css(".swatch-tray")] {
-    tab.click(control)
-  }
-
+  for swatch in ["tea", "tray"] { choose_cloth(tab, swatch) }
   tab.finger_up(finger: 2)
   carry_the_elephant(tab, 15.0, 11.0)
   tab.pointer_up()

@@ -1,6 +1,7 @@
 import test_tabs { BrowserTab, becomes_true, css, open_tab, wait }
 import ../helpers {
-  all_but_finish, click_at, color_at, open_form, print_the_first_cloth, printed_vine, wishes,
+  all_but_finish, click_at, color_at, open_form, print_the_first_cloth, printed_vine, saved_picture,
+  stamp_and_skip, wishes,
 }
 
 with test_tabs
@@ -38,8 +39,7 @@ test "a print can't be changed until it's reworked, and is then stamped on reque
   tab.click("Rework the border")
   click_at(tab, 8.0, 20.0)
   tab.click("Flip")
-  tab.click("Stamp the cloth")
-  tab.click("Skip to the end")
+  stamp_and_skip(tab)
   expect tab.name_of(css(".outcome .stars")) == "2 of 3 stars"
   expect tab.has_text(css(".outcome"), "find room for 10 elephants marching one way")
 }
@@ -98,16 +98,18 @@ test "a border of nothing but sprigs is stamped, and earns one star" {
   )
 }
 
+fn expect_picture(tab: BrowserTab, name: Str) {
+  picture = saved_picture(tab)
+  expect picture.name == name and tab.downloads().size == 1
+
+  // A PNG's width and height follow its first 16 bytes.
+  expect picture.body.be32(16) == 2400 and picture.body.be32(20) == 1800
+}
+
 test "a finished cloth can be saved as a picture" {
   tab = open_tab("/")
   print_the_first_cloth(tab)
-  tab.click("Save a picture")
-  expect becomes_true(10s, () => tab.downloads().size == 1)
-
-  // A PNG's width and height follow its first 16 bytes.
-  picture = tab.downloads()[0]
-  expect picture.name == "tray-cloth.png"
-  expect picture.body.be32(16) == 2400 and picture.body.be32(20) == 1800
+  expect_picture(tab, "tray-cloth.png")
 }
 
 test "so can one that was made to measure, under its own name" {
@@ -116,11 +118,8 @@ test "so can one that was made to measure, under its own name" {
   open_form(tab)
   tab.click("Take the order")
   while tab.is_enabled("Hint") { tab.click("Hint") }
-  for control in ["Skip to the end", "Save a picture"] { tab.click(control) }
-  expect becomes_true(10s, () => tab.downloads().size == 1)
-  picture = tab.downloads()[0]
-  expect picture.name == "made-1-cloth.png"
-  expect picture.body.be32(16) == 2400 and picture.body.be32(20) == 1800
+  tab.click("Skip to the end")
+  expect_picture(tab, "made-1-cloth.png")
 }
 
 test "the sound stays muted after a reload" {

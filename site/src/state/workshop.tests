@@ -1,12 +1,11 @@
-import json
-import test_tabs { BrowserTab, TestColor, becomes_true, css, open_tab }
+import test_tabs { BrowserTab, TestColor, css, open_tab }
 import ../helpers {
-  click_at, color_at, joins, open_with, point_at, print_the_first_cloth, printed_vine, saved_ledger,
-  tallies, wishes,
+  choose_cloth, click_at, color_at, joins, miss, open_with, point_at, print_the_first_cloth,
+  printed_vine, saved_ledger, saved_picture, stamp_and_skip, tallies, wishes,
 }
 import ../rules/borders { known_border }
-import ../rules/helpers as samples { lesser_border, own_border, palace, tea, tray }
 import ../rules/rows { Laid }
+import ../rules/samples { lesser_border, own_border, palace, print_of, tea, tray }
 
 with test_tabs
 
@@ -18,15 +17,13 @@ fn middle(tab: BrowserTab, selector: Str) -> TestColor {
 test "each cloth keeps its own blocks through a reload, and Undo doesn't cross between them" {
   tab = open_tab("/")
   tab.click("Sprig, 3 long")
-  tab.click("Cloths")
-  tab.click(css(".swatch-picnic"))
+  choose_cloth(tab, "picnic")
   expect tab.is_disabled("Undo") and tab.is_visible("No gaps are allowed.")
   expect joins(tab).all(join => join == "Open corner")
   for control in ["Sunflower, 5 long", "Jasmine, 3 long", "Undo"] { tab.click(control) }
   tab.reload()
   expect tallies(tab) == ["5 of 33", "0 of 26", "0 of 33", "0 of 26"]
-  tab.click("Cloths")
-  tab.click(css(".swatch-tray"))
+  choose_cloth(tab, "tray")
   expect tallies(tab)[0] == "24 of 30"
 }
 
@@ -132,7 +129,7 @@ test "whatever a tab does after missing another's work, it keeps that work and s
   var theirs = Ledger()
   expect theirs.choose(palace)
   expect theirs.keep_draft(newer, Border(palace))
-  tab.store(:local, "ledger", json.encode(theirs), is_heard: false)
+  miss(tab, theirs)
 
   if act == "a drag" {
     point_at(tab, 20.0, 28.0)
@@ -151,7 +148,7 @@ test "a move shows in a tab that only missed work on another cloth" {
   tab = open_with(Border(tray))
   var theirs = saved_ledger(tab)
   expect theirs.keep_draft(known_border(:tea), Border(tea))
-  tab.store(:local, "ledger", json.encode(theirs), is_heard: false)
+  miss(tab, theirs)
   tab.click("Sprig, 3 long")
   expect tallies(tab)[0] == "3 of 30" and tab.is_enabled("Undo")
 }
@@ -168,7 +165,7 @@ test "whatever a tab does after missing work on another cloth is done, and can b
     var theirs = saved_ledger(tab)
     on_tea = Border.of(tea, _ => [Laid { block: :tendril, at: i }])
     expect theirs.keep_draft(on_tea, theirs.draft(tea))
-    tab.store(:local, "ledger", json.encode(theirs), is_heard: false)
+    miss(tab, theirs)
     tab.click(act)
     if act == "Back" {
       for control in ["Skip to the end", "Rework the border"] { tab.click(control) }
@@ -223,22 +220,11 @@ test "saved text that can't all be read is set aside before a move saves over it
 
 const go_back = "Back to my best print"
 
-fn stamp_and_skip(tab: BrowserTab) {
-  for control in ["Stamp the cloth", "Skip to the end"] { tab.click(control) }
-}
-
 fn stars_on_shelf(tab: BrowserTab) -> Text {
   tab.click("Cloths")
   stars = tab.name_of(css(".swatch-tray .stars"))
   tab.click("Close")
   stars
-}
-
-fn saved_picture(tab: BrowserTab) -> List<u8> {
-  count = tab.downloads().size
-  tab.click("Save a picture")
-  expect becomes_true(10s, () => tab.downloads().size > count)
-  tab.downloads()[count].body
 }
 
 // The tray cloth's best print is of `own_border`, and its bottom side has since been cleared.
@@ -261,7 +247,8 @@ test "going back is offered just when this cloth's best print is of another bord
   expect tab.is_visible(go_back)
   tab.click("Undo")
   expect not tab.is_visible(go_back)
-  for control in ["Redo", "Cloths", css(".swatch-tea")] { tab.click(control) }
+  tab.click("Redo")
+  choose_cloth(tab, "tea")
   expect not tab.is_visible(go_back)
 }
 
@@ -269,14 +256,14 @@ test "a best print comes back finished after a reload, can be saved, and is one 
   set_time_limit(2m)
   tab = open_with(own_border())
   stamp_and_skip(tab)
-  picture = saved_picture(tab)
+  picture = saved_picture(tab).body
   for control in ["Rework the border", "Clear"] { tab.click(control) }
   tab.reload()
   expect stars_on_shelf(tab) == "3 of 3 stars"
 
   tab.click(go_back)
   expect tab.name_of(css(".outcome .stars")) == "3 of 3 stars" and not tab.is_visible(go_back)
-  expect color_at(tab, 1.0, 8.0) == printed_vine and saved_picture(tab) == picture
+  expect color_at(tab, 1.0, 8.0) == printed_vine and saved_picture(tab).body == picture
   expect saved_ledger(tab).draft(tray) == own_border() and stars_on_shelf(tab) == "3 of 3 stars"
 
   for control in ["Rework the border", "Undo"] { tab.click(control) }
@@ -308,7 +295,7 @@ test "going back isn't done in a tab that missed another's move" {
   var theirs = saved_ledger(tab)
   cleared = theirs.draft(tray)
   expect theirs.keep_draft(Bench(cleared).add(:sprig).border, cleared)
-  tab.store(:local, "ledger", json.encode(theirs), is_heard: false)
+  miss(tab, theirs)
 
   tab.click(go_back)
   expect tab.is_visible("Another tab had changed this cloth, so that move wasn't made.")
@@ -320,8 +307,8 @@ test "a tab that missed a newer best print never brings back the old one" {
   set_time_limit(2m)
   tab = spoil_a_print()
   var theirs = saved_ledger(tab)
-  theirs.keep_print(Print.of(known_border(:tray)) else panic("it doesn't close"))
-  tab.store(:local, "ledger", json.encode(theirs), is_heard: false)
+  theirs.keep_print(print_of(known_border(:tray)))
+  miss(tab, theirs)
 
   tab.click(go_back)
   expect tab.is_visible("Another tab had changed this cloth, so that move wasn't made.")
@@ -335,7 +322,7 @@ test "going back keeps the moves before it, though the tab missed work on anothe
   tab = spoil_a_print()
   var theirs = saved_ledger(tab)
   expect theirs.keep_draft(known_border(:tea), Border(tea))
-  tab.store(:local, "ledger", json.encode(theirs), is_heard: false)
+  miss(tab, theirs)
 
   for control in [go_back, "Rework the border", "Undo"] { tab.click(control) }
   expect tallies(tab)[0] == "0 of 30"

@@ -1,13 +1,12 @@
-import json
 import test_tabs { BrowserTab, css, open_tab }
 import ../helpers {
-  color_at, in_tray, my_sizes, on_table, open_form, open_ledger, refusal, saved_ledger, tallies,
-  tick_just, wishes,
+  color_at, in_tray, my_sizes, on_table, open_form, open_ledger, refusal, saved_ledger,
+  store_ledger, tallies, tick_just, wishes,
 }
 import ../rules/benches { Bench }
 import ../rules/borders { Border }
-import ../rules/helpers as samples { begun, nth_choices, red_blocks, red_choices, red_print, tea }
 import ../rules/ledgers { Ledger }
+import ../rules/samples { begun, nth_choices, red_and, red_blocks, red_choices, red_print, tea }
 
 with test_tabs
 
@@ -263,10 +262,10 @@ test "a change is judged by what another tab has done since the form opened, hea
   match deed {
     "lay" => expect theirs.keep_draft(Bench(Border(red)).add(:sprig).border, Border(red))
     "throw away" => theirs.throw_away(red)
-    else => _ = theirs.change_blocks(red, red_choices([:curl]).blocks)
+    else => _ = theirs.change_blocks(red, red_and([:curl]))
   }
 
-  tab.store(:local, "ledger", json.encode(theirs), is_heard: is_heard)
+  store_ledger(tab, theirs, is_heard: is_heard)
   tab.click(use_these)
   if deed == "change" {
     tab.click("Close")

@@ -3,8 +3,8 @@ import ../helpers {
   colors_at, my_sizes, on_table, open_form, open_ledger, order_size, refusal, tallies, tick_just,
   wishes,
 }
-import ../rules/helpers as samples { finest_print, nth_choices }
 import ../rules/ledgers { Ledger }
+import ../rules/samples { finest_print, nth_choices }
 
 with test_tabs
 

@@ -2,8 +2,8 @@ import test_tabs { BrowserTab, css, open_tab }
 import ../helpers { joins, open_with, tallies }
 import ../rules/borders { known_border }
 import ../rules/cloths { Cloth, Stock }
-import ../rules/helpers as samples { finest_print, made_with_everything }
 import ../rules/rows { Laid }
+import ../rules/samples { finest_print, made_with_everything }
 
 with test_tabs
 

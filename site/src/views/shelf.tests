@@ -1,12 +1,12 @@
 import json
 import test_tabs { BrowserTab, TestColor, css, open_tab }
 import ../helpers {
-  click_at, in_tray, my_sizes, on_table, open_form, open_ledger, order_size, saved_ledger, tallies,
-  wishes,
+  choose_cloth, click_at, in_tray, miss, my_sizes, on_table, open_form, open_ledger, order_size,
+  saved_ledger, store_ledger, tallies, wishes,
 }
 import ../rules/borders { Border }
-import ../rules/helpers as samples { choices, finest_print, nth_choices, red_choices }
 import ../rules/ledgers { Ledger }
+import ../rules/samples { finest_print, nth_choices, red_and, red_choices }
 
 with test_tabs
 
@@ -59,7 +59,7 @@ test "a full shelf refuses a new cloth, opens an old one, and has room once that
 // It has one cloth of mine, whose best print is being reworked: an elephant has been flipped.
 fn reworking() -> Ledger {
   var ledger = Ledger()
-  cloth = ledger.order(choices(36, 26, 0, [:elephant, :marigold, :tendril, :sprig]))
+  cloth = ledger.order(red_choices([]))
   print = finest_print(cloth)
   ledger.keep_print(print)
   expect ledger.keep_draft(Bench(print.border).choose_at(:bottom, 18).flip().border, Border(cloth))
@@ -97,7 +97,8 @@ test "throwing away a cloth sends just the tabs that show it to the tray cloth" 
   set_time_limit(2m)
   one = open_ledger(reworking())
   other = open_tab("/")
-  for control in ["Cloths", css(".swatch-tea"), "Jasmine, 3 long"] { one.click(control) }
+  choose_cloth(one, "tea")
+  one.click("Jasmine, 3 long")
   expect on_table(other) == "My cloth, 36 by 26"
   throw_away(one, "36 by 26")
   expect on_table(other) == tray_cloth and shelved(other).is_empty()
@@ -108,7 +109,7 @@ test "two tabs that each order a cloth both get theirs, though one missed the ot
   set_time_limit(2m)
   tab = open_tab("/")
   open_form(tab)
-  tab.store(:local, "ledger", json.encode(reworking()), is_heard: false)
+  miss(tab, reworking())
   order_size(tab, "31", "22")
   expect on_table(tab) == "My cloth, 31 by 22" and shelved(tab) == ["36 × 26", "31 × 22"]
   expect saved_ledger(tab).stars(reworking().last_chosen()) == 3
@@ -130,11 +131,9 @@ test "nothing is done to a cloth by a tab that missed its being thrown away" {
   for _ in 0..2 { tab.click("Flip") }
   var theirs = saved_ledger(tab)
   theirs.throw_away(theirs.last_chosen())
-  if is_ordered_again {
-    _ = theirs.order(choices(36, 26, 0, [:elephant, :marigold, :tendril, :sprig]))
-  }
+  if is_ordered_again { _ = theirs.order(red_choices([])) }
 
-  tab.store(:local, "ledger", json.encode(theirs), is_heard: false)
+  miss(tab, theirs)
 
   tab.click(act)
   expect tab.is_visible("Another tab had thrown that cloth away, so that move wasn't made.")
@@ -147,10 +146,11 @@ test "nothing is done to a cloth by a tab that missed its being thrown away" {
 test "a cloth can't be taken from the shelf of a tab that missed its being thrown away" {
   set_time_limit(2m)
   tab = open_ledger(reworking())
-  for control in ["Cloths", css(".swatch-tea"), "Cloths"] { tab.click(control) }
+  choose_cloth(tab, "tea")
+  tab.click("Cloths")
   var theirs = saved_ledger(tab)
   theirs.throw_away(reworking().last_chosen())
-  tab.store(:local, "ledger", json.encode(theirs), is_heard: false)
+  miss(tab, theirs)
   tab.click(css(".swatch-mine"))
   expect tab.is_visible("Another tab had thrown that cloth away.")
   expect on_table(tab) == "Tea cloth, 29 by 24" and saved_ledger(tab) == theirs
@@ -168,18 +168,14 @@ test "a visit opens the tray cloth if the one that was left on the table would b
   expect on_table(tab) == tray_cloth and shelved(tab).is_empty()
 }
 
-fn choose(tab: BrowserTab, swatch: Str) {
-  for control in ["Cloths", css(".swatch-{swatch}")] { tab.click(control) }
-}
-
 test "choosing the cloth that's on the table counts as choosing it, for a reload" {
   set_time_limit(2m)
   one = open_tab("/")
-  choose(one, "tea")
+  choose_cloth(one, "tea")
   other = open_tab("/")
-  choose(other, "palace")
+  choose_cloth(other, "palace")
   other.close()
-  choose(one, "tea")
+  choose_cloth(one, "tea")
   one.click("Jasmine, 3 long")
   one.reload()
   expect on_table(one) == "Tea cloth, 29 by 24" and tallies(one)[0] == "3 of 29"
@@ -188,9 +184,9 @@ test "choosing the cloth that's on the table counts as choosing it, for a reload
 test "choosing the cloth that's on the table leaves the table and Undo as they are" {
   set_time_limit(2m)
   tab = open_tab("/")
-  choose(tab, "tea")
+  choose_cloth(tab, "tea")
   tab.click("Jasmine, 3 long")
-  choose(tab, "tea")
+  choose_cloth(tab, "tea")
   expect tallies(tab)[0] == "3 of 29" and tab.is_enabled("Flip")
   tab.click("Undo")
   expect tallies(tab)[0] == "0 of 29"
@@ -210,10 +206,10 @@ test "a visit opens the cloth that was chosen last, and choosing the one in hand
   (tab, other) = (open_ledger(ledger), open_tab("/"))
   held = each(some_cloths).0
   for (swatch, name) in some_cloths {
-    choose(tab, held)
+    choose_cloth(tab, held)
     tab.click("Tendril, 2 long")
-    choose(other, "palace")
-    choose(tab, swatch)
+    choose_cloth(other, "palace")
+    choose_cloth(tab, swatch)
     expect on_table(tab) == name and tab.is_enabled("Undo") == (swatch == held)
     other.reload()
     expect on_table(other) == name
@@ -221,7 +217,7 @@ test "a visit opens the cloth that was chosen last, and choosing the one in hand
 
   // The form starts from the cloth on the table, so this orders that cloth again.
   tab.click("Tendril, 2 long")
-  choose(other, "palace")
+  choose_cloth(other, "palace")
   open_form(tab)
   tab.click("Take the order")
   other.reload()
@@ -230,7 +226,7 @@ test "a visit opens the cloth that was chosen last, and choosing the one in hand
 
 // Some of a picture's colors, along the bottom side and in the middle of its cloth.
 fn glimpse(tab: BrowserTab, swatch: Str) -> List<TestColor> {
-  picture = css("{swatch} canvas")
+  picture = css(".swatch-{swatch} canvas")
   box = tab.bounding_box(picture)
   List.filled_by(8, i => tab.color_at(picture, F64(i + 1) * box.width / 10.0, 0.87 * box.height))
     + [tab.color_at(picture, box.width / 2.0, box.height / 2.0)]
@@ -239,14 +235,14 @@ fn glimpse(tab: BrowserTab, swatch: Str) -> List<TestColor> {
 test "whatever another tab does to a cloth, an open shelf shows what a newly opened one does" {
   set_time_limit(3m)
   (swatch, acts) = each<(Text, List<List<Text>>)>(
-    (".swatch-tray", [["Sprig, 3 long"], ["Undo"], ["Clear"], List.filled(10, "Hint")]),
-    (".swatch-mine", [["Elephant, 5 long"], ["Flip"], ["Lift"]]),
+    ("tray", [["Sprig, 3 long"], ["Undo"], ["Clear"], List.filled(10, "Hint")]),
+    ("mine", [["Elephant, 5 long"], ["Flip"], ["Lift"]]),
   )
 
   var ledger = Ledger()
   _ = ledger.order(red_choices([]))
   (player, watcher) = (open_ledger(ledger), open_tab("/"))
-  for control in ["Cloths", css(swatch)] { player.click(control) }
+  choose_cloth(player, swatch)
   watcher.click("Cloths")
   for controls in acts {
     before = glimpse(watcher, swatch)
@@ -264,8 +260,8 @@ test "whatever another tab does to a cloth, an open shelf shows what a newly ope
 // Another tab gives the cloth of `reworking` the curl, and this one doesn't hear of it.
 fn miss_the_curl(tab: BrowserTab) -> Ledger {
   var theirs = saved_ledger(tab)
-  _ = theirs.change_blocks(reworking().last_chosen(), red_choices([:curl]).blocks)
-  tab.store(:local, "ledger", json.encode(theirs), is_heard: false)
+  _ = theirs.change_blocks(reworking().last_chosen(), red_and([:curl]))
+  miss(tab, theirs)
   theirs
 }
 
@@ -291,7 +287,8 @@ test "a tab that missed a change of blocks can still choose the cloth, or throw 
   set_time_limit(2m)
   tab = open_ledger(reworking())
   if each(false, true) {
-    for control in ["Cloths", css(".swatch-tea"), "Cloths"] { tab.click(control) }
+    choose_cloth(tab, "tea")
+    tab.click("Cloths")
     _ = miss_the_curl(tab)
     tab.click(css(".swatch-mine"))
     expect on_table(tab) == "My cloth, 36 by 26" and in_tray(tab).has("Curl2")
@@ -320,7 +317,7 @@ test "a tab that missed a block's being lifted and then unticked shows the newer
   expect theirs.choose(red)
   tab = open_ledger(theirs)
   tab.click("Curl, 2 long")
-  _ = theirs.change_blocks(red, red_choices([]).blocks)
-  tab.store(:local, "ledger", json.encode(theirs))
+  _ = theirs.change_blocks(red, red_and([]))
+  store_ledger(tab, theirs)
   expect tallies(tab)[0] == "0 of 36" and not in_tray(tab).has("Curl2") and tab.is_disabled("Undo")
 }

@@ -1,5 +1,5 @@
 import test_tabs { css }
-import ../helpers { open_with }
+import ../helpers { open_with, stamp_and_skip }
 import ../rules/borders { known_border }
 
 with test_tabs
@@ -11,9 +11,8 @@ test "at 1280 by 800, all thirteen of the palace's blocks show without scrolling
 
   // This brings up "Back to my best print", which takes some of the tray's room.
   if each(false, true) {
-    for control in ["Stamp the cloth", "Skip to the end", "Rework the border", "Clear"] {
-      tab.click(control)
-    }
+    stamp_and_skip(tab)
+    for control in ["Rework the border", "Clear"] { tab.click(control) }
   }
 
   tray = tab.bounding_box(css(".tray"))

@@ -1,4 +1,5 @@
-// What the tests of the rules share.
+// Cloths, borders and ledgers that the tests share. The steps that page tests share are in
+// ../helpers.tests.
 import ./benches { Bench }
 import ./blocks { Block }
 import ./borders { Border }
@@ -6,7 +7,7 @@ import ./cloths { Cloth, Gaps, Side, Stock, known_side }
 import ./ledgers { Ledger }
 import ./orders { Choices, Dimensions }
 import ./prints { Print }
-import ./rows { Laid }
+import ./rows { Laid, Row }
 import ./searches
 
 pub const tray = Stock.tray.cloth()
@@ -18,6 +19,12 @@ pub fn choices(width: Int, height: Int, gaps: Gaps, blocks: [Block]) -> Choices 
   size = Dimensions.of(width, height) else panic("that size isn't allowed")
   Choices { size, gaps, blocks: Set.of(blocks), colors: :wedding }
 }
+
+pub fn sprigs(length: Size, starts: [Int]) -> Row {
+  Row.checked(length, starts.map(at => Laid { block: :sprig, at })) else panic("they don't fit")
+}
+
+pub fn print_of(border: Border) -> Print { Print.of(border) else panic("it doesn't close") }
 
 // Turns any generated number into one of a cloth's own blocks.
 pub fn offered(cloth: Cloth, pick: u8) -> Block {
@@ -88,7 +95,13 @@ pub fn palace_but_one() -> Border {
   })
 }
 
+// "The red cloth" is the one that most tests order when they need a cloth of their own. It's 36 by
+// 26, with no gaps and these blocks, in the wedding cloth's red. It asks for twelve elephants, or
+// for sixteen once it's given the mother and calf.
 pub const red_blocks: List<Block> = [:elephant, :marigold, :tendril, :sprig]
+
+// The red cloth's blocks, with any more.
+pub fn red_and(more: [Block]) -> Set<Block> { Set.of(red_blocks + more) }
 
 // The order for the red cloth, with any more blocks.
 pub fn red_choices(more: [Block]) -> Choices { choices(36, 26, 0, red_blocks + more) }
@@ -107,7 +120,7 @@ pub fn red_print(cloth: Cloth) -> Print {
     bench = bench.add(:tendril).flip().add(:marigold)
   }
 
-  Print.of(bench.border) else panic("it doesn't close")
+  print_of(bench.border)
 }
 
 // Orders that all work, and differ in their width.
@@ -116,8 +129,7 @@ pub fn nth_choices(n: Int) -> Choices {
 }
 
 pub fn finest_print(cloth: Cloth) -> Print {
-  finest = searches.finest(Border(cloth)) else panic("no border fits")
-  Print.of(finest) else panic("it doesn't close")
+  print_of(searches.finest(Border(cloth)) else panic("no border fits"))
 }
 
 // The first cloth that anyone orders, with every block and two gaps.
