@@ -6,11 +6,16 @@ import ./rules/blocks { Block }
 import ./rules/borders { Border }
 import ./rules/cloths { Cloth, Side, is_in_stock }
 import ./rules/ledgers { Ledger }
-import ./rules/samples { choices }
+import ./rules/samples { choices, own_border }
 
 pub const wood_vine = "b5e07a"
 pub const printed_vine = "35622f"
 pub const loose_end = "ff3b30"
+
+pub const tray_cloth = "Tray cloth, 30 by 22"
+pub const go_back = "Back to my best print"
+pub const change_red = "Change the blocks on my 36 by 26 cloth"
+pub const use_these = "Use these blocks"
 
 // Opens the page as it would be if this border had been left on the table.
 pub fn open_with(border: Border) -> BrowserTab {
@@ -108,8 +113,25 @@ pub fn choose_cloth(tab: BrowserTab, swatch: Str) {
   for control in ["Cloths", css(".swatch-{swatch}")] { tab.click(control) }
 }
 
+pub fn shelved(tab: BrowserTab) -> List<Text> {
+  tab.click("Cloths")
+  sizes = my_sizes(tab)
+  tab.click("Close")
+  sizes
+}
+
+pub fn throw_away(tab: BrowserTab, size: Str) {
+  for control in ["Cloths", "Throw away my {size} cloth", "Throw it away", "Close"] {
+    tab.click(control)
+  }
+}
+
 pub fn open_form(tab: BrowserTab) {
   for control in ["Cloths", "Made to measure"] { tab.click(control) }
+}
+
+pub fn open_change(tab: BrowserTab) {
+  for control in ["Cloths", change_red] { tab.click(control) }
 }
 
 pub fn order_size(tab: BrowserTab, width: Str, height: Str) {
@@ -117,6 +139,8 @@ pub fn order_size(tab: BrowserTab, width: Str, height: Str) {
   tab.type("Height", height)
   tab.click("Take the order")
 }
+
+pub fn ticked(tab: BrowserTab) -> List<Block> { Block.all.filter(it => tab.is_checked(it.label)) }
 
 pub fn tick_just(tab: BrowserTab, blocks: [Block]) {
   for block in Block.all {
@@ -162,4 +186,12 @@ pub fn print_the_first_cloth(tab: BrowserTab) {
   all_but_finish(tab)
   tab.click("Marigold, 4 long")
   tab.click("Skip to the end")
+}
+
+// The tray cloth's best print is of `own_border`, and its bottom side has since been cleared.
+pub fn spoil_a_print() -> BrowserTab {
+  tab = open_with(own_border())
+  stamp_and_skip(tab)
+  for control in ["Rework the border", "Clear"] { tab.click(control) }
+  tab
 }

@@ -123,6 +123,24 @@ pub fn red_print(cloth: Cloth) -> Print {
   print_of(bench.border)
 }
 
+// The red cloth is on the table, and bare.
+pub fn red_ledger() -> Ledger {
+  var ledger = Ledger()
+  expect ledger.choose(ledger.order(red_choices([])))
+  ledger
+}
+
+// The red cloth is on the table, and its best print is being reworked: an elephant has been
+// flipped.
+pub fn reworking() -> Ledger {
+  var ledger = red_ledger()
+  cloth = ledger.last_chosen()
+  print = finest_print(cloth)
+  ledger.keep_print(print)
+  expect ledger.keep_draft(Bench(print.border).choose_at(:bottom, 18).flip().border, Border(cloth))
+  ledger
+}
+
 // Orders that all work, and differ in their width.
 pub fn nth_choices(n: Int) -> Choices {
   choices(30 + n, 30, 1, [:elephant, :marigold, :tendril, :sprig])

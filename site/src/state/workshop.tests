@@ -1,11 +1,9 @@
 import test_tabs { BrowserTab, TestColor, css, open_tab }
 import ../helpers {
-  choose_cloth, click_at, color_at, joins, miss, open_with, point_at, print_the_first_cloth,
-  printed_vine, saved_ledger, saved_picture, stamp_and_skip, tallies, wishes,
+  choose_cloth, color_at, go_back, joins, open_with, print_the_first_cloth, printed_vine,
+  saved_ledger, saved_picture, spoil_a_print, stamp_and_skip, tallies, wishes,
 }
-import ../rules/borders { known_border }
-import ../rules/rows { Laid }
-import ../rules/samples { lesser_border, own_border, palace, print_of, tea, tray }
+import ../rules/samples { lesser_border, own_border, tray }
 
 with test_tabs
 
@@ -58,23 +56,6 @@ test "a cloth can still be finished when nothing can be saved" {
   expect tab.name_of(css(".outcome .stars")) == "3 of 3 stars"
 }
 
-test "a worse print doesn't take a star away, even in a tab that missed the better one" {
-  tab = open_tab("/")
-  print_the_first_cloth(tab)
-  three_stars = tab.stored(:local, "ledger")
-
-  // This tab goes on as if nothing had been printed, and doesn't hear when the print comes back.
-  tab.store(:local, "ledger", three_stars.map(it => it.replace("best_prints", "forgotten")))
-  tab.reload()
-  click_at(tab, 8.0, 20.0)
-  tab.click("Flip")
-  tab.store(:local, "ledger", three_stars, is_heard: false)
-  tab.click("Stamp the cloth")
-  tab.reload()
-  tab.click("Cloths")
-  expect tab.name_of(css(".swatch-tray .stars")) == "3 of 3 stars"
-}
-
 test "a saved side with another cloth's block opens bare, and the other sides are kept" {
   tab = open_tab("/")
   tab.store(
@@ -84,99 +65,6 @@ test "a saved side with another cloth's block opens bare, and the other sides ar
   )
   tab.reload()
   expect tallies(tab) == ["0 of 30", "3 of 22", "0 of 30", "0 of 22"]
-}
-
-test "a move in a tab that missed another's work doesn't erase that work" {
-  tab = open_tab("/")
-  untouched = tab.stored(:local, "ledger")
-  tab.click("Sprig, 3 long")
-  with_sprig = tab.stored(:local, "ledger")
-  tab.store(:local, "ledger", untouched)
-  tab.store(:local, "ledger", with_sprig, is_heard: false)
-  expect tallies(tab)[0] == "21 of 30"
-
-  for key in ["s", "c"] { tab.press(key) }
-  expect tab.is_visible("Another tab had changed this cloth, so that move wasn't made.")
-  shown = tallies(tab)
-  tab.reload()
-  expect tallies(tab)[0] == "24 of 30" and tallies(tab) == shown
-}
-
-test "whatever a tab does after missing another's work, it keeps that work and shows it" {
-  set_time_limit(3m)
-  act = each(
-    "Back",
-    "Forward",
-    "Flip",
-    "Lift",
-    "Repeat",
-    "Clear",
-    "Undo",
-    "Redo",
-    "Hint",
-    "Stamp the cloth",
-    "Poppy, 2 long",
-    "a drag",
-  )
-
-  // The border is closed, and has a chosen block, an elephant out of step and moves both ways.
-  tab = open_with(known_border(:palace))
-  click_at(tab, 20.0, 28.0)
-  for control in ["Flip", "Lift"] { tab.click(control) }
-  if act != "Poppy, 2 long" { tab.click("Undo") }
-
-  newer = Border.of(palace, _ => [Laid { block: :sprig, at: 9 }])
-  var theirs = Ledger()
-  expect theirs.choose(palace)
-  expect theirs.keep_draft(newer, Border(palace))
-  miss(tab, theirs)
-
-  if act == "a drag" {
-    point_at(tab, 20.0, 28.0)
-    tab.pointer_down()
-    point_at(tab, 20.0, 15.0)
-    tab.pointer_up()
-  } else {
-    tab.click(act)
-  }
-
-  expect saved_ledger(tab).draft(palace) == newer
-  expect tallies(tab) == ["3 of 44", "3 of 30", "3 of 44", "3 of 30"]
-}
-
-test "a move shows in a tab that only missed work on another cloth" {
-  tab = open_with(Border(tray))
-  var theirs = saved_ledger(tab)
-  expect theirs.keep_draft(known_border(:tea), Border(tea))
-  miss(tab, theirs)
-  tab.click("Sprig, 3 long")
-  expect tallies(tab)[0] == "3 of 30" and tab.is_enabled("Undo")
-}
-
-// That the table shows what's saved is checked after each of these steps.
-test "whatever a tab does after missing work on another cloth is done, and can be undone" {
-  set_time_limit(3m)
-  tab = open_with(known_border(:palace))
-  click_at(tab, 37.0, 28.0)
-  acts = [
-    "Forward", "Back", "Flip", "Lift", "Undo", "Redo", "Poppy, 2 long", "Repeat", "Clear", "Hint",
-  ]
-  for i, act in acts {
-    var theirs = saved_ledger(tab)
-    on_tea = Border.of(tea, _ => [Laid { block: :tendril, at: i }])
-    expect theirs.keep_draft(on_tea, theirs.draft(tea))
-    miss(tab, theirs)
-    tab.click(act)
-    if act == "Back" {
-      for control in ["Skip to the end", "Rework the border"] { tab.click(control) }
-    }
-
-    ours = saved_ledger(tab)
-    expect ours.draft(palace) != theirs.draft(palace) and ours.draft(tea) == on_tea
-  }
-
-  for _ in 0..8 { tab.click("Undo") }
-  expect saved_ledger(tab).draft(palace) == known_border(:palace) and tab.is_disabled("Undo")
 }
 
 test "moves that couldn't be saved stay on the table, and are saved with the next that can be" {
@@ -218,21 +106,11 @@ test "saved text that can't all be read is set aside before a move saves over it
   expect tallies(tab)[0] == "24 of 30"
 }
 
-const go_back = "Back to my best print"
-
 fn stars_on_shelf(tab: BrowserTab) -> Text {
   tab.click("Cloths")
   stars = tab.name_of(css(".swatch-tray .stars"))
   tab.click("Close")
   stars
-}
-
-// The tray cloth's best print is of `own_border`, and its bottom side has since been cleared.
-fn spoil_a_print() -> BrowserTab {
-  tab = open_with(own_border())
-  stamp_and_skip(tab)
-  for control in ["Rework the border", "Clear"] { tab.click(control) }
-  tab
 }
 
 test "going back is offered just when this cloth's best print is of another border" {
@@ -287,47 +165,6 @@ test "going back waits for a worse print's stamping, and then takes its place" {
   tab.reload()
   expect wishes(tab) == ["closed", "4 of 4", "10 of 10"]
   expect saved_ledger(tab).draft(tray) == own_border() and tab.is_visible("Rework the border")
-}
-
-test "going back isn't done in a tab that missed another's move" {
-  set_time_limit(2m)
-  tab = spoil_a_print()
-  var theirs = saved_ledger(tab)
-  cleared = theirs.draft(tray)
-  expect theirs.keep_draft(Bench(cleared).add(:sprig).border, cleared)
-  miss(tab, theirs)
-
-  tab.click(go_back)
-  expect tab.is_visible("Another tab had changed this cloth, so that move wasn't made.")
-  expect tallies(tab)[0] == "3 of 30" and tab.count(css(".outcome")) == 0
-  expect saved_ledger(tab) == theirs and tab.is_disabled("Undo")
-}
-
-test "a tab that missed a newer best print never brings back the old one" {
-  set_time_limit(2m)
-  tab = spoil_a_print()
-  var theirs = saved_ledger(tab)
-  theirs.keep_print(print_of(known_border(:tray)))
-  miss(tab, theirs)
-
-  tab.click(go_back)
-  expect tab.is_visible("Another tab had changed this cloth, so that move wasn't made.")
-  expect tallies(tab)[0] == "0 of 30" and saved_ledger(tab) == theirs
-  tab.click(go_back)
-  expect saved_ledger(tab).draft(tray) == known_border(:tray)
-}
-
-test "going back keeps the moves before it, though the tab missed work on another cloth" {
-  set_time_limit(2m)
-  tab = spoil_a_print()
-  var theirs = saved_ledger(tab)
-  expect theirs.keep_draft(known_border(:tea), Border(tea))
-  miss(tab, theirs)
-
-  for control in [go_back, "Rework the border", "Undo"] { tab.click(control) }
-  expect tallies(tab)[0] == "0 of 30"
-  tab.click("Undo")
-  expect tallies(tab)[0] == "30 of 30" and saved_ledger(tab).draft(tea) == known_border(:tea)
 }
 
 test "another tab follows one that goes back" {

@@ -1,26 +1,17 @@
 import test_tabs { BrowserTab, css, open_tab }
 import ../helpers {
-  color_at, in_tray, my_sizes, on_table, open_form, open_ledger, refusal, saved_ledger,
-  store_ledger, tallies, tick_just, wishes,
+  change_red, color_at, in_tray, my_sizes, on_table, open_change, open_form, open_ledger, refusal,
+  saved_ledger, tallies, tick_just, ticked, use_these, wishes,
 }
 import ../rules/benches { Bench }
 import ../rules/borders { Border }
 import ../rules/ledgers { Ledger }
-import ../rules/samples { begun, nth_choices, red_and, red_blocks, red_choices, red_print, tea }
+import ../rules/samples { begun, nth_choices, red_blocks, red_choices, red_ledger, red_print, tea }
 
 with test_tabs
 
-const change_red = "Change the blocks on my 36 by 26 cloth"
 const gold_vine = "f2cf7c"
-const use_these = "Use these blocks"
 const with_curl: List<Text> = ["Elephant5", "Marigold4", "Tendril2", "Curl2", "Sprig3"]
-
-// The red cloth is on the table, and bare.
-fn red_ledger() -> Ledger {
-  var ledger = Ledger()
-  expect ledger.choose(ledger.order(red_choices([])))
-  ledger
-}
 
 fn open_begun() -> BrowserTab {
   tab = open_ledger(red_ledger())
@@ -37,17 +28,11 @@ fn printed_ledger() -> Ledger {
   ledger
 }
 
-fn open_change(tab: BrowserTab) {
-  for control in ["Cloths", change_red] { tab.click(control) }
-}
-
 // Ticks or unticks these blocks for the red cloth, and goes back to the table.
 fn toggle(tab: BrowserTab, labels: [Str]) {
   open_change(tab)
   for control in labels + [use_these, "Close"] { tab.click(control) }
 }
-
-fn ticked(tab: BrowserTab) -> List<Block> { Block.all.filter(it => tab.is_checked(it.label)) }
 
 fn is_back_at_the_shelf(tab: BrowserTab) -> Bool {
   tab.count(css("dialog")) == 1 and tab.is_focused(change_red)
@@ -249,29 +234,4 @@ test "blocks that close no border are refused" {
   for control in ["Marigold", use_these] { tab.click(control) }
   expect refusal(tab).starts_with("These blocks can't close a border")
   expect saved_ledger(tab) == red_ledger()
-}
-
-test "a change is judged by what another tab has done since the form opened, heard or not" {
-  set_time_limit(3m)
-  (deed, is_heard) = (each("lay", "throw away", "change"), each(true, false))
-  var theirs = red_ledger()
-  red = theirs.last_chosen()
-  tab = open_ledger(theirs)
-  open_change(tab)
-  tab.click("Sprig")
-  match deed {
-    "lay" => expect theirs.keep_draft(Bench(Border(red)).add(:sprig).border, Border(red))
-    "throw away" => theirs.throw_away(red)
-    else => _ = theirs.change_blocks(red, red_and([:curl]))
-  }
-
-  store_ledger(tab, theirs, is_heard: is_heard)
-  tab.click(use_these)
-  if deed == "change" {
-    tab.click("Close")
-    expect in_tray(tab) == with_curl[..3]
-  } else {
-    expect refusal(tab).starts_with(if deed == "lay" { "You've laid" } else { "Another tab has" })
-    expect saved_ledger(tab) == theirs and ticked(tab) == red_blocks[..3]
-  }
 }
