@@ -1,18 +1,12 @@
 // A tab that has been asleep doesn't hear what other tabs have saved, until it next saves something
 // itself. These tests go by what it missed.
 import test_tabs { BrowserTab, css, open_tab }
-import ../helpers {
-  choose_cloth, click_at, go_back, in_tray, miss, on_table, open_change, open_form, open_ledger,
-  open_with, order_size, point_at, print_the_first_cloth, refusal, saved_ledger, shelved,
-  spoil_a_print, store_ledger, tallies, throw_away, ticked, tray_cloth, use_these,
-}
+import ../helpers { choose_cloth, click_at, go_back, in_tray, miss, on_table, open_change, open_form, open_ledger, open_with, order_size, point_at, print_the_first_cloth, refusal, saved_ledger, shelved, spoil_a_print, store_ledger, tallies, throw_away, ticked, tray_cloth, use_these }
 import ../rules/benches { Bench }
 import ../rules/borders { Border, known_border }
 import ../rules/ledgers { Ledger }
 import ../rules/rows { Laid }
-import ../rules/samples {
-  palace, print_of, red_and, red_blocks, red_choices, red_ledger, reworking, tea, tray,
-}
+import ../rules/samples { palace, print_of, red_and, red_blocks, red_choices, red_ledger, reworking, tea, tray }
 
 with test_tabs
 

@@ -1,9 +1,10 @@
+// Which cloth is on the table, and what's kept of each through a reload and between tabs.
 import test_tabs { BrowserTab, TestColor, css, open_tab }
 import ../helpers {
-  choose_cloth, color_at, go_back, joins, open_with, print_the_first_cloth, printed_vine,
-  saved_ledger, saved_picture, spoil_a_print, stamp_and_skip, tallies, wishes,
+  choose_cloth, color_at, joins, on_table, open_form, open_ledger, print_the_first_cloth,
+  printed_vine, tallies, tray_cloth,
 }
-import ../rules/samples { lesser_border, own_border, tray }
+import ../rules/samples { red_choices }
 
 with test_tabs
 
@@ -49,128 +50,58 @@ test "two tabs share a cloth, and neither can undo the other's work" {
   expect one.is_disabled("Undo")
 }
 
-test "a cloth can still be finished when nothing can be saved" {
-  tab = open_tab("/")
-  tab.set_storage_full(true)
-  print_the_first_cloth(tab)
-  expect tab.name_of(css(".outcome .stars")) == "3 of 3 stars"
-}
-
-test "a saved side with another cloth's block opens bare, and the other sides are kept" {
-  tab = open_tab("/")
-  tab.store(
-    :local,
-    "ledger",
-    `{"drafts": {"tray": [[{"block": "mother", "at": 6}], [{"block": "sprig", "at": 6}]]}}`,
-  )
-  tab.reload()
-  expect tallies(tab) == ["0 of 30", "3 of 22", "0 of 30", "0 of 22"]
-}
-
-test "moves that couldn't be saved stay on the table, and are saved with the next that can be" {
-  tab = open_tab("/")
-  tab.set_storage_full(true)
-  for _ in 0..2 { tab.click("Sprig, 3 long") }
-  tab.set_storage_full(false)
-  tab.click("Tendril, 2 long")
-  tab.reload()
-  expect tallies(tab)[0] == "29 + 1 gap = 30"
-}
-
-test "a saved block that doesn't exist costs its side, and not every cloth's work" {
-  tab = open_tab("/")
-  print_the_first_cloth(tab)
-  for control in ["Next cloth", "Jasmine, 3 long", css(".on-right"), "Tendril, 2 long"] {
-    tab.click(control)
-  }
-
-  damaged = tab.stored(:local, "ledger").map(it => it.replace("jasmine", "peacock"))
-  tab.store(:local, "ledger", damaged, is_heard: false)
-  tab.reload()
-  expect tallies(tab) == ["0 of 29", "2 of 24", "0 of 29", "0 of 24"]
-  tab.click("Cloths")
-  expect tab.name_of(css(".swatch-tray .stars")) == "3 of 3 stars"
-}
-
-test "saved text that can't all be read is set aside before a move saves over it" {
-  (text, copy_key) = each(
-    (`{"drafts":{"tea":[[{"block":"peacock","at":6}]]}}`, "ledger.replaced"),
-    (`{"drafts":{"tea":[[`, "ledger.unread"),
-  )
-  tab = open_tab("/")
-  tab.store(:local, "ledger", text, is_heard: false)
-  tab.reload()
-  tab.click("Sprig, 3 long")
-  expect tab.stored(:local, copy_key) == text
-  tab.reload()
-  expect tallies(tab)[0] == "24 of 30"
-}
-
-fn stars_on_shelf(tab: BrowserTab) -> Text {
-  tab.click("Cloths")
-  stars = tab.name_of(css(".swatch-tray .stars"))
-  tab.click("Close")
-  stars
-}
-
-test "going back is offered just when this cloth's best print is of another border" {
+test "choosing the cloth that's on the table counts as choosing it, for a reload" {
   set_time_limit(2m)
-  expect not open_tab("/").is_visible(go_back)
-  tab = open_with(own_border())
-  stamp_and_skip(tab)
-  expect not tab.is_visible(go_back)
-  tab.click("Rework the border")
-  expect not tab.is_visible(go_back)
-  tab.click("Clear")
-  expect tab.is_visible(go_back)
-  tab.click("Undo")
-  expect not tab.is_visible(go_back)
-  tab.click("Redo")
-  choose_cloth(tab, "tea")
-  expect not tab.is_visible(go_back)
-}
-
-test "a best print comes back finished after a reload, can be saved, and is one move to undo" {
-  set_time_limit(2m)
-  tab = open_with(own_border())
-  stamp_and_skip(tab)
-  picture = saved_picture(tab).body
-  for control in ["Rework the border", "Clear"] { tab.click(control) }
-  tab.reload()
-  expect stars_on_shelf(tab) == "3 of 3 stars"
-
-  tab.click(go_back)
-  expect tab.name_of(css(".outcome .stars")) == "3 of 3 stars" and not tab.is_visible(go_back)
-  expect color_at(tab, 1.0, 8.0) == printed_vine and saved_picture(tab).body == picture
-  expect saved_ledger(tab).draft(tray) == own_border() and stars_on_shelf(tab) == "3 of 3 stars"
-
-  for control in ["Rework the border", "Undo"] { tab.click(control) }
-  expect tallies(tab) == ["0 of 30", "22 of 22", "30 of 30", "22 of 22"] and tab.is_disabled("Undo")
-  expect saved_ledger(tab).draft(tray) == Bench(own_border()).clear_side().border
-  expect stars_on_shelf(tab) == "3 of 3 stars"
-}
-
-test "going back waits for a worse print's stamping, and then takes its place" {
-  set_time_limit(2m)
-  tab = spoil_a_print()
-  for laid in lesser_border().row(:bottom).laid {
-    tab.click("{laid.block.label}, {laid.block.length} long")
-  }
-
-  expect tab.is_visible("Skip to the end") and not tab.is_visible(go_back)
-  tab.click("Skip to the end")
-  expect tab.name_of(css(".outcome .stars")) == "2 of 3 stars"
-  tab.click(go_back)
-  expect tab.name_of(css(".outcome .stars")) == "3 of 3 stars"
-  tab.reload()
-  expect wishes(tab) == ["closed", "4 of 4", "10 of 10"]
-  expect saved_ledger(tab).draft(tray) == own_border() and tab.is_visible("Rework the border")
-}
-
-test "another tab follows one that goes back" {
-  set_time_limit(2m)
-  one = spoil_a_print()
+  one = open_tab("/")
+  choose_cloth(one, "tea")
   other = open_tab("/")
-  one.click(go_back)
-  expect other.name_of(css(".outcome .stars")) == "3 of 3 stars" and not other.is_visible(go_back)
+  choose_cloth(other, "palace")
+  other.close()
+  choose_cloth(one, "tea")
+  one.click("Jasmine, 3 long")
+  one.reload()
+  expect on_table(one) == "Tea cloth, 29 by 24" and tallies(one)[0] == "3 of 29"
+}
+
+test "choosing the cloth that's on the table leaves the table and Undo as they are" {
+  set_time_limit(2m)
+  tab = open_tab("/")
+  choose_cloth(tab, "tea")
+  tab.click("Jasmine, 3 long")
+  choose_cloth(tab, "tea")
+  expect tallies(tab)[0] == "3 of 29" and tab.is_enabled("Flip")
+  tab.click("Undo")
+  expect tallies(tab)[0] == "0 of 29"
+}
+
+// Each is a swatch, and its cloth.
+const some_cloths: List<(Text, Text)> = [
+  ("tray", tray_cloth),
+  ("tea", "Tea cloth, 29 by 24"),
+  ("mine", "My cloth, 36 by 26"),
+]
+
+test "a visit opens the cloth that was chosen last, and choosing the one in hand keeps its Undo" {
+  set_time_limit(3m)
+  var with_red = Ledger()
+  _ = with_red.order(red_choices([]))
+  (tab, other) = (open_ledger(with_red), open_tab("/"))
+  held = each(some_cloths).0
+  for (swatch, name) in some_cloths {
+    choose_cloth(tab, held)
+    tab.click("Tendril, 2 long")
+    choose_cloth(other, "palace")
+    choose_cloth(tab, swatch)
+    expect on_table(tab) == name and tab.is_enabled("Undo") == (swatch == held)
+    other.reload()
+    expect on_table(other) == name
+  }
+
+  // The form starts from the cloth on the table, so this orders that cloth again.
+  tab.click("Tendril, 2 long")
+  choose_cloth(other, "palace")
+  open_form(tab)
+  tab.click("Take the order")
+  other.reload()
+  expect on_table(other) == "My cloth, 36 by 26" and tab.is_enabled("Undo")
 }

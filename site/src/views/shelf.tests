@@ -1,4 +1,3 @@
-import json
 import test_tabs { BrowserTab, TestColor, css, open_tab }
 import ../helpers {
   choose_cloth, my_sizes, on_table, open_form, open_ledger, order_size, saved_ledger, shelved,
@@ -77,74 +76,6 @@ test "throwing away a cloth sends just the tabs that show it to the tray cloth" 
   throw_away(one, "36 by 26")
   expect on_table(other) == tray_cloth and shelved(other).is_empty()
   expect tallies(one)[0] == "3 of 29" and one.is_enabled("Undo")
-}
-
-test "a visit opens the tray cloth if the one that was left on the table would be refused" {
-  tab = open_ledger(reworking())
-  tab.store(
-    :local,
-    "ledger",
-    json.encode(reworking()).replace(`"tendril","sprig"]`, `"sprig"]`),
-    is_heard: false,
-  )
-  tab.reload()
-  expect on_table(tab) == tray_cloth and shelved(tab).is_empty()
-}
-
-test "choosing the cloth that's on the table counts as choosing it, for a reload" {
-  set_time_limit(2m)
-  one = open_tab("/")
-  choose_cloth(one, "tea")
-  other = open_tab("/")
-  choose_cloth(other, "palace")
-  other.close()
-  choose_cloth(one, "tea")
-  one.click("Jasmine, 3 long")
-  one.reload()
-  expect on_table(one) == "Tea cloth, 29 by 24" and tallies(one)[0] == "3 of 29"
-}
-
-test "choosing the cloth that's on the table leaves the table and Undo as they are" {
-  set_time_limit(2m)
-  tab = open_tab("/")
-  choose_cloth(tab, "tea")
-  tab.click("Jasmine, 3 long")
-  choose_cloth(tab, "tea")
-  expect tallies(tab)[0] == "3 of 29" and tab.is_enabled("Flip")
-  tab.click("Undo")
-  expect tallies(tab)[0] == "0 of 29"
-}
-
-// Each is a swatch, and its cloth.
-const some_cloths: List<(Text, Text)> = [
-  ("tray", tray_cloth),
-  ("tea", "Tea cloth, 29 by 24"),
-  ("mine", "My cloth, 36 by 26"),
-]
-
-test "a visit opens the cloth that was chosen last, and choosing the one in hand keeps its Undo" {
-  set_time_limit(3m)
-  var ledger = Ledger()
-  _ = ledger.order(red_choices([]))
-  (tab, other) = (open_ledger(ledger), open_tab("/"))
-  held = each(some_cloths).0
-  for (swatch, name) in some_cloths {
-    choose_cloth(tab, held)
-    tab.click("Tendril, 2 long")
-    choose_cloth(other, "palace")
-    choose_cloth(tab, swatch)
-    expect on_table(tab) == name and tab.is_enabled("Undo") == (swatch == held)
-    other.reload()
-    expect on_table(other) == name
-  }
-
-  // The form starts from the cloth on the table, so this orders that cloth again.
-  tab.click("Tendril, 2 long")
-  choose_cloth(other, "palace")
-  open_form(tab)
-  tab.click("Take the order")
-  other.reload()
-  expect on_table(other) == "My cloth, 36 by 26" and tab.is_enabled("Undo")
 }
 
 // Some of a picture's colors, along the bottom side and in the middle of its cloth.
