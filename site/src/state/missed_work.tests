@@ -1,12 +1,18 @@
 // A tab that has been asleep doesn't hear what other tabs have saved, until it next saves something
 // itself. These tests go by what it missed.
 import test_tabs { BrowserTab, css, open_tab }
-import ../helpers { choose_cloth, click_at, go_back, in_tray, miss, on_table, open_change, open_form, open_ledger, open_with, order_size, point_at, print_the_first_cloth, refusal, saved_ledger, shelved, spoil_a_print, store_ledger, tallies, throw_away, ticked, tray_cloth, use_these }
+import ../helpers {
+  choose_cloth, click_at, go_back, in_tray, miss, on_table, open_change, open_form, open_ledger,
+  open_with, order_size, point_at, print_the_first_cloth, refusal, saved_ledger, shelved,
+  spoil_a_print, store_ledger, tallies, throw_away, ticked, tray_cloth, use_these,
+}
 import ../rules/benches { Bench }
 import ../rules/borders { Border, known_border }
 import ../rules/ledgers { Ledger }
 import ../rules/rows { Laid }
-import ../rules/samples { palace, print_of, red_and, red_blocks, red_choices, red_ledger, reworking, tea, tray }
+import ../rules/samples {
+  own_border, palace, print_of, red_and, red_blocks, red_choices, red_ledger, reworking, tea, tray,
+}
 
 with test_tabs
 
@@ -84,6 +90,24 @@ test "going back isn't done in a tab that missed another's move" {
   expect tab.is_visible(was_changed)
   expect tallies(tab)[0] == "3 of 30" and tab.count(css(".outcome")) == 0
   expect saved_ledger(tab) == theirs and tab.is_disabled("Undo")
+}
+
+test "a tab that stamps after missing a move keeps its print, and quietly shows the newer border" {
+  set_time_limit(2m)
+  tab = open_with(own_border())
+  var theirs = saved_ledger(tab)
+  cleared = Bench(own_border()).clear_side().border
+  expect theirs.keep_draft(cleared, own_border())
+
+  // Its print even replaces one with as many stars, which the other tab made meanwhile.
+  if each(false, true) { theirs.keep_print(print_of(known_border(:tray))) }
+  miss(tab, theirs)
+
+  tab.click("Stamp the cloth")
+  expect tallies(tab)[0] == "0 of 30" and tab.count(css(".outcome")) == 0
+  expect not tab.is_visible(was_changed) and tab.is_visible(go_back)
+  ours = saved_ledger(tab)
+  expect ours.draft(tray) == cleared and ours.best(tray) == print_of(own_border())
 }
 
 // It missed a print.
