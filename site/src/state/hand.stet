@@ -9,59 +9,71 @@ import ./fingers
 import ./press
 import ./workshop
 
-// A press that moves by fewer pixels than this is a click.
+// A pointer that moves by fewer pixels than this is clicking.
 const wobble = 5.0
 
 // A finger on the cloth may roll by this many pixels, and still be tapping.
 const finger_roll = 10.0
 
-// `origin` is the bench that the drag began on, and x and y are in the window's pixels.
-pub data Drag { grip: Grip, origin: Bench, pointer: Int, x: F64, y: F64, spot: Spot? = none }
+// A pointer that went down on a block, at x and y in the window's pixels. `origin` is the bench as
+// it was then.
+pub data Hold { grip: Grip, origin: Bench, pointer: Int, x: F64, y: F64 }
 
-var drag: Drag? = none
+// Where that pointer has since carried the block, in the window and on the cloth.
+pub data Drag { hold: Hold, x: F64, y: F64, spot: Spot }
 
-// The browser follows a drag from a tray's button with a click on it, which mustn't lay another
-// block. Nor must a press there that a pinch kept from becoming a drag.
-var has_dragged = false
+// What has become of the last block that was taken hold of.
+type Gesture =
+  | idle
+  // It may still turn out to be a click or a tap.
+  | holding(Hold)
+  | dragging(Drag)
+  // The drag has been let go, or abandoned.
+  | dragged
+  // A second finger has landed.
+  | pinched
+
+var gesture = Gesture.idle
+
+fn Gesture.hold(self) -> read Hold? {
+  match self {
+    :holding(hold) => hold
+    :dragging(drag) => drag.hold
+    :idle | :dragged | :pinched => none
+  }
+}
 
 // The bench as it would be if the block were let go now.
-pub live preview = landing(@drag) else workshop.bench
+pub live preview = if @gesture is :dragging(drag) { landing(drag) } else { workshop.bench }
 
 // The drag, while its block has nowhere to land.
-pub live airborne = if @drag is some(drag)
-    and drag.spot is not none
-    and @preview == drag.grip.rest {
+pub live airborne = if @gesture is :dragging(drag) and @preview == drag.hold.grip.rest {
   some(drag)
 } else {
   none
 }
 
-fn landing(held: Drag?) -> Bench? {
-  Drag { grip, spot, .. } = try held
-  grip.dropped(try spot) catch _ { grip.rest }
+fn landing(drag: Drag) -> Bench {
+  drag.hold.grip.dropped(drag.spot) catch _ { drag.hold.grip.rest }
 }
 
 // A key may change the bench, or start the stamping, in the middle of a drag.
 task abandon_stale_drag {
   restart on workshop.bench, press.print
 
-  if @drag?.origin != workshop.bench or press.print is not none { cancel() }
+  if @gesture.hold()?.origin != workshop.bench or press.print is not none { cancel() }
 }
 
-task abandon_drag_for_pinch {
-  fingers.watch(() => {
-    cancel()
-    @has_dragged = true
-  })
-}
+task abandon_drag_for_pinch { fingers.watch(() => @gesture = :pinched) }
 
 pub fn press_tray(block: Block, event: PointerEvent) {
   if can_grab(event) { grab(grips.from_tray(workshop.bench, block), event) }
 }
 
+// The browser may send a tray's button a click after a drag or a pinch, which mustn't lay a block.
 pub fn click_tray(block: Block, event: PointerEvent) {
   is_from_keyboard = event.click_count == 0
-  if is_from_keyboard or not @has_dragged { workshop.add(block) }
+  if is_from_keyboard or @gesture is :idle | :holding(_) { workshop.add(block) }
 }
 
 pub fn press_cloth(event: PointerEvent) {
@@ -72,54 +84,58 @@ pub fn press_cloth(event: PointerEvent) {
 }
 
 fn can_grab(event: PointerEvent) -> Bool {
-  is_free = not fingers.are_pinching() and (@drag is none or @drag?.pointer == event.id)
-  is_free and press.print is none and event.button == 0
+  is_busy = @gesture.hold() is some(hold) and hold.pointer != event.id
+  not is_busy and not fingers.are_pinching() and press.print is none and event.button == 0
 }
 
 fn grab(take grip: Grip, event: PointerEvent) {
-  @has_dragged = false
-  @drag = Drag {
+  @gesture = :holding(Hold {
     grip,
     origin: workshop.bench,
     pointer: event.id,
     x: event.client_x,
     y: event.client_y,
+  })
+}
+
+// Where a pointer is heard to move.
+pub type Surface = tray | cloth
+
+// Whether this move turns a hold into a drag, which it then stays, even if the pointer comes back.
+fn Hold.becomes_a_drag(self, surface: Surface, event: PointerEvent) -> Bool {
+  distance = (event.client_x - @x).hypot(event.client_y - @y)
+  is_on_button = 0.0 <= event.x <= event.width and 0.0 <= event.y <= event.height
+  match surface {
+    :tray => distance >= wobble and not is_on_button
+    :cloth if event.touch => distance > finger_roll
+    :cloth => distance >= wobble
   }
 }
 
-fn Drag.distance_to(self, event: PointerEvent) -> F64 {
-  (event.client_x - @x).hypot(event.client_y - @y)
-}
-
-fn move(event: PointerEvent) {
-  held = @drag else return
-  is_still = held.spot is none and held.distance_to(event) < wobble
-  if event.id != held.pointer or is_still { return }
-  @has_dragged = true
-  @drag = Drag { ..held, x: event.client_x, y: event.client_y, spot: spot_under(event) }
-}
-
-// A press on a tray's button is a click until the pointer leaves that button.
-pub fn move_from_tray(event: PointerEvent) {
-  is_on_button = 0.0 <= event.x <= event.width and 0.0 <= event.y <= event.height
-  if @has_dragged or not is_on_button { move(event) }
-}
-
-// A finger on the cloth is tapping until it has gone further than it could roll.
-pub fn move_from_cloth(event: PointerEvent) {
-  held = @drag else return
-  is_rolling = event.touch and held.distance_to(event) <= finger_roll
-  if @has_dragged or not is_rolling { move(event) }
+pub fn move(surface: Surface, event: PointerEvent) {
+  hold = @gesture.hold() else return
+  if event.id != hold.pointer { return }
+  if @gesture is :holding(_) and not hold.becomes_a_drag(surface, event) { return }
+  spot = spot_under(event) else return
+  @gesture = :dragging(Drag { hold, x: event.client_x, y: event.client_y, spot })
 }
 
 pub fn release(event: PointerEvent) {
-  if @drag?.pointer != event.id { return }
-  held = @drag.take() else return
-  spot = held.spot else return
-  workshop.move_to(held.grip.dropped(spot) catch no_room { return workshop.refuse(no_room) })
+  if @gesture.hold()?.pointer != event.id { return }
+  ended = @gesture
+  cancel()
+  :dragging(Drag { hold, spot, .. }) = ended else return
+  workshop.move_to(hold.grip.dropped(spot) catch no_room { return workshop.refuse(no_room) })
 }
 
-pub fn cancel() { @drag = none }
+// Lets go of any block, and leaves it where it came from.
+pub fn cancel() {
+  match @gesture {
+    :holding(_) => @gesture = :idle
+    :dragging(_) => @gesture = :dragged
+    :idle | :dragged | :pinched => {}
+  }
+}
 
 fn spot_under(event: PointerEvent) -> Spot? {
   box = try page.rect("#cloth")

@@ -42,7 +42,7 @@ pub view Spread() {
       // Unless it hears the mouse too, a browser gives its taps to any button near the finger.
       on.mousedown={}
       on.pointerdown={hand.press_cloth(event)}
-      on.pointermove={hand.move_from_cloth(event)}
+      on.pointermove={hand.move(:cloth, event)}
       on.pointerup={hand.release(event)}
       on.pointercancel={hand.cancel()}
     />

@@ -14,7 +14,7 @@ pub view Tray() {
           aria-label="{block.label}, {block.length} long"
           on.click={hand.click_tray(block, event)}
           on.pointerdown={hand.press_tray(block, event)}
-          on.pointermove={hand.move_from_tray(event)}
+          on.pointermove={hand.move(:tray, event)}
           on.pointerup={hand.release(event)}
           on.pointercancel={hand.cancel()}
         >
@@ -36,11 +36,11 @@ pub view Carried() {
 
   <div
     class="carried"
-    class.flipped={drag.grip.is_flipped}
+    class.flipped={drag.hold.grip.is_flipped}
     style.left="{drag.x}px"
     style.top="{drag.y}px"
   >
-    <Face block={drag.grip.block}/>
+    <Face block={drag.hold.grip.block}/>
   </div>
 }
 
