@@ -339,6 +339,13 @@ test "a saved cloth that would be refused is left off the shelf, and takes up no
   expect whole.shelf()[8..19].all(it => has_its_work(ledger, it))
 }
 
+test "a count that can go no higher starts again, and passes over the names in use" {
+  var ledger = ledger_of(2)
+  ledger.last_number = u32.max_value()
+  expect [ledger.order(nth_choices(2)).name, ledger.order(nth_choices(3)).name]
+    == ["made-0", "made-3"]
+}
+
 test "whatever is written over a saved cloth or the count, the other cloths keep their work" (
   junk: json.Sample,
 ) {

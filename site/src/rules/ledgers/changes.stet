@@ -47,32 +47,27 @@ pub fn Ledger.change_blocks(edit self, cloth: Cloth, blocks: Set<Block>) -> Clot
   before = @latest(cloth) else fail Objection.not_mine
   if before.blocks == blocks { return before }
 
-  // The print comes first, since lifting a block from the draft would then be no use.
-  printed = @best(before)?.border.blocks_other_than(blocks) else []
-  if not printed.is_empty() { fail Objection.in_best_print(printed) }
-  draft = @draft(before)
-  laid = draft.blocks_other_than(blocks)
-  if not laid.is_empty() { fail Objection.in_draft(laid) }
-
   choices = Choices { ..@made[cloth.name], blocks }
-  after = tailored(cloth.name, choices) else fail Objection.no_border
-  proof {
-    unticked_blocks_are_not_laid(after, draft, blocks)
-    a_draft_comes_through(after, draft)
-    if @best(before) is some(print) {
-      a_print_comes_through(after, before, @best_prints[cloth.name])
-      the_same_blocks_are_judged_alike(from_plan(after, @best_prints[cloth.name]), print.border)
-      if @best(after) is some(kept) { prints.only_the_herd_costs_a_star(kept, print) }
-    }
-  }
-
-  if @stars(after) < @stars(before) { fail Objection.costs_a_star(after.herd) }
-  if @ordered_with(choices) is not none { fail Objection.same_as_another }
-
+  proof the_work_comes_through(self, before, choices)
+  after = @retailored(before, choices)
   @made[cloth.name] = choices
 
   // A saved side that opened bare mustn't come back because its block is now offered.
-  @drafts[cloth.name] = to_plan(draft)
+  @drafts[cloth.name] = to_plan(@draft(before))
+  after
+}
+
+// What a cloth of mine would become with these choices. It fails with the first objection to that.
+fn Ledger.retailored(self, before: Cloth, choices: Choices) -> Cloth {
+  // The print comes first, since lifting a block from the draft would then be no use.
+  printed = @best(before)?.border.blocks_other_than(choices.blocks) else []
+  if not printed.is_empty() { fail Objection.in_best_print(printed) }
+  laid = @draft(before).blocks_other_than(choices.blocks)
+  if not laid.is_empty() { fail Objection.in_draft(laid) }
+
+  after = tailored(before.name, choices) else fail Objection.no_border
+  if @stars(after) < @stars(before) { fail Objection.costs_a_star(after.herd) }
+  if @ordered_with(choices) is not none { fail Objection.same_as_another }
   after
 }
 

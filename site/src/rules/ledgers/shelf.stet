@@ -96,10 +96,7 @@ pub fn Ledger.order(edit self, choices: Choices) -> Cloth {
   // Counting the cloths takes a search for each, so the orders are counted first.
   if @made.size >= most_made and @mine().size >= most_made { fail Refusal.shelf_full }
 
-  // The count may have been damaged, and a new cloth mustn't come by another's work.
-  var number = @last_number +% 1
-  while @is_taken("made-{number}") { number = number +% 1 }
-
+  number = @unused_number()
   cloth = tailored("made-{number}", choices) else fail Refusal.no_border(nearest_size(choices))
   @made[cloth.name] = choices
   @last_number = number
@@ -114,6 +111,17 @@ fn Ledger.ordered_with(self, choices: Choices) -> Cloth? {
   }
 
   none
+}
+
+// The number for a new cloth's name. `last_number` comes from saved text, so it may be anything. If
+// it's too low, the names in use are passed over, so that no cloth comes by another's work. If it's
+// the highest that there is, it wraps to 0, since an overflow would make every order panic.
+fn Ledger.unused_number(self) -> u32 {
+  claim not @is_taken("made-{result}")
+
+  var number = @last_number +% 1
+  while @is_taken("made-{number}") { number = number +% 1 }
+  number
 }
 
 fn Ledger.is_taken(self, name: Str) -> Bool {

@@ -1,6 +1,43 @@
 // Why a draft and a best print come through a change of blocks.
 part of ledgers
 
+// So long as no block that's in them is unticked, both lie just the same on the changed cloth, and
+// the print can only lose the star for its elephants.
+proof fn the_work_comes_through(ledger: Ledger, before: Cloth, choices: Choices) {
+  require Choices { ..choices, blocks: before.blocks }.describe(before)
+
+  spec draft = ledger.draft(before)
+  claim if tailored(before.name, choices) is some(after)
+      and draft.blocks_other_than(choices.blocks).is_empty() {
+    from_plan(after, to_plan(draft)).lies_as(draft)
+  }
+
+  claim if tailored(before.name, choices) is some(after)
+      and ledger.best(before) is some(print)
+      and print.border.blocks_other_than(choices.blocks).is_empty() {
+    ledger.best(after) is some(kept)
+      and kept.border.lies_as(print.border)
+      and if kept.stars() < print.stars() {
+        before.herd <= prints.longest_procession(print.border) < after.herd
+      }
+  }
+
+  after = tailored(before.name, choices) else return
+  if draft.blocks_other_than(choices.blocks).is_empty() {
+    unticked_blocks_are_not_laid(after, draft, choices.blocks)
+    a_draft_comes_through(after, draft)
+  }
+
+  print = ledger.best(before) else return
+  if print.border.blocks_other_than(choices.blocks).is_empty() {
+    plan = ledger.best_prints[before.name]
+    unticked_blocks_are_not_laid(after, print.border, choices.blocks)
+    a_print_comes_through(after, before, plan)
+    the_same_blocks_are_judged_alike(from_plan(after, plan), print.border)
+    if ledger.best(after) is some(kept) { prints.only_the_herd_costs_a_star(kept, print) }
+  }
+}
+
 // The changed cloth offers every block that's laid on this border.
 spec fn has_the_blocks_for(changed: Cloth, border: Border) -> Bool {
   changed.is_version_of(border.cloth) and every side: Side {
