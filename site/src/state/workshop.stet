@@ -52,8 +52,7 @@ fn carry_over(changed: Cloth) {
 // The choice is saved even if the cloth is on the table, since another tab may have chosen since.
 pub fn choose(next: Cloth) {
   _ = @saved.change(it => it.choose(next))
-  latest = @ledger.latest(next) else return toasts.show("Another tab had thrown that cloth away.")
-  if latest != @cloth { spread(latest) }
+  put_on_table(next)
 }
 
 // Puts the cloth that was ordered on the table. It fails with the reason if the order is refused.
@@ -64,7 +63,13 @@ pub fn order(choices: Choices) {
     ordered
   })
 
-  if next != @cloth { spread(next) }
+  put_on_table(next)
+}
+
+// A cloth that's already there is left as it lies, with its history.
+fn put_on_table(chosen: Cloth) {
+  latest = @ledger.latest(chosen) else return toasts.show("Another tab had thrown that cloth away.")
+  if latest != @cloth { spread(latest) }
 }
 
 // It fails with the reason if the change is refused.
@@ -78,6 +83,7 @@ pub fn throw_away(unwanted: Cloth) {
   follow_ledger()
 }
 
+// Lays a cloth out afresh, as it was saved.
 fn spread(next: Cloth) {
   @bench = Bench(@ledger.draft(next))
   @history.clear()
@@ -85,7 +91,29 @@ fn spread(next: Cloth) {
   if @ledger.best(next) is some(print) and print.border == @bench.border { press.show(print) }
 }
 
-// Every move of the blocks comes through here. Choosing a side or a block isn't a step to undo.
+// Every move and every print is saved through here, before it's put on the table. A tab that has
+// been asleep only hears of other tabs' work when it saves, and is then given their border if it
+// differs from its own. If `keep` returns false, the player is told that nothing was done.
+fn save_work(keep: pure fn(edit Ledger) -> Bool) -> Bool {
+  worked_on = @cloth
+  if @saved.change(keep) { return true }
+  deed = if @ledger.latest(worked_on) is not none {
+    "changed this cloth"
+  } else {
+    "thrown that cloth away"
+  }
+
+  toasts.show("Another tab had {deed}, so that move wasn't made.")
+  false
+}
+
+fn save_draft(border: Border) -> Bool {
+  before = @bench.border
+  save_work(it => it.keep_draft(border, before))
+}
+
+// Makes a move by hand or by Hint. Undo, Redo and going back to the best print don't come through
+// here, since they never start the stamping. Choosing a side or a block isn't a step to undo.
 pub fn move_to(take next: Bench) {
   is_step = next.border != @bench.border
   if is_step and not save_draft(next.border) { return }
@@ -101,41 +129,21 @@ pub fn move_to(take next: Bench) {
 pub fn go_back_to_best() {
   print = @best_on_offer else return
   before = @bench.border
-  if not @saved.change(it => it.go_back_to(print, before)) {
-    return report_missed_work(before.cloth)
-  }
-
+  if not save_work(it => it.go_back_to(print, before)) { return }
   @history.record(replace(edit @bench, Bench(print.border)))
   press.show(print)
-}
-
-// A tab that has been asleep only hears of other tabs' work when it saves, and is then given their
-// border if it differs from its own. So a move has to be saved before it's put on the table.
-fn save_draft(border: Border) -> Bool {
-  before = @bench.border
-  if @saved.change(it => it.keep_draft(border, before)) { return true }
-  report_missed_work(before.cloth)
-  false
-}
-
-fn report_missed_work(on: Cloth) {
-  deed = if @ledger.latest(on) is not none {
-    "changed this cloth"
-  } else {
-    "thrown that cloth away"
-  }
-
-  toasts.show("Another tab had {deed}, so that move wasn't made.")
 }
 
 // Does nothing unless the border closes.
 pub fn stamp() {
   print = Print.of(@bench.border) else return
-  @saved.change(it => it.keep_print(print))
-  if not @ledger.holds(print.border.cloth) { return report_missed_work(print.border.cloth) }
+  is_allowed = save_work(it => {
+    it.keep_print(print)
+    it.holds(print.border.cloth)
+  })
 
-  // Saving may have brought another tab's border to the table.
-  if print.border == @bench.border { press.start(print) }
+  // A missed move doesn't bar a print, but saving has then brought the newer border to the table.
+  if is_allowed and print.border == @bench.border { press.start(print) }
 }
 
 pub fn add(block: Block) {
