@@ -103,10 +103,10 @@ pub fn Border.closes(self) -> Bool {
 
 // Each elephant has room at both of its ends, whichever corner it's nearer to.
 pub spec fn has_whole_elephants(row: Row) -> Bool {
-  every laid in row.laid { has_room(laid, row.length) }
+  every laid in row.laid { clears_both_corners(laid, row.length) }
 }
 
-pub spec fn has_room(laid: Laid, side_length: Int) -> Bool {
+pub spec fn clears_both_corners(laid: Laid, side_length: Int) -> Bool {
   :elephants(_, tail_room, head_room) = laid.block.figure else return true
   beyond = side_length - laid.at - laid.block.length
   (behind, ahead) = if laid.is_flipped { (beyond, laid.at) } else { (laid.at, beyond) }

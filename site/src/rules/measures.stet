@@ -7,9 +7,12 @@ const corner_room = 3
 
 // The stretches that have their length written on them.
 pub fn measured(row: Row) -> List<Stretch> {
-  claim every stretch in result { row.is_whole_stretch(stretch) and has_room(row, stretch) }
+  claim every stretch in result {
+    row.is_whole_stretch(stretch) and gets_a_numeral(row, stretch)
+  }
+
   claim every stretch in row.stretches() {
-    if has_room(row, stretch) { result.has(stretch) }
+    if gets_a_numeral(row, stretch) { result.has(stretch) }
   }
 
   row.stretches().filter(stretch => {
@@ -19,6 +22,6 @@ pub fn measured(row: Row) -> List<Stretch> {
 }
 
 // It's two units or more, and its middle is at least three from each corner.
-spec fn has_room(row: Row, stretch: Stretch) -> Bool {
+spec fn gets_a_numeral(row: Row, stretch: Stretch) -> Bool {
   stretch.length >= 2 and 6 <= 2 * stretch.at + stretch.length <= 2 * row.length - 6
 }

@@ -49,7 +49,7 @@ pub fn Print.impressions_on(self, side: Side) -> List<Impression> {
 pub const lifting_beats = 4.0
 pub const finishing_beats = 6.0
 
-pub fn Print.beats(self) -> F64 { lifting_beats + F64(@impressions().size) + finishing_beats }
+pub fn Print.last_beat(self) -> F64 { lifting_beats + F64(@impressions().size) + finishing_beats }
 
 // A block comes down for this much of its beat, and then leaves its mark and rises.
 pub const touchdown = 0.4
@@ -58,7 +58,7 @@ pub const touchdown = 0.4
 pub fn Print.stamped_by(self, beat: F64) -> List<Impression> {
   spec all = @impressions()
   claim result.size <= all.size and result == all[..result.size]
-  claim if beat >= @beats() { result == all }
+  claim if beat >= @last_beat() { result == all }
 
   // Each block lands during its own beat.
   claim every i in 0..all.size {
@@ -71,7 +71,7 @@ pub fn Print.stamped_by(self, beat: F64) -> List<Impression> {
 
   var stamped = @impressions()
   stamped.truncate((beat - lifting_beats - touchdown).ceil().to_int_clamped(0, stamped.size))
-  prove @beats() >= lifting_beats + F64(all.size)
+  prove @last_beat() >= lifting_beats + F64(all.size)
   prove if beat >= lifting_beats + F64(all.size) { stamped.size == all.size }
   stamped
 }

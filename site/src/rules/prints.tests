@@ -48,5 +48,5 @@ test "on every cloth, a block leaves its mark just as it touches down" {
     expect print.stamped_by(4.41 + F64(i)) == all[..i + 1]
   }
 
-  expect print.stamped_by(0.0).is_empty() and print.stamped_by(print.beats()) == all
+  expect print.stamped_by(0.0).is_empty() and print.stamped_by(print.last_beat()) == all
 }

@@ -192,13 +192,13 @@ fn every_choice_of_flowers() -> List<Flowers> {
 
 fn best_ring(bottom: Survey, right: Survey, top: Survey, left: Survey) -> Ring? {
   claim every it: Flowers {
-    if are_flowers(it) { beats(result, bottom, right, top, left, it) }
+    if are_flowers(it) { is_worth_the_runs(result, bottom, right, top, left, it) }
   }
 
   var best: Ring? = none
   choices = every_choice_of_flowers()
   for i, flowers in choices {
-    invariant every it in choices[..i] { beats(best, bottom, right, top, left, it) }
+    invariant every it in choices[..i] { is_worth_the_runs(best, bottom, right, top, left, it) }
 
     first = bottom.run(flowers.0, flowers.1) else continue
     second = right.run(flowers.1, flowers.2) else continue

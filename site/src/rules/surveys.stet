@@ -46,7 +46,7 @@ pub spec fn Aim.is_ending(self, laid: [Laid], last: Block, gaps: Int) -> Bool {
     return false
   }
 
-  if not borders.has_room(head, @length) { return false }
+  if not borders.clears_both_corners(head, @length) { return false }
   next = laid.get(1) else return head.block == last and beyond <= gaps and ends_halved(head, beyond)
   gap = next.at - head.at - head.block.length
   0 <= gap <= 1 and head.exit() == next.entry() and @is_ending(laid[1..], last, gaps - gap)
@@ -131,14 +131,14 @@ spec fn are_best_steps(aim: Aim, last: Block, distance: Int, best: Steps) -> Boo
   best.size == 3 and (every by_gaps in best { by_gaps.size == 3 }) and every laid: Laid {
     every gaps: Gaps {
       if laid.at == aim.length - distance {
-        beats(aim, last, laid, gaps, best[laid.entry() - 1][gaps])
+        is_worth_any_ending(aim, last, laid, gaps, best[laid.entry() - 1][gaps])
       }
     }
   }
 }
 
 // The step is worth as much as any ending that starts with that block.
-spec fn beats(aim: Aim, last: Block, laid: Laid, gaps: Int, step: Step?) -> Bool {
+spec fn is_worth_any_ending(aim: Aim, last: Block, laid: Laid, gaps: Int, step: Step?) -> Bool {
   every rival: List<Laid> {
     if rival.first() == laid and aim.is_ending(rival, last, gaps) {
       step is some(it) and it.worth >= aim.total(rival)
@@ -156,7 +156,7 @@ fn Chart.best_steps(self) -> Steps {
 
 fn Chart.best_step(self, candidates: [Laid], lane: Lane, gaps: Gaps) -> Step? {
   claim every laid in candidates {
-    if laid.entry() == lane { beats(@aim, @last, laid, gaps, result) }
+    if laid.entry() == lane { is_worth_any_ending(@aim, @last, laid, gaps, result) }
   }
 
   if gaps > @aim.gaps { return none }
@@ -170,7 +170,7 @@ fn Chart.best_step(self, candidates: [Laid], lane: Lane, gaps: Gaps) -> Step? {
 
 // This is none if the side can't be finished from that block.
 fn Chart.step(self, laid: Laid, gaps: Gaps) -> Step? {
-  claim beats(@aim, @last, laid, gaps, result)
+  claim is_worth_any_ending(@aim, @last, laid, gaps, result)
 
   beyond = @aim.length - laid.end()
   if beyond < 0 or not is_whole(laid, @aim.length) { return none }

@@ -8,7 +8,7 @@ const beat_ms = 220.0
 pub var print: Print? = none
 pub var beat = 0.0
 
-pub live is_stamping = @print is some(print) and @beat < print.beats()
+pub live is_stamping = @print is some(print) and @beat < print.last_beat()
 
 pub fn start(take next: Print) {
   @print = next
@@ -22,7 +22,7 @@ pub fn show(take finished: Print) {
   finish()
 }
 
-pub fn finish() { @beat = @print?.beats() else 0.0 }
+pub fn finish() { @beat = @print?.last_beat() else 0.0 }
 
 // Keeps any print, and its stamping, when the cloth's blocks are changed under this border.
 pub fn carry_over(border: Border) {
@@ -47,7 +47,7 @@ task stamp {
 fn advance(beats: F64) {
   current = @print else return
   count_before = current.stamped_by(@beat).size
-  @beat = min(@beat + beats, current.beats())
+  @beat = min(@beat + beats, current.last_beat())
   if current.stamped_by(@beat).get(count_before) is some(fresh) {
     sound.thud(fresh.laid.block.length)
   }

@@ -51,7 +51,7 @@ pub view BackToBest() {
 
 fn download(print: Print) {
   canvas = document.create_element("canvas")
-  scenes.paint(canvas, :print(print, print.beats(), picture_pixels))
+  scenes.paint(canvas, :print(print, print.last_beat(), picture_pixels))
   picture =
     to_png(canvas) else return toasts.show("This browser couldn't make the picture.", kind: :error)
   Files.download(Files.from_bytes("{print.border.cloth.name}-cloth.png", "image/png", picture))

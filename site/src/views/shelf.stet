@@ -97,7 +97,7 @@ view ThrowAway(cloth: Cloth) {
 
 fn swatch_scene(cloth: Cloth) -> Scene {
   match workshop.ledger.best(cloth) {
-    some(print) => :print(print, print.beats(), swatch_pixels)
+    some(print) => :print(print, print.last_beat(), swatch_pixels)
     none => :bench(Bench(workshop.ledger.draft(cloth)), swatch_pixels)
   }
 }

@@ -9,7 +9,7 @@ spec fn are_flowers(it: Flowers) -> Bool {
 }
 
 // The ring is worth as much as the four runs between these flowers.
-spec fn beats(
+spec fn is_worth_the_runs(
   best: Ring?,
   bottom: Survey,
   right: Survey,
@@ -75,7 +75,7 @@ proof fn rosettes_are_of_end_blocks(border: Border, side: Side) {
 proof fn rows_are_endings(aim: Aim, row: Row, last: Block, from: Size, gaps: Int) {
   require aim.length == row.length and from < row.laid.size and has_halves(row, last)
   require every it in row.laid {
-    aim.blocks.has(it.block) and borders.has_room(it, row.length)
+    aim.blocks.has(it.block) and borders.clears_both_corners(it, row.length)
   }
 
   require every i in 1..row.laid.size {
@@ -141,7 +141,7 @@ proof fn no_border_beats_the_ring(
   is_clockwise: Bool,
 ) {
   require every it: Flowers {
-    if are_flowers(it) { beats(best, bottom, right, top, left, it) }
+    if are_flowers(it) { is_worth_the_runs(best, bottom, right, top, left, it) }
   }
 
   require is_fine(rival)
@@ -166,5 +166,5 @@ proof fn no_border_beats_the_ring(
     first_block(rival, :top),
     first_block(rival, :left),
   )
-  prove beats(best, bottom, right, top, left, flowers)
+  prove is_worth_the_runs(best, bottom, right, top, left, flowers)
 }
