@@ -43,14 +43,10 @@ pub spec fn can_hold(cloth: Cloth, side: Side, laid: [Laid]) -> Bool {
   rows.fit_in_order(laid, cloth.length(side)) and every it in laid { cloth.offers(it.block) }
 }
 
+// A working border for a cloth in stock. prints.stet claims that each one closes, with three stars.
 pub fn known_border(stock: Stock) -> Border {
   Border.of(stock.cloth(), side => known_side(stock, side))
 }
-
-// Every cloth in stock has a border that works. The build tries each one against the rules.
-const known_borders_close: Bool = Stock.all.all(stock => known_border(stock).closes())
-
-claim known_borders_close
 
 pub fn Border.row(self, side: Side) -> read Row { @rows[Int(side)] }
 

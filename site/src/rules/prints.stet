@@ -137,7 +137,8 @@ pub spec fn elephants_along(row: Row, is_flipped: Bool) -> Int {
   row.laid.filter(it => it.is_flipped == is_flipped).sum(it => it.block.elephant_count())
 }
 
-// The help promises that every cloth can earn all three. The build tries each known border.
+// Every cloth in stock has a working border: one that closes, and earns all three stars, as the
+// help promises. The build tries each known border against the rules.
 const known_borders_earn_all: Bool = Stock.all.all(stock => earns_three_stars(known_border(stock)))
 
 claim known_borders_earn_all
