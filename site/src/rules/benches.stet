@@ -28,7 +28,7 @@ pub fn Bench.on(self, cloth: Cloth) -> Bench? {
     moved.border.cloth == cloth and moved.border.lies_as(@border)
   }
 
-  border = Border.of(cloth, side => @border.row(side).laid)
+  border = @border.on(cloth)
   if Side.all.any(side => border.row(side) != @border.row(side)) { return none }
   Bench { ..self, border }
 }

@@ -50,6 +50,9 @@ pub fn known_border(stock: Stock) -> Border {
 
 pub fn Border.row(self, side: Side) -> read Row { @rows[Int(side)] }
 
+// The same blocks on another cloth. A side is left bare if that cloth can't hold them.
+pub fn Border.on(self, cloth: Cloth) -> Border { Border.of(cloth, side => @row(side).laid) }
+
 // The blocks that are laid on it and aren't among these, in the tray's order.
 pub fn Border.blocks_other_than(self, blocks: Set<Block>) -> List<Block> {
   claim every block: Block {

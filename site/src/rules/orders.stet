@@ -63,7 +63,7 @@ pub fn tailored(name: Str, choices: Choices) -> Cloth? {
   herd = prints.procession(finest)
   if herd == 0 { return none }
   cloth = choices.cloth(name, herd)
-  answer = Border.of(cloth, side => finest.row(side).laid)
+  answer = finest.on(cloth)
   if not prints.earns_three_stars(answer) { panic("the cloth asks for just what that border has") }
   cloth
 }
