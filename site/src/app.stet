@@ -10,16 +10,17 @@ import ./state/hand
 import ./state/press
 import ./state/sound
 import ./views/cloth { Spread }
+import ./views/download
 import ./views/help { Help }
-import ./views/order { Order }
 import ./views/outcome { BackToBest, Outcome }
 import ./views/picture { Picture }
 import ./views/shelf { Shelf }
 import ./views/toolbar { Toolbar }
 import ./views/tray { Carried, Tray }
+import ./views/wishes { Wishes }
 
 // Nothing is painted in a way that wouldn't be kept up to date, apart from a picture to download.
-claim never uses scenes.paint except [Picture, outcome.download]
+claim never uses scenes.paint except [Picture, download.save_picture]
 
 var listener = shortcuts.Listener()
 
@@ -35,7 +36,7 @@ view Page() {
       <div class="row"><Shelf/><Help/><SoundSwitch/></div>
     </header>
     <div class="table"><Spread/></div>
-    <Order border={hand.preview.border}/>
+    <Wishes border={hand.preview.border}/>
     if press.print is some(print) { <Outcome print={print}/> } else { <Tray/> }
     <BackToBest/>
     <Toolbar/>

@@ -1,16 +1,12 @@
 // What takes the tray's place once the border closes.
-import browser
-import codec
 import icons { Icon }
-import widgets/toasts
-import ../paint/scenes
 import ../rules/advice
 import ../rules/prints { Print }
 import ../state/panels
 import ../state/press
 import ../state/workshop
-
-const picture_pixels = 2400.0
+import ./download
+import ./stars { Stars }
 
 pub view Outcome(print: Print) {
   <section class="outcome" aria-label="The print">
@@ -29,7 +25,7 @@ pub view Outcome(print: Print) {
       } else {
         <button class="primary" on.click={go_to_next()}>"Next cloth"</button>
         <button on.click={press.put_away()}>"Rework the border"</button>
-        <button on.click={download(print)}>
+        <button on.click={download.save_picture(print)}>
           <Icon name={icons.download}/>"Save a picture"
         </button>
       }
@@ -47,29 +43,4 @@ pub view BackToBest() {
       <Icon name={icons.rotate_ccw}/>"Back to my best print"
     </button>
   }
-}
-
-fn download(print: Print) {
-  canvas = document.create_element("canvas")
-  scenes.paint(canvas, :print(print, print.last_beat(), picture_pixels))
-  picture =
-    to_png(canvas) else return toasts.show("This browser couldn't make the picture.", kind: :error)
-  Files.download(Files.from_bytes("{print.border.cloth.name}-cloth.png", "image/png", picture))
-}
-
-// Chromium only encodes a blob in its idle time, which can take many seconds on a busy machine. A
-// data address is made at once, and a link gives its text.
-fn to_png(canvas: HTMLCanvasElement) -> List<u8>? {
-  link = document.create_element("a")
-  link.href = canvas.to_data_url("image/png")
-  address = link.href
-  codec.from_base64(try address.strip_prefix("data:image/png;base64,"))
-}
-
-pub view Stars(count: Int) {
-  <span class="stars" role="img" aria-label="{count} of 3 stars">
-    for star in 0..3 {
-      <span class.earned={star < count}><Icon name={icons.star}/></span>
-    }
-  </span>
 }

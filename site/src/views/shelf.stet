@@ -6,10 +6,10 @@ import ../rules/benches { Bench }
 import ../rules/cloths { Cloth, Stock, is_in_stock }
 import ../state/panels
 import ../state/workshop
-import ./change { ChangeForm }
-import ./form { OrderForm }
-import ./outcome { Stars }
+import ./change_form { ChangeForm }
+import ./order_form { OrderForm }
 import ./picture { Picture }
+import ./stars { Stars }
 
 const swatch_pixels = 420.0
 

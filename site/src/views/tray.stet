@@ -2,7 +2,7 @@
 import ../rules/blocks { Block }
 import ../state/hand
 import ../state/workshop
-import ./picture { Picture }
+import ./face { Face }
 
 pub view Tray() {
   <section class="tray" aria-label="Blocks">
@@ -42,8 +42,4 @@ pub view Carried() {
   >
     <Face block={drag.hold.grip.block}/>
   </div>
-}
-
-pub view Face(block: Block) {
-  <Picture scene={:block(block)} class="face" aria-hidden="true"/>
 }

@@ -1,13 +1,12 @@
 // The form that orders a cloth made to measure. It starts from the cloth on the table.
 import widgets/dialog
-import ../rules/blocks { Block }
 import ../rules/cloths { Gaps, Stock, longest_side, shortest_side }
 import ../rules/ledgers { Refusal, most_made }
 import ../rules/orders { Choices, Dimensions }
 import ../state/panels
 import ../state/workshop
+import ./block_choice { BlockChoice }
 import ./picture { Picture }
-import ./tray { Face }
 
 type Answer = not_allowed | refused(Refusal)
 
@@ -70,27 +69,6 @@ view GapChoice(edit gaps: Gaps) {
       <label class="pick">
         <input type="radio" name="gaps" checked={@gaps == count} on.change={@gaps = count}/>
         {label}
-      </label>
-    }
-  </fieldset>
-}
-
-pub view BlockChoice(edit blocks: Set<Block>) {
-  <fieldset class="carvings">
-    <legend>"Blocks"</legend>
-    for block in Block.all {
-      <label class="pick">
-        <Face block={block}/>
-        <span>
-          <input
-            type="checkbox"
-            aria-label={block.label}
-            checked={@blocks.has(block)}
-            on.change={if checked { @blocks.add(block) } else { @blocks.swap_remove(block) }}
-          />
-          {block.label}
-          <b>"{block.length}"</b>
-        </span>
       </label>
     }
   </fieldset>

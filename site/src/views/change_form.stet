@@ -4,7 +4,7 @@ import ../rules/blocks { Block }
 import ../rules/cloths { Cloth }
 import ../rules/ledgers { Objection }
 import ../state/workshop
-import ./form { BlockChoice }
+import ./block_choice { BlockChoice }
 
 pub view ChangeForm(cloth: Cloth, on.close) {
   var blocks = cloth.blocks

@@ -4,7 +4,7 @@ import ../rules/advice
 import ../rules/borders { Border }
 import ../rules/prints { Wish }
 
-pub view Order(border: Border) {
+pub view Wishes(border: Border) {
   cloth = border.cloth
 
   <section class="order" aria-label="The order">

@@ -3,6 +3,7 @@ import ../helpers {
   colors_at, my_sizes, on_table, open_form, open_ledger, order_size, refusal, tallies, tick_just,
   wishes,
 }
+import ../rules/blocks { Block }
 import ../rules/ledgers { Ledger }
 import ../rules/samples { finest_print, nth_choices }
 

@@ -1,0 +1,10 @@
+// The stars that a print has earned, out of three.
+import icons { Icon }
+
+pub view Stars(count: Int) {
+  <span class="stars" role="img" aria-label="{count} of 3 stars">
+    for star in 0..3 {
+      <span class.earned={star < count}><Icon name={icons.star}/></span>
+    }
+  </span>
+}
