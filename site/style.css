@@ -201,9 +201,15 @@ main:has(.back-to-best) .toasts { --toasts-inset: auto 1rem 4rem auto }
 .along-top :is(.tool-back, .tool-forward) svg { rotate: 180deg }
 .along-left :is(.tool-back, .tool-forward) svg { rotate: 90deg }
 
+/* Each dialog that has a heading. Its footer stays in sight while the rest scrolls. */
+
+dialog.titled { max-width: calc(100vw - 1.5rem) }
+dialog.titled:has(footer) { --edge: clamp(0.75rem, 4vw, 1.5rem); padding: var(--edge) var(--edge) 0; scroll-padding-bottom: 5rem }
+.titled footer { position: sticky; bottom: 0; margin: 0 calc(-1 * var(--edge)); padding: 0.75rem var(--edge); border-top: 1px solid var(--rule); background: inherit }
+
 /* The shelf of cloths. */
 
-dialog.shelf { width: 58rem; max-width: calc(100vw - 1.5rem) }
+dialog.shelf { width: 58rem }
 .swatches { display: grid; grid-template-columns: repeat(auto-fill, minmax(min(11rem, 45%), 1fr)); gap: 0.5rem; margin-bottom: 0.75rem }
 .swatches > div { display: grid; align-content: start; justify-items: center; gap: 0.15rem }
 .upkeep { display: flex; flex-wrap: wrap; justify-content: center; gap: 0.15rem 0 }
@@ -214,16 +220,11 @@ dialog.shelf { width: 58rem; max-width: calc(100vw - 1.5rem) }
 .swatches canvas { width: 100%; aspect-ratio: 4 / 3; object-fit: contain }
 .swatches small { display: flex; align-items: center; gap: 0.6em; font-size: 0.9rem }
 
-/* The foot of the shelf or a form stays in sight while the rest scrolls. */
-
-dialog:is(.shelf, .made-to-measure, .change-blocks) { --edge: clamp(0.75rem, 4vw, 1.5rem); padding: var(--edge) var(--edge) 0; scroll-padding-bottom: 5rem }
-:is(.shelf, .made-to-measure, .change-blocks) footer { position: sticky; bottom: 0; margin: 0 calc(-1 * var(--edge)); padding: 0.75rem var(--edge); border-top: 1px solid var(--rule); background: inherit }
-
 /* The order form, and the one that changes a cloth's blocks. */
 
-dialog:is(.made-to-measure, .change-blocks) { width: 52rem; max-width: calc(100vw - 1.5rem) }
-:is(.made-to-measure, .change-blocks) form { gap: 1rem; max-width: none; background: inherit }
-:is(.made-to-measure, .change-blocks) fieldset { display: flex; flex-flow: row wrap; gap: 0.4rem; min-width: 0 }
+dialog.titled:has(form) { width: 52rem }
+.titled form { gap: 1rem; max-width: none; background: inherit }
+.titled fieldset { display: flex; flex-flow: row wrap; gap: 0.4rem; min-width: 0 }
 .measures { display: flex; flex-wrap: wrap; align-items: start; gap: 1rem 0.75rem }
 .measures > label { flex: 1 1 5rem }
 .measures .gaps { flex: 3 1 17rem }
@@ -246,7 +247,7 @@ dialog:is(.made-to-measure, .change-blocks) { width: 52rem; max-width: calc(100v
 
 /* How to play. */
 
-dialog.help { width: 49rem; max-width: calc(100vw - 1.5rem) }
+dialog.help { width: 49rem }
 .help li + li { margin-top: 0.4rem }
 .help b { color: var(--saffron) }
 .samples { display: grid; grid-template-columns: repeat(auto-fit, minmax(8.5rem, 1fr)); gap: 0.75rem }

@@ -1,10 +1,10 @@
 // The form that changes the blocks on a cloth of mine. It opens over the shelf.
-import widgets/dialog
 import ../rules/blocks { Block }
 import ../rules/cloths { Cloth }
 import ../rules/ledgers { Objection }
 import ../state/workshop
 import ./block_choice { BlockChoice }
+import ./dialogs { FormFooter, TitledDialog }
 
 pub view ChangeForm(cloth: Cloth, on.close) {
   var blocks = cloth.blocks
@@ -21,21 +21,18 @@ pub view ChangeForm(cloth: Cloth, on.close) {
     on.close()
   }
 
-  <dialog.Dialog class="change-blocks" aria-label="Change the blocks" on.close={on.close()}>
-    <header class="row">
-      <h2>"Change the blocks " <small>"{cloth.width} × {cloth.height}"</small></h2>
-      <button class="ghost end" on.click={on.close()}>"Close"</button>
-    </header>
+  <TitledDialog
+    class="change-blocks"
+    aria-label="Change the blocks"
+    heading="Change the blocks"
+    note="{cloth.width} × {cloth.height}"
+    on.close={on.close()}
+  >
     <form on.submit={use_blocks()} on.input={@objection = none}>
       <BlockChoice blocks={edit @blocks}/>
-      <footer>
-        if @objection is some(objection) {
-          <div class="refusal"><p role="alert">{wording(objection)}</p></div>
-        }
-        <button class="primary">"Use these blocks"</button>
-      </footer>
+      <FormFooter label="Use these blocks" refusal={@objection.map(wording)}/>
     </form>
-  </dialog.Dialog>
+  </TitledDialog>
 }
 
 fn wording(objection: Objection) -> Text {

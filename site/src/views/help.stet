@@ -1,10 +1,10 @@
 // How to play. The sample corners are drawn and judged by the same code as a player's own.
 import icons { Icon }
-import widgets/dialog
 import widgets/shortcuts
 import ../rules/corners
 import ../rules/rows { Laid }
 import ../state/commands
+import ./dialogs { TitledDialog }
 import ./picture { Picture }
 
 pub view Help() {
@@ -12,11 +12,12 @@ pub view Help() {
 
   <button on.click={@is_open = true}><Icon name={icons.book_open}/>"How to play"</button>
   if @is_open {
-    <dialog.Dialog class="help" aria-label="How to play" on.close={@is_open = false}>
-      <header class="row">
-        <h2>"A border is easy until it reaches a corner"</h2>
-        <button class="ghost end" on.click={@is_open = false}>"Close"</button>
-      </header>
+    <TitledDialog
+      class="help"
+      aria-label="How to play"
+      heading="A border is easy until it reaches a corner"
+      on.close={@is_open = false}
+    >
       <Rules/>
       <Samples/>
       <p>
@@ -26,7 +27,7 @@ pub view Help() {
         <summary>"Keys"</summary>
         <shortcuts.Sheet commands={commands.keyed}/>
       </details>
-    </dialog.Dialog>
+    </TitledDialog>
   }
 }
 

@@ -1,11 +1,11 @@
 // The form that orders a cloth made to measure. It starts from the cloth on the table.
-import widgets/dialog
 import ../rules/cloths { Gaps, Stock, longest_side, shortest_side }
 import ../rules/ledgers { Refusal, most_made }
 import ../rules/orders { Choices, Dimensions }
 import ../state/panels
 import ../state/workshop
 import ./block_choice { BlockChoice }
+import ./dialogs { FormFooter, TitledDialog }
 import ./picture { Picture }
 
 type Answer = not_allowed | refused(Refusal)
@@ -41,11 +41,12 @@ pub view OrderForm() {
     Window.focus("take-order")
   }
 
-  <dialog.Dialog class="made-to-measure" aria-label="Made to measure" on.close={panels.close()}>
-    <header class="row">
-      <h2>"Made to measure"</h2>
-      <button class="ghost end" on.click={panels.close()}>"Close"</button>
-    </header>
+  <TitledDialog
+    class="made-to-measure"
+    aria-label="Made to measure"
+    heading="Made to measure"
+    on.close={panels.close()}
+  >
     <form on.submit={take_order()} on.input={@answer = none}>
       <div class="measures">
         <label>"Width" <input inputmode="numeric" autocomplete="off" value={edit @width}/></label>
@@ -54,12 +55,15 @@ pub view OrderForm() {
       </div>
       <BlockChoice blocks={edit @blocks}/>
       <ColorChoice colors={edit @colors}/>
-      <footer>
-        if @answer is some(answer) { <Refused answer={answer} on.fill={fill_in(value)}/> }
-        <button id="take-order" class="primary">"Take the order"</button>
-      </footer>
+      <FormFooter id="take-order" label="Take the order" refusal={@answer.map(wording)}>
+        if @answer is some(:refused(:no_border(some(size)))) {
+          <button type="button" on.click={fill_in(size)}>
+            "Use {size.width} by {size.height}"
+          </button>
+        }
+      </FormFooter>
     </form>
-  </dialog.Dialog>
+  </TitledDialog>
 }
 
 view GapChoice(edit gaps: Gaps) {
@@ -87,15 +91,6 @@ view ColorChoice(edit colors: Stock) {
       </label>
     }
   </fieldset>
-}
-
-view Refused(answer: Answer, on.fill: Dimensions) {
-  <div class="refusal">
-    <p role="alert">{wording(answer)}</p>
-    if answer is :refused(:no_border(some(size))) {
-      <button type="button" on.click={on.fill(size)}>"Use {size.width} by {size.height}"</button>
-    }
-  </div>
 }
 
 fn wording(answer: Answer) -> Text {

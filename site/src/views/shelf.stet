@@ -7,6 +7,7 @@ import ../rules/cloths { Cloth, Stock, is_in_stock }
 import ../state/panels
 import ../state/workshop
 import ./change_form { ChangeForm }
+import ./dialogs { TitledDialog }
 import ./order_form { OrderForm }
 import ./picture { Picture }
 import ./stars { Stars }
@@ -23,11 +24,12 @@ view OpenShelf() {
   // Its form stays open if another tab throws the cloth away, so that it can say so.
   var changing: Cloth? = none
 
-  <dialog.Dialog class="shelf" aria-label="Choose a cloth" on.close={panels.close()}>
-    <header class="row">
-      <h2>"Choose a cloth"</h2>
-      <button class="ghost end" on.click={panels.close()}>"Close"</button>
-    </header>
+  <TitledDialog
+    class="shelf"
+    aria-label="Choose a cloth"
+    heading="Choose a cloth"
+    on.close={panels.close()}
+  >
     <div class="swatches">
       for cloth in workshop.ledger.shelf() key cloth.name {
         <div>
@@ -46,7 +48,7 @@ view OpenShelf() {
         <Icon name={icons.ruler}/>"Made to measure"
       </button>
     </footer>
-  </dialog.Dialog>
+  </TitledDialog>
   if @changing is some(cloth) { <ChangeForm cloth={cloth} on.close={@changing = none}/> }
 }
 
