@@ -11,18 +11,37 @@
   --rule: #ffffff1f;
 }
 
+/* The labels have only the room inside the cloth's border, which doesn't grow with the browser's
+   font. So they're measured in --usual-rem, which is a rem at the usual font size, and a larger font
+   mustn't shrink the cloth under them. test/fonts.py checks that they still fit. */
+
+:root {
+  --usual-rem: 16px;
+
+  /* A cloth this wide has its labels at full size. A query can't read a variable, so the one for
+     smaller labels repeats it, and the two have to change together. */
+  --roomy-cloth: 704px;
+
+  /* What the frame takes at the usual font size. Each has to change with the rems that it names. */
+  --usual-panel: calc(22 * var(--usual-rem));  /* The 22rem of main's second column. */
+  --usual-height: calc(36 * var(--usual-rem));  /* main's min-height. */
+  --usual-margins: calc(3 * var(--usual-rem));  /* The 3rem that .spread leaves on the table. */
+  --usual-toolbar: calc(4 * var(--usual-rem));  /* Its buttons' 3.2rem, and twice its 0.4rem. */
+}
+
 body { background: var(--panel) }
 
 /* The frame: the printing table on the left, and a panel down the right. The panel only grows with
    the font once the table has room for the cloth's largest labels. */
 
 main {
+  --beside-roomy-cloth: calc(100vw - var(--roomy-cloth) - var(--usual-margins));
   display: grid;
   grid-template:
     "table header" auto
     "table order" auto
     "table tray" minmax(0, 1fr)
-    "tools tray" auto / minmax(0, 1fr) min(22rem, max(352px, 100vw - 752px));
+    "tools tray" auto / minmax(0, 1fr) min(22rem, max(var(--usual-panel), var(--beside-roomy-cloth)));
   height: 100dvh;
   min-height: 36rem;
   color: var(--cream);
@@ -56,11 +75,17 @@ main:has(.back-to-best) .toasts { --toasts-inset: auto 1rem 4rem auto }
 
 .spread { position: relative; container: spread / inline-size; width: min(100cqw - 3rem, (100cqh - 3rem) * var(--ratio)) }
 
-/* The labels shrink with the cloth, so a larger font mustn't shrink the cloth. This is its width at
-   the usual font size, up to where the labels stop growing. */
+/* The cloth is at least as wide as it would be at the usual font size, up to where its labels stop
+   growing. 896px is where two columns begin at that size. It isn't the same breakpoint as the 56rem
+   below, which moves with the font: with a larger one, this also holds in a single column. If either
+   changes, keep this one at 16 times the other. */
 
 @media (width >= 896px) {
-  .spread { min-width: min(704px, 100vw - 400px, (max(100svh, 576px) - 112px) * var(--ratio)) }
+  .spread {
+    --room-across: calc(100vw - var(--usual-panel) - var(--usual-margins));
+    --room-down: calc(max(100svh, var(--usual-height)) - var(--usual-toolbar) - var(--usual-margins));
+    min-width: min(var(--roomy-cloth), var(--room-across), var(--room-down) * var(--ratio));
+  }
 }
 
 #cloth {
@@ -75,10 +100,19 @@ main:has(.back-to-best) .toasts { --toasts-inset: auto 1rem 4rem auto }
 }
 
 /* The report, which lies in the middle of the cloth, just inside the border. No row or column is
-   ever smaller than its labels, so they can't overlap, even in a font that's too wide to fit. Its
-   sizes are in pixels, since the room that it has doesn't grow with the browser's font. */
+   ever smaller than its labels, so they can't overlap, even in a font that's too wide to fit. */
 
 .report {
+  /* The canvas is --units across. Of those, each edge has `margin` (1, in rules/layout.stet), then
+     `band_depth` (4, in rules/blocks.stet), and then a little that's kept clear. */
+  --inset-units: calc(1 + 4 + 0.35);
+
+  /* These three shrink together. The advice leaves --beside-advice for the upright tags on its left
+     and right, so that has to hold two tags' thickness, and a gap for each. */
+  --tag-type: calc(0.8 * var(--usual-rem));
+  --label-gap: calc(0.3 * var(--usual-rem));
+  --beside-advice: calc(5 * var(--usual-rem));
+
   position: absolute;
   inset: 0;
   container: field / size;
@@ -87,14 +121,14 @@ main:has(.back-to-best) .toasts { --toasts-inset: auto 1rem 4rem auto }
     max-content minmax(min-content, 1fr) max-content /
     minmax(min-content, 1fr) max-content minmax(min-content, 1fr);
   place-content: center;
-  gap: 4.8px;
-  padding: calc(100% * 5.35 / var(--units));
+  gap: var(--label-gap);
+  padding: calc(100% * var(--inset-units) / var(--units));
   pointer-events: none;
   user-select: none;
 }
 
 .report button { pointer-events: auto }
-.report .tag { font-size: 12.8px }
+.report .tag { font-size: var(--tag-type) }
 
 .tag {
   display: flex;
@@ -132,12 +166,12 @@ main:has(.back-to-best) .toasts { --toasts-inset: auto 1rem 4rem auto }
   place-self: center;
   display: grid;
   justify-items: center;
-  gap: 9.6px;
-  max-width: min(384px, 100% - 80px);
-  padding: 12.8px 19.2px;
+  gap: calc(0.6 * var(--usual-rem));
+  max-width: min(24 * var(--usual-rem), 100% - var(--beside-advice));
+  padding: calc(0.8 * var(--usual-rem)) calc(1.2 * var(--usual-rem));
   border: 3px double #b5332b88;
   border-radius: 3px;
-  font: 18.4px / 1.35 var(--font-heading);
+  font: calc(1.15 * var(--usual-rem)) / 1.35 var(--font-heading);
   text-align: center;
   text-wrap: balance;
   color: #38261b;
@@ -145,10 +179,49 @@ main:has(.back-to-best) .toasts { --toasts-inset: auto 1rem 4rem auto }
   box-shadow: 0 2px 8px #0003;
 }
 
+/* The heights that the look gives a button at the usual font size, for a mouse and for a finger. */
+
 .advice button { min-height: 32px; white-space: normal }
 
 @media (pointer: coarse) {
   .advice button { min-height: 44px }
+}
+
+/* The labels shrink with the cloth, in three steps. The tests have a window on each side of the
+   two widths, so change those with them. First, below --roomy-cloth, the tags' type is smaller. */
+
+@container spread (width < 704px) {
+  .report { --tag-type: calc(0.68 * var(--usual-rem)) }
+  .report .tag { min-width: 0; min-height: 0; line-height: 1.2 }
+}
+
+/* Then a corner's tag is only a tick or a cross, and the advice's type follows the cloth's width. */
+
+@container spread (width < 544px) {
+  .report { --label-gap: calc(0.2 * var(--usual-rem)); --beside-advice: calc(3.6 * var(--usual-rem)) }
+  .report .edge { padding-inline: 0.4em; word-spacing: -0.12em }
+  .report .corner { padding: 0.1em; white-space: nowrap }
+  .tag[aria-pressed="true"] { box-shadow: 0 0 0 1px #38200f, 0 0 0 3px var(--saffron) }
+  .edge svg { display: none }
+  .corner:not(.good, .bad) { opacity: 0 }
+  .corner .verdict { position: absolute; width: 1px; overflow: hidden; clip-path: inset(50%) }
+  .advice p { margin: 0 }
+  .advice {
+    /* Here a cqw measures only what's inside the report's two insets. */
+    --cloth-width: calc(100cqw * var(--units) / (var(--units) - 2 * var(--inset-units)));
+    max-width: calc(100% - var(--beside-advice));
+    padding: calc(0.3 * var(--usual-rem)) calc(0.5 * var(--usual-rem));
+    font-size: max(0.75 * var(--usual-rem), 0.03 * var(--cloth-width));
+    line-height: 1.2;
+  }
+}
+
+/* A wide, low cloth on a phone has the least room inside its border. Its tags have the smallest type
+   of all, so that the longest still fits upright between two corners. */
+
+@container field (height < 132px) {
+  .report .edge { --tag-type: calc(0.63 * var(--usual-rem)); padding-block: 0.1em; padding-inline: 0.3em }
+  .advice { margin-block: -2px }
 }
 
 /* The order. */
@@ -255,32 +328,8 @@ dialog.help { width: 49rem }
 .samples figure { display: grid; align-content: start; justify-items: center; gap: 0.4rem; margin: 0 }
 .samples canvas { width: 100%; border-radius: 4px }
 
-/* The tags shrink with the cloth, until a corner's is only a tick or a cross. */
-
-@container spread (width < 704px) {
-  .report .tag { min-width: 0; min-height: 0; font-size: 10.88px; line-height: 1.2 }
-}
-
-@container spread (width < 544px) {
-  .report { gap: 3.2px }
-  .report .edge { padding-inline: 0.4em; word-spacing: -0.12em }
-  .report .corner { padding: 0.1em; white-space: nowrap }
-  .tag[aria-pressed="true"] { box-shadow: 0 0 0 1px #38200f, 0 0 0 3px var(--saffron) }
-  .edge svg { display: none }
-  .corner:not(.good, .bad) { opacity: 0 }
-  .corner .verdict { position: absolute; width: 1px; overflow: hidden; clip-path: inset(50%) }
-  .advice { max-width: calc(100% - 57.6px); padding: 4.8px 8px; font-size: max(12px, 3cqw * var(--units) / (var(--units) - 10.7)); line-height: 1.2 }
-  .advice p { margin: 0 }
-}
-
-/* A wide, low cloth on a phone has the least room inside its border. */
-
-@container field (height < 132px) {
-  .report .edge { padding-block: 0.1em; padding-inline: 0.3em; font-size: 10.08px }
-  .advice { margin-block: -2px }
-}
-
-/* A narrow window has one column, with the tools and the tray just under the cloth. */
+/* A narrow window has one column, with the tools and the tray just under the cloth. This breakpoint
+   moves with the font, and the tray's above has to match it. */
 
 @media (width < 56rem) {
   main { grid-template: "header" "table" "tools" "tray" "best" "order" 1fr / minmax(0, 1fr); height: auto; min-height: 100dvh }
@@ -289,8 +338,9 @@ dialog.help { width: 49rem }
   h1 { font-size: 1.6rem }
   h1 span { display: inline }
   /* A scroll bar takes its room from the table's edges, and not from the cloth and its labels. */
-  .table { container-type: normal; padding-block: 8px }
-  .spread { width: min(100%, 100vw - 16px, max(58svh, 288px) * var(--ratio)) }
+  .table { --table-edge: calc(0.5 * var(--usual-rem)); container-type: normal; padding-block: var(--table-edge) }
+  /* However low the window is, the cloth stays tall enough for its labels. */
+  .spread { width: min(100%, 100vw - 2 * var(--table-edge), max(58svh, 18 * var(--usual-rem)) * var(--ratio)) }
   .toolbar { container: tools / inline-size; flex-wrap: wrap; padding-inline: 0 }
   .toolbar > div { padding-inline: 0.1rem }
   .toolbar button { min-width: 2.2rem; padding: 0 1.1vw; font-size: 0.68rem }
