@@ -13,7 +13,7 @@
 
 /* The labels have only the room inside the cloth's border, which doesn't grow with the browser's
    font. So they're measured in --usual-rem, which is a rem at the usual font size, and a larger font
-   mustn't shrink the cloth under them. test/fonts.py checks that they still fit. */
+   mustn't shrink the cloth under them. test/labels.py checks that they still fit. */
 
 :root {
   --usual-rem: 16px;
@@ -187,7 +187,7 @@ main:has(.back-to-best) .toasts { --toasts-inset: auto 1rem 4rem auto }
   .advice button { min-height: 44px }
 }
 
-/* The labels shrink with the cloth, in three steps. The tests have a window on each side of the
+/* The labels shrink with the cloth, in three steps. test/labels.py has a window on each side of the
    two widths, so change those with them. First, below --roomy-cloth, the tags' type is smaller. */
 
 @container spread (width < 704px) {

@@ -12,6 +12,10 @@ import tempfile
 import threading
 import time
 
+# The sizes of the browser's font that the page has to suit, in pixels.
+USUAL_FONT = 16
+FONTS = range(USUAL_FONT, 25)
+
 
 class QuietHandler(http.server.SimpleHTTPRequestHandler):
     def log_message(self, *_):
@@ -113,12 +117,17 @@ class Tab:
         self.send("Page.navigate", url=self.origin)
         self.wait_for("() => document.querySelector('#cloth')?.hasAttribute('width')")
 
-    def resize(self, width, height, is_phone=False):
-        """A phone's scroll bars take no room, and a desktop's do."""
+    def resize(self, width, height, is_phone=False, hides_scroll_bars=False):
+        """A phone's scroll bars take no room, and a desktop's do unless they're hidden."""
+        self.send("Emulation.setScrollbarsHidden", hidden=hides_scroll_bars)
         self.send("Emulation.setDeviceMetricsOverride",
                   width=width, height=height, deviceScaleFactor=1, mobile=is_phone)
         self.send("Emulation.setTouchEmulationEnabled", enabled=is_phone, maxTouchPoints=5)
         self.settle()
+
+    def set_font(self, pixels):
+        self.send("Page.setFontSizes", fontSizes={"standard": pixels})
+        self.wait_for("size => getComputedStyle(document.documentElement).fontSize == size", f"{pixels}px")
 
     def click(self, *labels):
         for label in labels:

@@ -4,9 +4,9 @@ import json
 import test_tabs { BrowserTab, TestColor, TestFile, becomes_true, css, open_blank_tab }
 import ./rules/blocks { Block }
 import ./rules/borders { Border }
-import ./rules/cloths { Cloth, Side, is_in_stock }
+import ./rules/cloths { Cloth, Side }
 import ./rules/ledgers { Ledger }
-import ./rules/samples { choices, own_border }
+import ./rules/samples { own_border }
 
 pub const wood_vine = "b5e07a"
 pub const printed_vine = "35622f"
@@ -17,14 +17,9 @@ pub const go_back = "Back to my best print"
 pub const change_red = "Change the blocks on my 36 by 26 cloth"
 pub const use_these = "Use these blocks"
 
-// Opens the page as it would be if this border had been left on the table.
+// Opens the page as it would be if this border, of a cloth in stock, had been left on the table.
 pub fn open_with(border: Border) -> BrowserTab {
   var ledger = Ledger()
-  cloth = border.cloth
-  if not is_in_stock(cloth.name) {
-    expect ledger.order(choices(cloth.width, cloth.height, cloth.gaps, cloth.offered())) == cloth
-  }
-
   expect ledger.choose(border.cloth)
   expect ledger.keep_draft(border, ledger.draft(border.cloth))
   open_ledger(ledger)

@@ -149,9 +149,3 @@ pub fn nth_choices(n: Int) -> Choices {
 pub fn finest_print(cloth: Cloth) -> Print {
   print_of(searches.finest(Border(cloth)) else panic("no border fits"))
 }
-
-// The first cloth that anyone orders, with every block and two gaps.
-pub fn made_with_everything(width: Int, height: Int) -> Cloth {
-  var ledger = Ledger()
-  ledger.order(choices(width, height, 2, Block.all))
-}
