@@ -1,135 +1,141 @@
 # Elephants Around the Corner
 
-A block printer's puzzle, drawn on a canvas. Line a tablecloth with carved elephants, flowers and spacers. Each corner is masked along its diagonal, so where a block is cut decides whether you get a rosette or a two-headed elephant. Once the vine meets itself all the way around, the cloth is stamped block by block.
+This is a puzzle that you play in a browser. You are a block printer, and a customer wants a border around a tablecloth. You line its four sides with carved wooden blocks of elephants, flowers and leaves, so that the vine which runs through them meets itself all the way around.
 
-    stet run --watch    # serves it at http://127.0.0.1:8080
-    stet prove
-    stet test           # the page tests need Chromium
-    stet test --scripts # these need Python too
+The corners are the hard part. A printer lays paper along each corner's diagonal, which cuts off the block underneath. That paper is the *mask*. Two flowers of one kind that are cut through their hearts join into a *rosette*, but two elephants can join into one with two heads.
 
-It's written in Stet, whose pages are experimental. It has only been tried in Chromium.
+When the border works, it *closes*, and the cloth is stamped block by block. The result is a *print*, which earns up to three stars.
 
-## Playing
+## Your first cloth
 
-Click a block to lay it on the highlighted side, or drag it to any side. Drag it along to slide it, or off the border to lift it. **Flip** swaps a block for its mirror twin, **Repeat** copies a side to the opposite one, and **Hint** lays one block of the three-star border that's nearest to yours, in place of any that are in its way. **How to play** lists the keys. Delete lifts a block too, and Escape or a second finger abandons a drag.
+You need Stet, which is the language that the game is written in, and Node 22.15 or later. Run this in the project's folder, and open http://127.0.0.1:8080.
 
-There are eight cloths, and **Made to measure** on the shelf orders up to twelve of your own. **Change the blocks** gives one of yours other blocks, and keeps your work on it. Each cloth gives a star for closing the border, one for four rosettes, and one for enough elephants marching the same way. The browser keeps each cloth's draft and best print, and a print can be saved as a picture. **Back to my best print** brings that print back after its border has been reworked.
+    stet run --watch
 
-## Rules and limits
+A first visit opens the tray cloth, which has a two-headed elephant in its bottom right corner. The blocks to choose from are listed under **Blocks**, and a tag on each side counts how much of it is filled.
 
-1. Block lengths and gaps are whole numbers, which have to total each side exactly. A gap is one unit, and a cloth allows none, one or two on each side. Bare cloth at the end of a side counts as a gap.
-2. The vine has to enter each block in the lane where it left the last. It's painted across a gap. A break counts even where a mask would hide it, and the page marks it.
-3. A corner passes only if the two vines reach its diagonal at the same point, and no elephant is cut. Elephants are the only protected figures, so a badly cut flower passes, but isn't a rosette.
-4. Only a closed border is stamped. The move that closes it starts the stamping. A border that's changed while it's closed, or is closed by Undo or Redo, waits for **Stamp the cloth**. Until then the order shows its stars, but the shelf doesn't.
-5. Every cloth on the shelf can earn three stars. Its customer asks for the most elephants that march one way in any closed border with four rosettes.
-6. A border only has blocks that its cloth offers. A saved side that has any other, or whose blocks don't fit or can't be read, opens bare, and a saved print that has such a side earns nothing. If the saved text isn't JSON at all, every cloth starts afresh. The browser keeps a copy of text that couldn't all be read.
-7. A print never replaces one that has more stars. It does replace one that has as many, however it was made.
-8. A bare stretch of two units or more has its length chalked on it, unless its middle is less than three units from a corner.
-9. Tabs share each cloth. A move in a tab that has missed another's work on that cloth isn't made, and the tab shows the newer border. Nor does it go back to a best print that another tab has replaced. A reload opens the cloth that was last chosen in any tab. Choosing the cloth that's on the table counts, and leaves the table and Undo as they are.
-10. Saves needn't outlast a browser that's killed, which may lose the last minute's.
-11. A finger that goes down on the cloth, and stays within ten pixels of that point, is a tap. It chooses what it went down on, and changes no border. Once it has gone further it's a drag, even if it comes back. A mouse or a pen drags from five pixels.
-12. Hint aims at a three-star border that keeps as many of your blocks, just as they lie, as any does. Its elephants may march either way. So if laying blocks on bare cloth can bring a border to three stars, a hint takes none away. A block that would have to slide isn't kept. Hint is disabled whenever the border on the table earns three stars, stamped or not.
-13. **Back to my best print** is offered just when the cloth has a best print, the table holds a different border, and no stamping is under way. It shows that print finished, and changes no best print or stars. It's one move, which is saved as the draft, and which Undo takes back after **Rework the border**.
-14. In a window that's 320 pixels wide or more, with the browser's font at any size from 16 to 24 pixels, no tag, tick or advice covers a block, a button or another label. They don't grow with the font, and are never smaller than they are in that window at 16.
-15. An order has four choices: a size, up to two gaps on each side, any of the blocks, and the colors of one of the eight cloths. Width and height are whole numbers from 22 to 48. The width is at least the height, and at most one and a half times it.
-16. An order is taken just when its blocks and gaps can close a border of its size, with four rosettes and at least one elephant. The new cloth opens bare. Otherwise nothing changes, and the form names the nearest size that works, or says that none does. Nearest means the fewest units changed, and ties go to the smaller width, and then the smaller height.
-17. Your cloths follow the eight on the shelf, oldest first, and **Next cloth** goes in that order, and then to the form. An order with the same four choices as one of yours opens that one, even on a full shelf. With the same choices as one of the eight, it makes a cloth of your own. Any other order of an allowed size is refused once you have twelve, whether or not it would work.
-18. Throwing away a cloth of yours takes its draft and best print with it, and any tab that has it on the table goes to the tray cloth. A move or a stamping in a tab that missed this isn't made, even if the same cloth has been ordered again since. Ordering or throwing away a cloth changes no other cloth's draft, best print or stars.
-19. A saved cloth that can't be read, or whose size, gaps and blocks would be refused, is left off the shelf. It doesn't count toward the twelve, and costs no other work.
-20. **Change the blocks** makes a cloth of yours offer just the ticked blocks, even on a full shelf. They then count as the blocks that it was ordered with. It keeps its size, gaps, colors, place, draft and best print, and no other cloth changes. By rule 5 its customer may now ask for more elephants, or fewer, so its best print can gain a star. It never loses one.
-21. A change of blocks is refused with the reason, and changes nothing, just when:
-    - it leaves out a block that's in the cloth's best print, or laid in its draft;
-    - an order for the cloth with those blocks would have no border, by rule 16;
-    - the customer would ask for so many elephants that the best print would lose a star;
-    - another of your cloths has those four choices, since rule 17 couldn't then open both; or
-    - another tab has thrown the cloth away.
-22. A change of blocks isn't a move. Every tab keeps its cloth on the table as it lies, with any print or stamping. Undo and Redo still go through the moves that were made before, but stop short of a border that has a block which was taken away.
-23. A change of blocks is judged by what's saved, and replaces any that another tab has made meanwhile. A tab that missed one makes no move or stamping on that cloth, as in rule 9, and then shows the new blocks. It can still choose the cloth, or throw it away.
-24. No touch of two or more fingers changes a border. As soon as a second finger is down, anywhere on the page, any drag is abandoned, and none begins until every finger has lifted. A pinch zooms the page, unless it begins in the middle of a drag.
-25. Every picture shows the game as it stands. An open shelf follows another tab's work, and the pictures come back by themselves when the browser restarts its graphics.
-26. With forced colors, every name, size and star on the shelf can be read, and the cloth that's on the table has a thick frame.
+1. Click the right side's half of that elephant, and press **Lift**. Do the same with the bottom side's half.
+2. Click the right side's tag, which now says "16 of 22". Click **Marigold** and then **Tendril**, and it says "22 of 22".
+3. Click the bottom side's tag, which says "16 of 30". Click **Elephant** and then **Tendril**, and press **Flip** so that the tendril's vine meets the elephant's.
+4. Click **Sprig** and then **Marigold**. The page says "Stamping 28 blocks…", and the print earns three stars.
 
-## What's proved
+You can also drag a block to any side, along a side, or off the border. **Repeat** copies a side to the opposite one, and **Hint** lays a block for you. **How to play** lists the keys. **Cloths** opens the shelf, which has eight cloths, and **Made to measure** there orders one of your own.
 
-The proofs are about the game's rules, and the record of each cloth that the page saves. Three gaps apply to every row:
+## The rules
 
-- They say nothing of a step that panics, and the page isn't proved free of panics.
-- That each button, key and drag calls the right rule, and what a tab then shows or draws, are only tested. So are Undo and Redo.
-- Writing the record to the browser's storage, and reading it back, are only tested.
+### Sides and corners
 
-### Borders and prints
+- Lengths are whole units, and the blocks and gaps on a side have to total it exactly. A gap is one unit, and a cloth allows none, one or two on each side. Bare cloth at the end of a side counts as a gap.
+- A border only has blocks that its cloth offers.
+- The vine runs at one of three distances from the hem, which are its *lanes*. It has to enter each block in the lane where it left the last, and is painted across a gap. A break counts even where a mask would hide it, and the page marks it.
+- A corner passes only if the two vines reach its diagonal at the same point, and no elephant is cut. A badly cut flower passes, but isn't a rosette.
+- A bare stretch of two units or more has its length chalked on it, unless its middle is less than three units from a corner.
 
-| Proved | Where the proof stops |
-|-|-|
-| **A border closes** just when all four sides and corners pass, and then no elephant is cut. | The room that an elephant needs comes from the table of blocks. That it fits the artwork is only tested. |
-| **A side passes** just when its blocks and permitted gaps total its length, and its vine keeps its lane. No gap is then wider than a unit, even at a corner. The vine is painted across a gap just when the two blocks are a unit apart and their vines are level. | |
-| **A corner passes** just when both vines first cross the diagonal at the same point, and no elephant is cut. It's judged from the two ends that really meet there. | Every name for a corner but "Rosette" is only tested. |
-| **A rosette** is just a passing corner with a flower of one kind from each side, both cut through their hearts. | |
-| **The printed vine is one unbroken loop.** After masking, each side has a single strand, with no hole, jump or stray piece. It ends where the next side's starts. | The vine is taken as straight from unit to unit. The drawn curves are only tested. |
-| **Only a closed border is stamped,** and each of its blocks is stamped once, in counterclockwise order. | |
-| **A print earns** one star, a second just when every corner is a rosette, and another just when enough of its elephants face one way. | The counts for a border that's still open are only tested. |
-| **Each of the eight cloths has a known border that closes, and earns three stars.** The build runs the rules on each. | That they ask for the most elephants that fit is only tested. |
-| **Each chalked numeral is the length of the bare stretch that it's centered on,** and just the stretches of rule 8 get one. | |
+### Stamping and stars
 
-### Moves and hints
-
-| Proved | Where the proof stops |
-|-|-|
-| **No block overlaps another, hangs off its side or is one that its cloth doesn't offer,** whatever was saved. | |
-| **Laying a block** is refused just when the side has too little bare cloth. Otherwise the others keep their order and facing. Laid where the cloth is bare, it lands exactly there and pushes nothing. | Which place a click or a drag asks for, and where pushed blocks end up, are only tested. |
-| **Laying, sliding, Lift, Flip and Clear each change only one side.** Lift and Flip change just the chosen block, and Clear empties the side. A slide keeps every block and its facing, and the others' order. Repeat changes only the opposite side, into a copy. | What a drag does is only tested. So is that a slide moves a block at all, and to where. |
-| **A press on the cloth only chooses,** and changes no border. The key that chooses the next block skips none. | That a tap never becomes a drag is only tested. |
-| **No hint changes a border that earns three stars.** On any other, a hint lays a missing block of a three-star border that keeps as many of yours as any does. It lifts only blocks that are in its way, and none if adding blocks could earn three stars. | That the border it aims at earns three stars is checked on every call. That the check always passes, and that hints get there in the end, are only tested. |
+- Only a closed border is stamped, and the move that closes it starts the stamping. A border that's changed while it's closed, or is closed by Undo or Redo, waits for **Stamp the cloth**. Until then its stars show beside the cloth, but not on the shelf.
+- A print earns a star for closing, one for four rosettes, and one for enough elephants marching the same way. The customer asks for as many as any closed border with four rosettes can have, so every cloth can earn all three. A print can be saved as a picture.
+- Hint lays one block of a three-star border, in place of any that are in its way. It aims at one that keeps as many of your blocks, just as they lie, as any does, and whose elephants may march either way. So it takes nothing away if laying blocks on bare cloth could earn three stars. It's disabled whenever the border on the table earns three, stamped or not.
 
 ### Your saved work
 
-| Proved | Where the proof stops |
-|-|-|
-| **A move never replaces a draft that its tab hasn't seen.** It's saved just when the border that it began from is the saved draft, and its cloth is still on the shelf with the same blocks. No other cloth changes. | That each move gives the border that it really began from is only tested. |
-| **Printing never loses a star.** A new print is kept unless the one before has more stars, or its cloth has been thrown away or given other blocks. No other cloth changes. | Only the stars are safe. A print with as many replaces the one before, even from a tab that hasn't seen that one. |
-| **Back to my best print makes that print's border the draft,** and changes no best print, stars or other draft. It's refused just when the saved draft, best print or blocks aren't the ones that the tab knew, or the cloth has been thrown away. There's a print to go back to just when the best is of a different border. | |
+- The browser keeps two things for each cloth. Its *draft* is the border as you left it, and its *best print* is the one with the most stars. A new print replaces one that has as many, however it was made.
+- **Back to my best print** is offered just when the table holds a different border, and no stamping is under way. It shows that print finished, and changes no best print or stars. It's one move, which is saved as the draft, and which Undo takes back after **Rework the border**.
+- A visit opens the cloth that was last chosen in any tab. Choosing the cloth that's on the table counts, and leaves the table and Undo as they are.
+- A saved side opens bare if its blocks can't be read, don't fit or aren't offered, and a print with such a side earns nothing. A saved cloth that can't be read, or would be refused as an order, is left off the shelf, takes up no room there and costs no other work. If the saved text isn't JSON at all, every cloth starts afresh. The browser keeps a copy of text that couldn't all be read.
+- A browser that's killed may lose the last minute's saves.
 
 ### Cloths of your own
 
-| Proved | Where the proof stops |
-|-|-|
-| **Nobody is told that no border works when one does.** If any allowed size works, one is named, and no nearer one works. The allowed sizes are just those of rule 15. | That the named size works is checked on every call. That "nearer" is measured as rule 16 says, ties included, is only tested. |
-| **Every cloth of yours on the shelf can earn three stars,** whatever was saved. The number of elephants that's worked out for an order is as many as any border with four rosettes has marching one way. | That it can earn them is checked on every call. That the shelf lists all your cloths, in order, each asking for that number, is only tested. |
-| **Ordering or throwing away a cloth changes no other cloth's draft, best print or stars.** A refused order changes nothing, a new cloth opens bare, and the eight can't be thrown away. | The limit of twelve, opening a cloth that was ordered before, and never mistaking a new cloth for one that was thrown away are only tested. |
-| **Changing a cloth's blocks moves or lifts no laid block, and costs no best print or star.** The cloth then has just the ticked blocks, and keeps its size, gaps and colors. No other cloth changes, and nor does the order in which they're saved. | |
-| **A refused change of blocks changes nothing,** and the reason that's given is one of rule 21's, and true. Using the blocks that a cloth already has changes nothing either. | It's only tested that a cloth whose blocks another tab has changed isn't taken for one that was thrown away, and that two cloths never get the same four choices. |
+- An order has four choices: a size, up to two gaps on each side, any of the blocks, and the colors of one of the eight cloths. Width and height are whole numbers from 22 to 48. The width is at least the height, and at most one and a half times it.
+- An order is taken just when its blocks and gaps can close a border of its size, with four rosettes and at least one elephant. The new cloth opens bare. Otherwise nothing changes, and the form names the nearest size that works, or says that none does. Nearest means the fewest units changed, and ties go to the smaller width, and then the smaller height.
+- An order with the same four choices as a cloth of yours opens that cloth, but one that matches one of the eight makes a new cloth. Once you have twelve, any order for a new cloth of an allowed size is refused, whether or not it would work.
+- Your cloths follow the eight on the shelf, oldest first. **Next cloth** goes in that order, and then to the form.
+- Throwing away a cloth takes its draft and best print with it, and any tab that has it on the table goes to the tray cloth. Ordering, changing or throwing away one cloth changes no other's draft, best print or stars.
 
-## What's checked as it runs
+### Changing a cloth's blocks
 
-A move panics, and so changes nothing, if it's given a block that the cloth doesn't offer, a row of the wrong length, or a block's index that's out of range. So does a hint that would hang off its side. That the page never asks for one of those is only tested.
+- **Change the blocks** makes a cloth of yours offer just the ticked blocks, even on a full shelf, as if it had been ordered with them. It keeps its size, gaps, colors, place, draft and best print. Its customer may now ask for more elephants or fewer, so that print can gain a star, but it never loses one.
+- A change is refused with the reason, and changes nothing, just when:
+  - it leaves out a block that's in the best print, or laid in the draft;
+  - no border would close with four rosettes and an elephant;
+  - the customer would ask for so many elephants that the best print would lose a star;
+  - another of your cloths has the same four choices; or
+  - another tab has thrown the cloth away.
+- A change isn't a move. Every tab keeps its cloth on the table as it lies, with any print or stamping. Undo and Redo still go through the earlier moves, but stop short of a border that has a block which was taken away.
 
-The search for a border checks its answer on every call: that it closes, has four rosettes, and has as many elephants and kept blocks as the search counted. An order checks that its cloth can earn three stars, and that a size works before naming it. A change of blocks makes the first of those checks too, and a hint checks that its cloth asks for the most elephants that fit. Each panics otherwise, and that none ever does is only tested.
+### Several tabs
 
-## What's only tested
+Tabs share each cloth, and follow each other's work. A tab that has been asleep may miss some, and only catches up when it next saves.
 
-- That the artwork agrees with the rules. Tests trace the outline of every elephant, flower and vine at each place near a corner, and compare it with what the rules call cut or crossing.
-- That the canvas shows the loop. On each of the eight known borders, a test samples the printed vine at every unit and gap, except where a flower lies over it.
-- The numerals as they're drawn. A test reads them from the canvas on all four sides, telling the digits apart by their loops.
-- Slides, against a plain model, and that hints lead to three stars, both from randomly laid borders.
-- The search, against laying out every row on small cloths. The nearest size, against ordering each size in turn. The shelf, with its changes of blocks, against a plain list. Undo and Redo after a change of blocks, against a list of the borders.
-- The names of the joins other than rosettes, the tallies and the advice.
-- That damage to one part of the saved text costs no other part, with any JSON written over it.
-- That the table shows just what's saved, and that a print on it is of that border. Both are checked after every event of every page test.
-- Taps, on random blocks all round the palace cloth, and at the limit of ten pixels. That a tap doesn't dim the cloth is only checked in the style sheet's text, since a test can't see the browser's highlight.
-- Touches of up to three fingers, which land, move and lift at random all over the page, and a mouse that drags meanwhile. A script pinches the cloth, the tray and the toolbar, and reads the zoom.
-- That the pictures come back. A script crashes Chromium's graphics process under the table, a finished print, the shelf, both forms, the help and a carried block, and compares every canvas. A page test compares an open shelf with a newly opened one, after each of another tab's moves.
-- High contrast. A script forces the light and the dark colors, and measures the contrast of the words and icons on each screen, and the frame on the shelf, from screenshots.
-- That labels keep apart, with the longest ones on the eight cloths and on five of the smallest, widest and largest that can be ordered, in eleven windows from 320 pixels wide. A script tries every font size from 16 to 24 pixels, on six borders in fourteen windows, with touch screens and scroll bars. It checks the labels' sizes and the toolbar's dividers too.
-- The page: clicks, drags, touch, keys, Undo, when stamping starts, the order form, changing the blocks, the shelf, the toolbar's dividers, two tabs, which cloth a visit opens, a tab that has missed saves, and a phone's layout. These tests read back its words and figures, and sample the canvas's pixels.
+- If it missed a move on its cloth, its own move isn't made. It says so, and shows the newer border. Nor does it go back to a best print that has been replaced.
+- A missed move doesn't bar **Stamp the cloth**. The border that the tab was showing is printed, and becomes the best print unless that has more stars. The other tab's draft is kept, and this tab then shows that draft, with no stamping and no message.
+- If it missed a change of blocks, it makes no move or print on that cloth, and then shows the new blocks. It can still choose the cloth, or throw it away.
+- If it missed that the cloth was thrown away, it makes no move or print on it, even if the same cloth has been ordered again.
+- A change of blocks is judged by what's saved, and replaces any that another tab has made meanwhile.
 
-Speed was measured by hand, in Chromium, with eleven of the largest cloths on the shelf. A hint took about a tenth of a second, and the slowest answer to an order under a fifth. With the processor slowed four times, each took under half a second. Nothing searches during a drag. With twelve of the largest cloths, and a thousand moves to undo, a change of blocks took under a fifth of a second, or two thirds with the processor slowed.
+### Touch and the screen
 
-Touch, the font size and forced colors are all emulated in Chromium, and the graphics that are restarted are drawn in software. A real phone, a real graphics driver and a system's own contrast themes and typefaces can only be checked by hand, and haven't been.
+- A finger that goes down on the cloth, and stays within ten pixels, is a tap. It chooses what it went down on, and changes no border. Once it has gone further it's a drag, even if it comes back. A mouse or a pen drags from five pixels. Escape abandons a drag, and Delete lifts the chosen block.
+- No touch of two or more fingers changes a border. A second finger, anywhere on the page, abandons any drag, and none begins until every finger has lifted. A pinch zooms the page, unless it begins in the middle of a drag.
+- In a window that's 320 pixels wide or more, with the browser's font at any size from 16 to 24 pixels, no tag, tick or advice covers a block, a button or another label. They don't grow with the font, and are never smaller than they are in that window at 16.
+- Every picture shows the game as it stands, on an open shelf too. The pictures come back by themselves when the browser restarts its graphics.
+- With forced colors, every name, size and star on the shelf can be read, and the cloth that's on the table has a thick frame.
 
-The ornament has only been checked by eye. Nobody has listened to the stamping's thud.
+## Known limits
+
+- A cloth that asks for one elephant says "1 elephants".
+- The cloth isn't redrawn when only the screen's pixel ratio changes.
+
+## How we know that it works
+
+    stet prove
+    stet test --scripts    # This needs Chromium and Python.
+
+### What is proved
+
+The proofs cover the game's rules and its record of your work, but not the page around them. They say nothing of a step that panics, and the page isn't proved free of panics.
+
+- A border closes just when each side adds up and carries the vine, and at each corner the vines meet and no elephant is cut. A rosette, a print's stars and each chalked length are worked out just as the rules say.
+- Only a closed border is stamped, each block once and in order. Its vine, taken as straight from unit to unit, is one unbroken loop.
+- Each of the eight cloths has a border that closes and earns three stars.
+- No block overlaps another, hangs off its side or is one that its cloth doesn't offer, whatever was saved.
+- Laying a block is refused just when its side has too little bare cloth. Laying, sliding, Lift, Flip, Clear and Repeat each change only one side.
+- No hint changes a three-star border. On any other, it aims at a border that keeps as many of your blocks as any three-star border does. It lays one block of that, and lifts only those that are in its way.
+- A move is saved only over the draft that it began from. No print, going back or change of blocks loses a star, and a change of blocks moves no laid block.
+- Nobody is told that no border works when one does. A refused order or change of blocks changes nothing, and the reason for refusing a change is true.
+- Ordering, changing or throwing away one cloth changes no other's draft, best print or stars.
+
+Three things are checked on every call instead, and the step panics if one is false: that a hint aims at a three-star border, that a cloth of your own can earn three stars, and that a size which the form names works.
+
+### What is only tested
+
+Take every other rule as only tested. That includes:
+
+- that each button, key, tap and drag calls the right rule with the right border, where a block ends up, Undo and Redo, and all that the page says and draws;
+- writing to the browser's storage, reading damaged text, and what each of several tabs shows;
+- that the artwork agrees with the rules about what a mask cuts;
+- that hints get to three stars in the end, and that the checks above never fail;
+- that the eight cloths ask for the most elephants that fit, how "nearest" is measured for a size, and the shelf's order and its limit of twelve;
+- pinching, font sizes, forced colors and restarted graphics, which are all emulated in Chromium.
+
+### What was checked by hand, or not at all
+
+The ornament has only been checked by eye. Speed was measured by hand, with a shelf of the largest cloths: a hint, an order and a change of blocks each took a fifth of a second or less.
+
+Nobody has tried a browser other than Chromium, a real phone, a real graphics driver, or a system's own contrast themes and typefaces. Nobody has listened to the stamping's thud. Stet's support for pages is itself experimental.
 
 ## The code
 
-In site/src, rules/ has the game, with no vars or views. The claim that the vine is one loop is in rules/loops.stet. Hints and orders share one search: rules/surveys.stet finds the best ways to fill a side, and rules/searches.stet joins four of them. The longer proofs are in rules/proofs/. art/ has the carvings as plain data, paint/ draws them, state/ has the vars, and views/ has the markup. Every canvas is a `Picture`, which paints itself again when it has to, and a claim in app.stet stops any other view from painting a scene. The scripts in test/ drive the built page in Chromium, for what a page test can't set or see.
+The program is in site/src, and its styles are in site/style.css.
 
-It uses Stet's look, icons, dialog, toasts, tooltips, shortcuts and extra/undo. It leaves out extra/sortable, which puts HTML rows in order, since these blocks lie on a canvas, at exact distances along four sides that each face a different way. It leaves out the combobox's MultiSelect too, which picks by typing, since both forms show all thirteen blocks by their carvings.
+| Folder | What it holds |
+|-|-|
+| rules/ | The game and its claims, with no vars or views. The saved record is the *ledger*, in ledgers.stet and ledgers/. Hints and orders share the search in surveys.stet and searches.stet. The longer proofs are in proofs/. |
+| state/ | The vars: the cloth on the table, a drag and the stamping. |
+| views/ | The markup. Every canvas is a `Picture`, which paints itself again when it has to. |
+| art/ and paint/ | The carvings as plain data, and the code that draws them. |
+
+Tests sit beside the code. They share the steps in helpers.tests, and the cloths and borders in rules/samples.tests. The scripts in test/ drive the built page, for what a page test can't set or see.
+
+The page uses Stet's look, icons, dialog, toasts, tooltips, shortcuts and extra/undo. It leaves out extra/sortable, which orders HTML rows, since these blocks lie at exact distances on a canvas. It leaves out the combobox's MultiSelect too, which picks by typing, since both forms show every block by its carving.

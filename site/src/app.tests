@@ -18,6 +18,23 @@ test "the first cloth opens with a two-headed elephant to mend" {
   expect tab.is_visible("A side may have 1 gap of one unit.")
 }
 
+test "the example in README.md stamps the tray cloth, with the figures that it gives" {
+  set_time_limit(2m)
+  tab = open_tab("/")
+  lift_the_blunder(tab)
+  expect tallies(tab)[..2] == ["16 of 30", "16 of 22"]
+  for control in [css(".on-right"), "Marigold, 4 long", "Tendril, 2 long"] { tab.click(control) }
+  expect tallies(tab)[..2] == ["16 of 30", "22 of 22"]
+  for control in [css(".on-bottom"), "Elephant, 5 long", "Tendril, 2 long", "Flip"] {
+    tab.click(control)
+  }
+
+  for control in ["Sprig, 3 long", "Marigold, 4 long"] { tab.click(control) }
+  expect tab.is_visible("Stamping 28 blocks…")
+  tab.click("Skip to the end")
+  expect tab.name_of(css(".outcome .stars")) == "3 of 3 stars"
+}
+
 test "a block from the tray goes on the chosen side, and each move can be undone" {
   tab = open_tab("/")
   lift_the_blunder(tab)
