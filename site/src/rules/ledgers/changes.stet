@@ -48,7 +48,9 @@ pub fn Ledger.change_blocks(edit self, cloth: Cloth, blocks: Set<Block>) -> Clot
   if before.blocks == blocks { return before }
 
   choices = Choices { ..@made[cloth.name], blocks }
+  prove @made[cloth.name] != choices  // So any cloth that has these choices is another.
   proof the_work_comes_through(self, before, choices)
+
   after = @retailored(before, choices)
   @made[cloth.name] = choices
 
